@@ -1,0 +1,3 @@
+// Spectral clustering: finds groups of any shape by cutting the weak links between them.
+
+pub module
