@@ -1,0 +1,81 @@
+// Items, and the weighted links between them.
+import graph
+import ./partition { Partition }
+
+// A link has no direction. Its weight is a whole number, so that every total is exact: with floats,
+// the rounding in a sum of strong links could outweigh a weak boundary.
+pub data Link { a: Int, b: Int, weight: u32 }
+
+pub type Network { pub readonly item_count: Size, pub readonly links: List<Link> }
+  claim every link in @links { link.is_within(@item_count) }
+
+// A link names an item that isn't in the network.
+pub data UnknownItem { link: Link, item_count: Size }
+
+pub UnknownItem is Shown {
+  fn text(self) -> Text {
+    "can't link items {@link.a} and {@link.b}: there are {@item_count}, numbered from 0"
+  }
+}
+
+pub fn Link.is_within(self, item_count: Size) -> Bool {
+  0 <= @a < item_count and 0 <= @b < item_count
+}
+
+// Leaves out the links that join nothing: those with no weight, or from an item to itself.
+pub fn Network.new(item_count: Size, links: [Link]) -> Network fails UnknownItem {
+  claim fails == links.any(link => not link.is_within(item_count))
+  claim if succeeds {
+    result.item_count == item_count
+      and result.links == links.filter(link => link.weight > 0 and link.a != link.b)
+  }
+
+  for link in links {
+    if not link.is_within(item_count) { fail UnknownItem { link, item_count } }
+  }
+
+  Network { item_count, links: links.filter(link => link.weight > 0 and link.a != link.b) }
+}
+
+// The connected pieces: two items are in the same one when a path of links joins them.
+pub fn Network.pieces(self) -> Partition {
+  claim result.labels.size == @item_count
+  claim @is_uncut_by(result.labels)
+
+  // If there's any way to separate two items without cutting a link, they're in different pieces.
+  claim every sides: List<Size> {
+    if @is_uncut_by(sides) { refines(result.labels, sides) }
+  }
+
+  var joined = graph.UnionFind.new()
+  for at, link in @links {
+    invariant every done in @links[..at] {
+      joined.smallest_in_set(done.a) == joined.smallest_in_set(done.b)
+    }
+
+    invariant every item in 0..@item_count { 0 <= joined.smallest_in_set(item) <= item }
+    invariant every sides: List<Size> {
+      if @is_uncut_by(sides) {
+        every item in 0..@item_count { sides[joined.smallest_in_set(item)] == sides[item] }
+      }
+    }
+
+    _ = joined.union(link.a, link.b)
+  }
+
+  Partition.by_key(joined.labels(@item_count))
+}
+
+// Whether each item has a label, and both ends of every link have the same one.
+pub spec fn Network.is_uncut_by(self, labels: [Size]) -> Bool {
+  labels.size == @item_count and every link in @links { labels[link.a] == labels[link.b] }
+}
+
+// Whether items that share a label in `fine` always share one in `coarse`.
+pub spec fn refines(fine: [Size], coarse: [Size]) -> Bool {
+  fine.size == coarse.size and every a in 0..fine.size {
+    every b in 0..fine.size {
+      if fine[a] == fine[b] { coarse[a] == coarse[b] }
+    }
+  }
+}

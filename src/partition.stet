@@ -1,0 +1,47 @@
+// Items that are divided into numbered sets.
+
+// `labels` has each item's set. Sets are numbered from 0, in the order of their first items.
+pub type Partition { pub readonly labels: List<Size>, pub readonly count: Size }
+  claim every label in @labels { label < @count }
+  claim every label in 0..@count { @labels.has(label) }
+
+// Puts items in the same set when they have the same key. A key is less than the number of items.
+pub fn Partition.by_key(keys: [Size]) -> Partition {
+  claim result.labels.size == keys.size
+  claim every a in 0..keys.size {
+    every b in 0..keys.size {
+      (result.labels[a] == result.labels[b]) == (keys[a] == keys[b])
+    }
+  }
+
+  var label_of_key = List<Size?>.filled(keys.size, none), labels = List<Size>(), count: Size = 0
+  spec var key_of_label = List<Size>()
+  for item, key in keys {
+    invariant labels.size == item and key_of_label.size == count
+    invariant every i, label in labels { label < count and key_of_label[label] == keys[i] }
+    invariant every label, k in key_of_label { k < keys.size and label_of_key[k] == label }
+    invariant every k, known in label_of_key {
+      if known is some(label) { label < count and key_of_label[label] == k }
+    }
+
+    invariant every label in 0..count { labels.has(label) }
+
+    if label_of_key[key] is some(label) {
+      labels.push(label)
+    } else {
+      label_of_key[key] = count
+      labels.push(count)
+      count += 1
+      spec key_of_label = key_of_label + [key]
+    }
+  }
+
+  Partition { labels, count }
+}
+
+// The items of each set, in rising order.
+pub fn Partition.sets(self) -> List<List<Size>> {
+  var sets = List.filled(@count, List<Size>())
+  for item, label in @labels { sets[label].push(item) }
+  sets
+}

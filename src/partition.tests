@@ -1,0 +1,7 @@
+test "sets are numbered in the order of their first items" {
+  partition = Partition.by_key([3, 1, 3, 0])
+  expect partition.labels == [0, 1, 0, 2]
+  expect partition.sets() == [[0, 2], [1], [3]]
+}
+
+expect Partition.by_key([]).count == 0
