@@ -1,0 +1,145 @@
+// Links each item to its nearest neighbors, with weights that are scaled to the spacing around
+// them, as in Zelnik-Manor and Perona's "Self-Tuning Spectral Clustering".
+import ./network { Link, Network }
+
+// The weight of a link between two items that are no distance apart.
+pub const full_weight = 1_000_000_000
+
+// How far over 1 a similarity may be, since rounding often leaves a cosine there.
+const similarity_slack = 1e-5
+
+pub type NeighborCount = Int where it >= 1
+
+// What the caller's function returned for the items at positions `a` and `b`.
+pub data BadDistance { a: Size, b: Size, value: F64 }
+pub data BadSimilarity { a: Size, b: Size, value: F64 }
+
+pub BadDistance is Shown {
+  fn text(self) -> Text {
+    "the distance between items {@a} and {@b} is {@value}, but has to be 0 or more"
+  }
+}
+
+pub BadSimilarity is Shown {
+  fn text(self) -> Text {
+    "the similarity of items {@a} and {@b} is {@value}, but has to be 1 or less"
+  }
+}
+
+data Neighbor { item: Size, distance: F64 }
+
+data Neighborhood {
+  nearest: Heap<Neighbor> = Heap(),  // The farthest is on top.
+  reach: F64 = F64.infinity(),       // A new neighbor has to be nearer than this.
+  original: Size? = none,            // An earlier item that this one is no distance from.
+}
+
+pub fn link_by_distance<T: Any, E>(
+  items: [T],
+  distance: fn(T, T) -> F64 fails E,
+  limit: NeighborCount,
+) -> Network fails BadDistance | E {
+  link(find_neighborhoods(items.size, limit, (a, b) => {
+    value = distance(items[a], items[b])
+    if value.is_nan() or value < 0.0 { fail BadDistance { a, b, value } }
+    value
+  }))
+}
+
+pub fn link_by_similarity<T: Any, E>(
+  items: [T],
+  similarity: fn(T, T) -> F64 fails E,
+  limit: NeighborCount,
+) -> Network fails BadSimilarity | E {
+  link(find_neighborhoods(items.size, limit, (a, b) => {
+    value = similarity(items[a], items[b])
+    if value.is_nan() or value > 1.0 + similarity_slack { fail BadSimilarity { a, b, value } }
+    distance_for(value)
+  }))
+}
+
+// The distance d at which exp(-d²) is this similarity.
+fn distance_for(similarity: F64) -> F64 {
+  if similarity <= 0.0 { return F64.infinity() }
+  if similarity >= 1.0 { return 0.0 }
+  (-similarity.ln()).sqrt()
+}
+
+// Measures each pair at most once. A duplicate is nobody's neighbor, since otherwise an item with
+// many would only be linked to those, and be cut off from its group.
+fn find_neighborhoods<E>(
+  item_count: Size,
+  limit: NeighborCount,
+  distance_between: fn(Size, Size) -> F64 fails E,
+) -> List<Neighborhood> fails E {
+  var neighborhoods = List.filled(item_count, Neighborhood {}), originals = List<Neighbor>()
+  for item in 0..item_count {
+    edit own = neighborhoods[item]
+    for edit other in originals {
+      other.distance = distance_between(other.item, item)
+      if other.distance == 0.0 and own.original is none {
+        own.original = other.item
+      } else {
+        own.offer(other, limit)
+      }
+    }
+
+    if own.original is not none { continue }
+    for other in originals {
+      neighborhoods[other.item].offer(Neighbor { item, distance: other.distance }, limit)
+    }
+
+    originals.push(Neighbor { item, distance: 0.0 })
+  }
+
+  neighborhoods
+}
+
+inline fn Neighborhood.offer(edit self, neighbor: Neighbor, limit: NeighborCount) {
+  if neighbor.distance < @reach { @admit(neighbor, limit) }
+}
+
+fn Neighborhood.admit(edit self, neighbor: Neighbor, limit: NeighborCount) {
+  @nearest.push(neighbor, is_farther)
+  if @nearest.size > limit { @nearest.pop(is_farther) }
+  if @nearest.size == limit and @nearest.peek() is some(farthest) { @reach = farthest.distance }
+}
+
+fn is_farther(a: Neighbor, b: Neighbor) -> Bool {
+  a.distance > b.distance or (a.distance == b.distance and a.item > b.item)
+}
+
+// The distance to the middle neighbor, or 0 if there are none.
+fn Neighborhood.spacing(self) -> F64 {
+  distances =
+    @nearest.unordered().map(neighbor => neighbor.distance).sorted_by(distance => distance)
+  if distances.is_empty() { 0.0 } else { distances[max(distances.size / 2, 1) - 1] }
+}
+
+// Links two items if either is among the other's neighbors.
+fn link(neighborhoods: [Neighborhood]) -> Network {
+  spacings = neighborhoods.map(neighborhood => neighborhood.spacing())
+  var links = List<Link>()
+  for item, neighborhood in neighborhoods {
+    if neighborhood.original is some(a) { links.push(Link { a, b: item, weight: full_weight }) }
+    for other in neighborhood.nearest.unordered() {
+      weight = weight_for(other.distance, spacings[item], spacings[other.item])
+      links.push(Link { a: min(item, other.item), b: max(item, other.item), weight })
+    }
+  }
+
+  links.sort_by(link => (link.a, link.b))
+  links.dedup()
+  Network.new(neighborhoods.size, links) catch _ { panic("a neighbor isn't one of the items") }
+}
+
+// It's never 0, or a stray item would be a piece by itself, and use up one of the groups.
+fn weight_for(distance: F64, spacing_a: F64, spacing_b: F64) -> u32 {
+  if distance == 0.0 { return full_weight }
+
+  // This is distance² / (spacing_a * spacing_b), by logarithms so that no step overflows.
+  exponent = (2.0 * distance.ln() - (spacing_a.ln() + spacing_b.ln())).exp()
+  closeness = (-exponent).exp()
+  weight = (closeness * F64(full_weight)).round().to_int() else panic("a closeness isn't a number")
+  u32(max(weight, 1))
+}

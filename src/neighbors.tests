@@ -1,0 +1,83 @@
+fn on_line(places: [F64], limit: NeighborCount) -> Network {
+  link_by_distance(places, (a, b) => (a - b).abs(), limit)
+}
+
+fn pairs(network: Network) -> List<(Int, Int)> { network.links.map(link => (link.a, link.b)) }
+
+test "a weight is exp(-distance² / the product of the two spacings)" {
+  // The spacings are 1, 1 and 2.
+  expect on_line([0.0, 1.0, 3.0], 1).links
+    == [Link { a: 0, b: 1, weight: 367_879_441 }, Link { a: 1, b: 2, weight: 135_335_283 }]
+}
+
+test "the unit of distance doesn't matter" {
+  unit = each(1e-300, 1e-3, 1e300)
+  places = [0.0, 1.0, 3.0, 7.5, 8.0]
+  expect on_line(places.map(place => place * unit), 2).links == on_line(places, 2).links
+}
+
+test "a stray item keeps a faint link" {
+  expect on_line([0.0, 1e-300, 1e300], 1).links[1] == Link { a: 0, b: 2, weight: 1 }
+}
+
+test "duplicates don't crowd out other neighbors" {
+  network = on_line(List.filled_by(60, item => F64(item / 20)), 2)
+  expect network.pieces().count == 1
+  expect network.links.has(Link { a: 20, b: 39, weight: full_weight })
+}
+
+expect pairs(on_line([5.0, 5.0, 5.0], 4)) == [(0, 1), (0, 2)]
+expect on_line([], 3).item_count == 0
+expect pairs(on_line([1.0, 2.0], Int.max_value())) == [(0, 1)]
+
+test "items at an infinite distance, or with no similarity, aren't linked" {
+  expect link_by_distance([1, 2], (_, _) => F64.infinity(), 3).links == []
+  similarity = each(0.0, -0.5)
+  expect link_by_similarity([1, 2], (_, _) => similarity, 3).links == []
+}
+
+test "a similarity gives the links of the distance that it stands for" {
+  places = [0.0, 1.0, 3.0, 3.0, 7.5, 8.0]
+  expect link_by_similarity(places, (a, b) => (-(a - b) * (a - b)).exp(), 2).links
+    == on_line(places, 2).links
+}
+
+test "a similarity that was rounded to just over 1 counts as 1" {
+  expect link_by_similarity([1, 2], (_, _) => 1.0000001, 3).links[0].weight == full_weight
+}
+
+test "a measure that's out of range is refused" {
+  (distance, similarity) = each((-1.0, 1.5), (F64.nan(), F64.nan()))
+  expect link_by_distance([1, 2], (_, _) => distance, 3) fails BadDistance { a: 0, b: 1, .. }
+  expect link_by_similarity([1, 2], (_, _) => similarity, 3) fails BadSimilarity { a: 0, b: 1, .. }
+}
+
+data Unmeasurable {}
+
+fn unmeasurable(_a: Int, _b: Int) -> F64 { fail Unmeasurable {} }
+
+expect link_by_distance([1, 2], unmeasurable, 3) fails Unmeasurable {}
+
+test "the links are those that sorting each item's distances gives" (spots: [u8], extra: u8) {
+  places = Set.of(spots).keys().map(spot => F64(spot))
+  limit = 1 + Int(extra) % 5
+  var expected = Set<(Int, Int)>()
+  for a, place in places {
+    others = List.filled_by(places.size, b => b).filter(b => b != a)
+    for b in others.sorted_by(other => (places[other] - place).abs()).first_items(limit) {
+      expected.add((min(a, b), max(a, b)))
+    }
+  }
+
+  expect pairs(on_line(places, limit)) == expected.keys().sorted()
+}
+
+test "distances needn't obey any geometry" (distances: [F64; 36]) {
+  network = link_by_distance([0, 1, 2, 3, 4, 5], (a, b) => {
+    distance = distances[6 * a + b].abs()
+    if distance.is_nan() { F64.infinity() } else { distance }
+  }, 3)
+
+  expect network.links.all(link => 1 <= link.weight <= full_weight)
+  expect Set.of(pairs(network)).size == network.links.size
+}
