@@ -37,6 +37,17 @@ pub fn Network.new(item_count: Size, links: [Link]) -> Network fails UnknownItem
   Network { item_count, links: links.filter(link => link.weight > 0 and link.a != link.b) }
 }
 
+// The total weight of each item's links.
+pub fn Network.volumes(self) -> List<Int> {
+  var volumes = List.filled(@item_count, 0)
+  for link in @links {
+    volumes[link.a] += link.weight
+    volumes[link.b] += link.weight
+  }
+
+  volumes
+}
+
 // The connected pieces: two items are in the same one when a path of links joins them.
 pub fn Network.pieces(self) -> Partition {
   claim result.labels.size == @item_count

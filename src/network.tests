@@ -12,5 +12,6 @@ test "the faintest link joins two pieces, but one with no weight doesn't" {
   ])
 
   expect network.links.size == 2
+  expect network.volumes() == [1, 0, 4_000_000_000, 0, 4_000_000_001]
   expect network.pieces().sets() == [[0, 2, 4], [1], [3]]
 }

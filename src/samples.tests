@@ -23,3 +23,13 @@ pub fn chain(weights: [u32]) -> Network {
     weight: weights[a],
   }))
 }
+
+// Every item is linked to every other, with a weight of 1.
+pub fn clique(size: Size) -> Network {
+  var links = List<Link>()
+  for b in 0..size {
+    for a in 0..b { links.push(Link { a, b, weight: 1 }) }
+  }
+
+  network_of(size, links)
+}

@@ -1,0 +1,18 @@
+import ./samples { chain, clique }
+
+// Taking each weight as a conductor, the resistance between the first item and the last.
+fn resistance(network: Network, seed: Int) -> F64 {
+  var rng = random.new(seed), vector = List.filled(network.item_count, 0.0)
+  last = network.item_count - 1
+  (vector[0], vector[last]) = (1.0, -1.0)
+  Elimination.new(network, 1e-12, edit rng).solve(edit vector)
+  vector[0] - vector[last]
+}
+
+test "it's exact on a chain, where there's nothing to leave out" (seed: Int) {
+  expect resistance(chain([1, 2, 4, 8, 1]), seed).is_near(2.875, 1e-8)
+}
+
+test "it's close on a clique, where it leaves out most ties" {
+  expect resistance(clique(40), each(0..10)).is_near(2.0 / 40.0, 0.02)
+}
