@@ -12,6 +12,11 @@ pub simd fn dot(a: [F64], b: [F64]) -> F64 { math.dot(a, b) }
 
 pub fn length(vector: [F64]) -> F64 { dot(vector, vector).sqrt() }
 
+pub fn unit(vector: [F64]) -> Vector {
+  divisor = length(vector)
+  vector.map(entry => entry / divisor)
+}
+
 pub simd fn add_scaled(edit total: [F64], factor: F64, vector: [F64]) {
   require total.size == vector.size
 
@@ -41,10 +46,8 @@ pub fn extend_basis(edit basis: List<Vector>, take vector: Vector) {
   for _ in 0..2 {
     before = length(vector)
     for axis in basis { add_scaled(edit vector, -dot(axis, vector), axis) }
-    after = length(vector)
-    if after > before / 2.0 {
-      for edit entry in vector { entry /= after }
-      basis.push(vector)
+    if length(vector) > before / 2.0 {
+      basis.push(unit(vector))
       return
     }
   }

@@ -33,3 +33,7 @@ pub fn clique(size: Size) -> Network {
 
   network_of(size, links)
 }
+
+pub fn ring(size: Size) -> Network {
+  network_of(size, List.filled_by(size, a => Link { a, b: (a + 1) % size, weight: 1 }))
+}

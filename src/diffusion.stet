@@ -1,0 +1,179 @@
+// The slowest patterns of diffusion over a connected network, which are the lowest eigenvectors of
+// its normalized Laplacian.
+//
+// The solver is Knyazev's LOBPCG. It improves several vectors at once, so it finds each copy of a
+// repeated eigenvalue, as rings and evenly separated groups have.
+import parallel
+import random
+import ./dense { Vector }
+import ./elimination { Elimination }
+import ./network { Network }
+
+// Rounding hides eigenvalues and residuals that are much smaller than this.
+pub const resolution = 1e-12
+
+// Searching for more vectors than are wanted keeps a close next eigenvalue from slowing the last.
+const spare_vectors = 2
+
+// It's fixed, so that the same input always gives the same answer.
+const seed = 1
+
+pub type Tolerance = F64 where 0.0 <= it < 1.0
+
+// A pattern has converged when its residual is at most `tolerance` times its eigenvalue, plus
+// 1e-12.
+pub data Accuracy { tolerance: Tolerance = 1e-6, max_rounds: Size = 1000 }
+
+// A pattern has a value for each item. Each step of diffusion shrinks it by the share `eigenvalue`,
+// and the network has a true eigenvalue within `residual` of that.
+pub data Mode { pattern: List<F64>, eigenvalue: F64, residual: F64 }
+
+// A pattern's residual was still over what's allowed, when the last round had been used.
+pub data NotConverged { item_count: Size, rounds: Size, residual: F64, allowed: F64 }
+
+pub NotConverged is Shown {
+  fn text(self) -> Text {
+    "a pattern over {@item_count} items didn't converge in max_rounds ({@rounds}): "
+      + "its residual is {@residual}, and {@allowed} is allowed"
+  }
+}
+
+pub fn Accuracy.allowed_residual(self, eigenvalue: F64) -> F64 {
+  @tolerance * eigenvalue + resolution
+}
+
+pub spec fn Mode.has_converged(self, accuracy: Accuracy) -> Bool {
+  @residual <= accuracy.tolerance * @eigenvalue + 1e-12
+}
+
+// The slowest modes of a connected network, slowest first. The constant one, which never fades,
+// is left out.
+pub fn slowest_modes(network: Network, count: Size, accuracy: Accuracy) -> List<Mode>
+    fails NotConverged {
+  require 1 <= count < network.item_count
+
+  claim if succeeds {
+    result.size == count and result.all(mode => mode.has_converged(accuracy))
+  }
+
+  var rng = random.new(seed), rounds: Size = 0
+  laplacian = Laplacian.new(network, edit rng)
+  var search = Search.start(laplacian, min(count + spare_vectors, network.item_count - 1), edit rng)
+  while search.estimates[..count].first_where(each => not each.is_settled(accuracy)) is some(late) {
+    decreases accuracy.max_rounds - rounds
+
+    if rounds >= accuracy.max_rounds {
+      allowed = accuracy.allowed_residual(late.value)
+      fail NotConverged { item_count: network.item_count, rounds, residual: late.residual, allowed }
+    }
+
+    search.improve(laplacian, accuracy)
+    rounds += 1
+  }
+
+  search.estimates[..count].map(estimate => Mode {
+    pattern: dense.product(estimate.vector, laplacian.inverse_roots),
+    eigenvalue: estimate.value,
+    residual: estimate.residual,
+  })
+}
+
+// The normalized Laplacian. The vectors that it works on are patterns that have been multiplied by
+// `roots`, the square roots of the items' volumes, which makes it symmetric.
+type Laplacian { network: read Network, roots: Vector, inverse_roots: Vector, inverse: Elimination }
+
+fn Laplacian.new(network: Network, edit rng: random.Rng) -> Laplacian {
+  roots = network.volumes().map(volume => F64(volume).sqrt())
+  inverse_roots = roots.map(root => 1.0 / root)
+  Laplacian {
+    network,
+    roots,
+    inverse_roots,
+    inverse: Elimination.new(network, resolution, edit rng),
+  }
+}
+
+// It sums each link's flow, and not its ends' values, which would cancel in a slow pattern.
+fn Laplacian.apply(self, vector: [F64]) -> Vector {
+  pattern = dense.product(vector, @inverse_roots)
+  var outflows = List.filled(pattern.size, 0.0)
+  for link in @network.links {
+    flow = F64(link.weight) * (pattern[link.a] - pattern[link.b])
+    outflows[link.a] += flow
+    outflows[link.b] -= flow
+  }
+
+  dense.product(outflows, @inverse_roots)
+}
+
+fn Laplacian.roughly_undo(self, vector: [F64]) -> Vector {
+  var solution = dense.product(vector, @roots)
+  @inverse.solve(edit solution)
+  dense.product(solution, @roots)
+}
+
+// Extends an orthonormal basis by some vectors, keeping the constant pattern out of it.
+fn Laplacian.extended(self, take basis: List<Vector>, take vectors: List<Vector>) -> List<Vector> {
+  constant_at = basis.size
+  basis.push(dense.unit(@roots))
+  for vector in take vectors { dense.extend_basis(edit basis, vector) }
+  _ = basis.remove(constant_at)
+  basis
+}
+
+// The Laplacian as a small matrix, in the coordinates of an orthonormal basis.
+fn Laplacian.within(self, basis: [Vector]) -> List<Vector> {
+  triangle = parallel.filled_by(basis.size, i => {
+    image = @apply(basis[i])
+    basis[..=i].map(axis => dense.dot(axis, image))
+  })
+
+  List.filled_by(basis.size, i => List.filled_by(basis.size, j => triangle[max(i, j)][min(i, j)]))
+}
+
+// A unit vector, and how near it is to an eigenvector.
+data Estimate { vector: Vector, value: F64, error: Vector, residual: F64 }
+
+// It starts from the vector alone, so that no drift in the search can make a residual look small.
+fn Laplacian.measure(self, direction: [F64]) -> Estimate {
+  vector = dense.unit(direction)
+  var error = @apply(vector)
+  value = dense.dot(vector, error)
+  dense.add_scaled(edit error, -value, vector)
+  residual = dense.length(error)
+  Estimate { vector, value, error, residual }
+}
+
+fn Estimate.is_settled(self, accuracy: Accuracy) -> Bool {
+  @residual <= accuracy.allowed_residual(@value)
+}
+
+// `moves` are the directions in which the unsettled estimates last changed.
+type Search { estimates: List<Estimate>, moves: List<Vector> }
+
+fn Search.start(laplacian: Laplacian, width: Size, edit rng: random.Rng) -> Search {
+  noise = List.filled_by(width, _ => List.filled_by(laplacian.roots.size, _ => rng.float() - 0.5))
+  estimates = laplacian.extended([], noise).map(vector => laplacian.measure(vector))
+  Search { estimates, moves: [] }
+}
+
+// Replaces the estimates with the slowest mixtures of themselves, their corrections and their
+// moves.
+fn Search.improve(edit self, laplacian: Laplacian, accuracy: Accuracy) {
+  width = @estimates.size
+  corrections = parallel.map(@unsettled(accuracy), i => laplacian.roughly_undo(@estimates[i].error))
+  basis = laplacian.extended(@estimates.map(estimate => estimate.vector), corrections + @moves)
+  mixtures = dense.eigenpairs(laplacian.within(basis))
+  @estimates =
+    parallel.filled_by(width, i => laplacian.measure(dense.combine(basis, mixtures[i].vector)))
+  if basis.size > width {
+    @moves = parallel.map(
+      @unsettled(accuracy),
+      i => dense.combine(basis[width..], mixtures[i].vector[width..]),
+    )
+  }
+}
+
+fn Search.unsettled(self, accuracy: Accuracy) -> List<Int> {
+  List.filled_by(@estimates.size, i => i).filter(i => not @estimates[i].is_settled(accuracy))
+}

@@ -1,0 +1,80 @@
+import math { pi, tau }
+import ./samples { RawLink, SmallCount, chain, clique, network_of, ring, small_network }
+
+fn expect_eigenvalues(network: Network, expected: [F64]) {
+  for i, mode in slowest_modes(network, expected.size, Accuracy {}) {
+    expect mode.eigenvalue.is_near(expected[i], 1e-6 * expected[i] + 1e-12)
+  }
+}
+
+test "a chain has its known eigenvalues" {
+  size = each(2, 3, 7, 300)
+  expected = List.filled_by(min(size - 1, 4), i => 1.0 - (pi * F64(i + 1) / F64(size - 1)).cos())
+  expect_eigenvalues(chain(List.filled(size - 1, u32(5))), expected)
+}
+
+test "each copy of a repeated eigenvalue is found" {
+  expect_eigenvalues(ring(200), [1.0, 1.0, 2.0, 2.0, 3.0].map(k => 1.0 - (tau * k / 200.0).cos()))
+  expect_eigenvalues(clique(21), [1.05; 6])
+}
+
+test "a long chain takes only a few rounds, and its pattern runs from one end to the other" {
+  pattern =
+    slowest_modes(chain(List.filled(5000, u32(1))), 1, Accuracy { max_rounds: 12 })[0].pattern
+  for i in 1..pattern.size { expect (pattern[i] - pattern[i - 1]) * pattern[0] < 0.0 }
+}
+
+test "it converges when many eigenvalues are too small to tell apart" {
+  stretch = each(3, 10, 50)
+  weights = List<u32>.filled_by(1000, i => if i % stretch == 0 { 1 } else { u32.max_value() })
+  expect slowest_modes(chain(weights), 4, Accuracy {}).all(mode => mode.eigenvalue < 1e-11)
+}
+
+test "running out of rounds is a failure" {
+  max_rounds = each(0, 1)
+  _ = slowest_modes(ring(200), 1, Accuracy { max_rounds }) catch e {
+    expect e.rounds == max_rounds and e.item_count == 200 and e.residual > e.allowed
+    return
+  }
+
+  expect false
+}
+
+// The links of a chain are added, so that the network is connected.
+test "the modes are the slowest that the whole matrix has" (
+  size: SmallCount,
+  links: [RawLink],
+  spine: [u32; 11],
+  wanted: u8,
+) {
+  if size == 1 { return }
+  joining = chain(spine[..size - 1].map(weight => max(weight, 1)))
+  network = network_of(size, small_network(size, links).links + joining.links)
+  matrix = whole_matrix(network)
+  expected = dense.eigenpairs(matrix)
+  for i, mode in slowest_modes(network, 1 + Int(wanted) % (size - 1), Accuracy {}) {
+    expect mode.eigenvalue.is_near(expected[i + 1].value, 1e-6 * mode.eigenvalue + 1e-12)
+    expect mode.residual.is_near(true_residual(network, matrix, mode), 1e-14)
+  }
+}
+
+fn whole_matrix(network: Network) -> List<Vector> {
+  size = network.item_count
+  volumes = network.volumes()
+  var rows = List.filled_by(size, i => List.filled_by(size, j => if i == j { 1.0 } else { 0.0 }))
+  for link in network.links {
+    entry = F64(link.weight) / (F64(volumes[link.a]) * F64(volumes[link.b])).sqrt()
+    rows[link.a][link.b] -= entry
+    rows[link.b][link.a] -= entry
+  }
+
+  rows
+}
+
+fn true_residual(network: Network, matrix: [Vector], mode: Mode) -> F64 {
+  roots = network.volumes().map(volume => F64(volume).sqrt())
+  vector = dense.unit(dense.product(mode.pattern, roots))
+  dense.length(
+    List.filled_by(vector.size, i => dense.dot(matrix[i], vector) - mode.eigenvalue * vector[i])
+  )
+}
