@@ -45,3 +45,12 @@ pub fn Partition.sets(self) -> List<List<Size>> {
   for item, label in @labels { sets[label].push(item) }
   sets
 }
+
+// Each set's place in order of size, with 0 for the largest. Of two that tie, the earlier is first.
+pub fn Partition.size_ranks(self) -> List<Size> {
+  sets = @sets()
+  largest_first = List.filled_by(@count, label => label).sorted_by(label => -sets[label].size)
+  var ranks = List<Size>.filled(@count, 0)
+  for rank, label in largest_first { ranks[label] = rank }
+  ranks
+}

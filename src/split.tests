@@ -1,0 +1,29 @@
+import ./samples { RawLink, SmallCount, chain, ring, small_network }
+
+fn split_of(network: Network) -> Split { best_split(Region.whole(network), Accuracy {}) }
+
+fn Split.sides(self) -> List<List<Size>> { [@low_side(), @high_side()].sorted() }
+
+test "a chain is split at its weak link" {
+  region = Region.whole(chain([9, 1, 9, 9, 9]))
+  split = best_split(region, Accuracy {})
+  expect split.sides() == [[0, 1], [2, 3, 4, 5]]
+  expect split.cut.weight == 1 and split.cut.conductance() == 1.0 / 19.0
+  expect halves(region, split).map(half => half.members) == split.sides()
+}
+
+expect split_of(ring(40)).cut == Cut { weight: 2, volumes: (40, 40) }
+
+test "a group that's in pieces is split between them, at no cost" {
+  split = split_of(chain([0, 5, 5, 0, 5]))
+  expect split.sides() == [[0, 1, 2, 3], [4, 5]] and split.cut.weight == 0
+}
+
+// This ties the solver to the sweep, by a theorem that neither of them uses.
+test "a split obeys Cheeger's inequality" (size: SmallCount, links: [RawLink]) {
+  if size == 1 { return }
+  split = split_of(small_network(size, links))
+  conductance = split.cut.conductance()
+  expect (split.mode.eigenvalue - split.mode.residual) / 2.0 <= conductance + 1e-12
+  expect conductance <= (2.0 * split.mode.eigenvalue).sqrt()
+}
