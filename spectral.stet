@@ -7,6 +7,7 @@
 
 pub module
 
+import ./src/boundary
 import ./src/cut
 import ./src/diffusion
 import ./src/grouping
@@ -15,16 +16,16 @@ import ./src/network as networks
 import ./src/partition
 import ./src/split
 
-pub type Tolerance = diffusion.Tolerance
-
 pub type Link = networks.Link
 pub type Network = networks.Network
 pub type NeighborCount = linking.NeighborCount
 pub type Accuracy = diffusion.Accuracy
+pub type Tolerance = diffusion.Tolerance
 
 pub type Partition = partition.Partition
 pub type Clustering = grouping.Clustering
 pub type Split = split.Split
+pub type Boundary = boundary.Boundary
 pub type Mode = diffusion.Mode
 pub type Cut = cut.Cut
 

@@ -48,6 +48,19 @@ test "any clustering keeps the rules" (size: SmallCount, links: [RawLink], wante
   }
 
   expect groups.sorted() == found.groups
+  expect_true_boundaries(network, found)
+}
+
+fn expect_true_boundaries(network: Network, found: Clustering) {
+  everything = found.groups.flat_map(group => group)
+  for border in found.boundaries {
+    (a, b) = (found.groups[border.groups.0], found.groups[border.groups.1])
+    expect border.cut.weight == flow(network, a, b)
+    expect border.cut.volumes == (flow(network, a, everything), flow(network, b, everything))
+  }
+
+  expect found.boundaries.sum(border => border.cut.weight)
+    == found.splits.sum(made => made.cut.weight)
 }
 
 fn expect_best_threshold(network: Network, made: Split) {

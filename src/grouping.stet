@@ -1,4 +1,5 @@
 // Divides a network into a given number of groups.
+import ./boundary { Boundary, boundaries }
 import ./diffusion { Accuracy, NotConverged }
 import ./network { Network, refines }
 import ./partition { Partition }
@@ -10,6 +11,7 @@ pub data Clustering {
   labels: List<Size>,  // Each item's group.
   groups: List<List<Size>>,  // Each group's items, in rising order.
   splits: List<Split>,  // In the order that they were made. The network's own pieces need none.
+  boundaries: List<Boundary>,  // One for each pair of linked groups, weakest first.
 }
 
 // The items can't be divided into this many groups.
@@ -42,7 +44,12 @@ pub fn cluster(network: Network, count: Int, accuracy: Accuracy) -> Clustering
   }
 
   groups = Partition.by_key(keys)
-  Clustering { labels: groups.labels, groups: groups.sets(), splits }
+  Clustering {
+    labels: groups.labels,
+    groups: groups.sets(),
+    splits,
+    boundaries: boundaries(network, groups),
+  }
 }
 
 // The largest pieces get a group each, and the rest share the last. Returns each item's group.
