@@ -1,7 +1,7 @@
 // Spectral clustering: finds groups of any shape by cutting the weak links between them.
 //
 //     network = spectral.link_by_distance(points, (a, b) => (a.x - b.x).hypot(a.y - b.y))
-//     groups = spectral.cluster(network, 2).groups
+//     groups = spectral.cluster(network, spectral.suggest_count(network).count).groups
 //
 // Results name an item by its position in the list that was linked.
 
@@ -15,10 +15,12 @@ import ./src/neighbors as linking
 import ./src/network as networks
 import ./src/partition
 import ./src/split
+import ./src/suggestion
 
 pub type Link = networks.Link
 pub type Network = networks.Network
 pub type NeighborCount = linking.NeighborCount
+pub type GroupLimit = suggestion.GroupLimit
 pub type Accuracy = diffusion.Accuracy
 pub type Tolerance = diffusion.Tolerance
 
@@ -28,6 +30,9 @@ pub type Split = split.Split
 pub type Boundary = boundary.Boundary
 pub type Mode = diffusion.Mode
 pub type Cut = cut.Cut
+pub type Suggestion = suggestion.Suggestion
+pub type Reason = suggestion.Reason
+pub type Gap = suggestion.Gap
 
 pub type UnknownItem = networks.UnknownItem
 pub type BadDistance = linking.BadDistance
@@ -38,6 +43,9 @@ pub type NotConverged = diffusion.NotConverged
 // The weight that `link_by_distance` and `link_by_similarity` give to a link between duplicates.
 // Their other links weigh from 1 up to this.
 pub const full_weight = linking.full_weight
+
+// A gap is clear when one eigenvalue is at least this many times the one before.
+pub const clear_ratio = suggestion.clear_ratio
 
 pub const default_neighbors = 10
 
@@ -60,6 +68,16 @@ pub fn link_by_similarity<T: Any, E>(
   neighbors: NeighborCount = default_neighbors,
 ) -> Network fails BadSimilarity | E {
   linking.link_by_similarity(items, similarity, neighbors)
+}
+
+// Suggests how many groups to ask for, with the evidence. It considers counts up to `max_groups`,
+// but never suggests fewer than the network has pieces.
+pub fn suggest_count(
+  network: Network,
+  max_groups: GroupLimit = 10,
+  accuracy: Accuracy = Accuracy {},
+) -> Suggestion fails NotConverged {
+  suggestion.suggest_count(network, max_groups, accuracy)
 }
 
 // Divides the items into exactly `count` groups. If the network is in more pieces than that, the

@@ -1,0 +1,46 @@
+import ./samples { RawLink, SmallCount, chain, clique, ring, small_network }
+
+fn suggest(network: Network, max_groups: GroupLimit = 10) -> Suggestion {
+  suggest_count(network, max_groups, Accuracy {})
+}
+
+test "the last clear gap wins over a wider one" {
+  found = read_spectrum(2, [1.0 / 8192.0, 1.0 / 64.0, 0.125, 0.25])
+  expect found.gaps
+    == [Gap { count: 3, ratio: 128.0 }, Gap { count: 4, ratio: 8.0 }, Gap { count: 5, ratio: 2.0 }]
+  expect "{found}" == "4 groups: eigenvalue 5 is 8.0 times eigenvalue 4"
+  expect found.eigenvalues[4] == 8.0 * found.eigenvalues[3]
+}
+
+test "eigenvalues that rounding hides show no gap" {
+  expect read_spectrum(1, [0.0, 1e-14]).gaps == [Gap { count: 2, ratio: 1.0 }]
+}
+
+test "an even shape is one group" {
+  network = each(ring(100), chain(List.filled(99, u32(1))), clique(20), clique(1))
+  expect "{suggest(network)}" == "1 group: the links form 1 piece, and no clear gap follows"
+}
+
+test "weak links and missing ones both count" {
+  found = suggest(chain([90, 90, 0, 90, 90, 1, 90, 90, 2, 90, 90]))
+  expect found.count == 4 and found.piece_count == 2 and found.eigenvalues.size == 11
+}
+
+test "max_groups is considered, and only pieces go over it" {
+  expect suggest(chain([90, 1, 90, 1, 90]), 3).count == 3
+  expect suggest(chain([90, 1, 90, 1, 90]), 2).count == 1
+  expect suggest(chain([90, 0, 90, 0, 90]), 2).count == 3
+}
+
+expect suggest(clique(0)).count == 0
+
+test "a suggested count can be met, and keeps pieces apart" (
+  size: SmallCount,
+  links: [RawLink],
+  max_groups: GroupLimit,
+) {
+  network = small_network(size, links)
+  found = suggest(network, max_groups)
+  expect network.pieces().count <= found.count <= min(size, max(max_groups, found.piece_count))
+  expect found.eigenvalues == found.eigenvalues.sorted_by(value => value)
+}
