@@ -32,6 +32,7 @@ data Neighborhood {
   nearest: Heap<Neighbor> = Heap(),  // The farthest is on top.
   reach: F64 = F64.infinity(),       // A new neighbor has to be nearer than this.
   original: Size? = none,            // An earlier item that this one is no distance from.
+  duplicates: Size = 0,              // How many items have this one as their original.
 }
 
 pub fn link_by_distance<T: Any, E>(
@@ -61,7 +62,9 @@ pub fn link_by_similarity<T: Any, E>(
 // The distance d at which exp(-d²) is this similarity.
 fn distance_for(similarity: F64) -> F64 {
   if similarity <= 0.0 { return F64.infinity() }
-  if similarity >= 1.0 { return 0.0 }
+
+  // The cosine of a vector with its duplicate can be rounded to just under 1.
+  if similarity >= 1.0 - 4.0 * F64.epsilon() { return 0.0 }
   (-similarity.ln()).sqrt()
 }
 
@@ -84,7 +87,11 @@ fn find_neighborhoods<E>(
       }
     }
 
-    if own.original is not none { continue }
+    if own.original is some(original) {
+      neighborhoods[original].duplicates += 1
+      continue
+    }
+
     for other in originals {
       neighborhoods[other.item].offer(Neighbor { item, distance: other.distance }, limit)
     }
@@ -109,16 +116,21 @@ fn is_farther(a: Neighbor, b: Neighbor) -> Bool {
   a.distance > b.distance or (a.distance == b.distance and a.item > b.item)
 }
 
-// The distance to the middle neighbor, or 0 if there are none.
-fn Neighborhood.spacing(self) -> F64 {
-  distances =
-    @nearest.unordered().map(neighbor => neighbor.distance).sorted_by(distance => distance)
-  if distances.is_empty() { 0.0 } else { distances[max(distances.size / 2, 1) - 1] }
+// The distance that takes in half as many items as there are neighbors, or 0 if there are none.
+// Their duplicates count, or a large group with few distinct values would seem spread out.
+fn Neighborhood.spacing(self, neighborhoods: [Neighborhood]) -> F64 {
+  var reached = 0
+  for neighbor in @nearest.unordered().sorted_by(each => each.distance) {
+    reached += 1 + neighborhoods[neighbor.item].duplicates
+    if reached >= @nearest.size / 2 { return neighbor.distance }
+  }
+
+  0.0
 }
 
 // Links two items if either is among the other's neighbors.
 fn link(neighborhoods: [Neighborhood]) -> Network {
-  spacings = neighborhoods.map(neighborhood => neighborhood.spacing())
+  spacings = neighborhoods.map(neighborhood => neighborhood.spacing(neighborhoods))
   var links = List<Link>()
   for item, neighborhood in neighborhoods {
     if neighborhood.original is some(a) { links.push(Link { a, b: item, weight: full_weight }) }

@@ -26,6 +26,13 @@ test "duplicates don't crowd out other neighbors" {
   expect network.links.has(Link { a: 20, b: 39, weight: full_weight })
 }
 
+test "large groups with few distinct values are only faintly linked" {
+  places = List.filled_by(60, item => F64(item / 30 * 100 + item % 3))
+  for link in on_line(places, 10).links {
+    expect (link.weight == 1) == (link.a / 30 != link.b / 30)
+  }
+}
+
 expect pairs(on_line([5.0, 5.0, 5.0], 4)) == [(0, 1), (0, 2)]
 expect on_line([], 3).item_count == 0
 expect pairs(on_line([1.0, 2.0], Int.max_value())) == [(0, 1)]
@@ -42,8 +49,9 @@ test "a similarity gives the links of the distance that it stands for" {
     == on_line(places, 2).links
 }
 
-test "a similarity that was rounded to just over 1 counts as 1" {
-  expect link_by_similarity([1, 2], (_, _) => 1.0000001, 3).links[0].weight == full_weight
+test "a similarity that was rounded away from 1 counts as 1" {
+  similarity = each(1.0000001, 0.9999999999999998)
+  expect link_by_similarity([1, 2], (_, _) => similarity, 3).links[0].weight == full_weight
 }
 
 test "a measure that's out of range is refused" {
