@@ -30,7 +30,7 @@ data Neighbor { item: Size, distance: F64 }
 
 data Neighborhood {
   nearest: Heap<Neighbor> = Heap(),  // The farthest is on top.
-  reach: F64 = F64.infinity(),       // A new neighbor has to be nearer than this.
+  reach: F64 = F64.max_value(),      // A new neighbor can't be farther than this.
   original: Size? = none,            // An earlier item that this one is no distance from.
   duplicates: Size = 0,              // How many items have this one as their original.
 }
@@ -78,7 +78,9 @@ fn find_neighborhoods<E>(
   var neighborhoods = List.filled(item_count, Neighborhood {}), originals = List<Neighbor>()
   for item in 0..item_count {
     edit own = neighborhoods[item]
-    for edit other in originals {
+
+    // In sorted input the latest items are the nearest, so starting there turns the rest away fast.
+    for edit other in reverse originals {
       other.distance = distance_between(other.item, item)
       if other.distance == 0.0 and own.original is none {
         own.original = other.item
@@ -103,12 +105,16 @@ fn find_neighborhoods<E>(
 }
 
 inline fn Neighborhood.offer(edit self, neighbor: Neighbor, limit: NeighborCount) {
-  if neighbor.distance < @reach { @admit(neighbor, limit) }
+  if neighbor.distance <= @reach { @admit(neighbor, limit) }
 }
 
 fn Neighborhood.admit(edit self, neighbor: Neighbor, limit: NeighborCount) {
-  @nearest.push(neighbor, is_farther)
-  if @nearest.size > limit { @nearest.pop(is_farther) }
+  if @nearest.size < limit {
+    @nearest.push(neighbor, is_farther)
+  } else if @nearest.peek() is some(farthest) and is_farther(farthest, neighbor) {
+    @nearest.replace_first(neighbor, is_farther)
+  }
+
   if @nearest.size == limit and @nearest.peek() is some(farthest) { @reach = farthest.distance }
 }
 
