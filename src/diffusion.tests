@@ -1,4 +1,5 @@
 import math { pi, tau }
+import ./network { Link }
 import ./samples { RawLink, SmallCount, chain, clique, network_of, ring, small_network }
 
 fn expect_eigenvalues(network: Network, expected: [F64]) {
@@ -28,6 +29,16 @@ test "it converges when many eigenvalues are too small to tell apart" {
   stretch = each(3, 10, 50)
   weights = List<u32>.filled_by(1000, i => if i % stretch == 0 { 1 } else { u32.max_value() })
   expect slowest_modes(chain(weights), 4, Accuracy {}).all(mode => mode.eigenvalue < 1e-11)
+}
+
+// Its lowest eigenvalues differ by a few parts in a million.
+test "a large wheel runs out of rounds, and converges when it's given more" {
+  set_time_limit(120s)
+  spokes = List.filled_by(3000, b => Link { a: 3000, b, weight: 1 })
+  wheel = network_of(3001, ring(3000).links + spokes)
+  expect slowest_modes(wheel, 1, Accuracy {}) fails NotConverged { rounds: 1000, .. }
+  mode = slowest_modes(wheel, 1, Accuracy { max_rounds: 5000 })[0]
+  expect mode.eigenvalue.is_near(1.0 - 2.0 / 3.0 * (tau / 3000.0).cos(), mode.residual)
 }
 
 test "running out of rounds is a failure" {
