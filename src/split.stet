@@ -1,9 +1,13 @@
-// Divides one group in two, along its slowest pattern.
+// Divides one group in two, along one of its slowest patterns.
 import ./cut { Cut, best_threshold }
 import ./diffusion { Accuracy, Mode, NotConverged, slowest_modes }
 import ./network { Network }
 import ./partition { Partition }
 import ./region { Region }
+
+// The weakest boundary needn't lie along the very slowest pattern. In two rings that lie close
+// together, the patterns that run around both can be slower than the one that runs between them.
+const patterns_tried = 5
 
 // A group's items, in rising order, and how they were divided. `mode.pattern[i]` is the value of
 // item `members[i]`. The mode and the cut are those of the links among the members.
@@ -24,30 +28,41 @@ fn Split.side(self, is_high: Bool) -> List<Size> {
   items
 }
 
+// Finds the best threshold along each of the slowest patterns, and takes the weakest of those.
 pub fn best_split(region: Region, accuracy: Accuracy) -> Split fails NotConverged {
   require region.members.size >= 2
 
-  mode = slowest_mode(region.network, accuracy)
+  modes = modes_to_try(region.network, accuracy)
+  var best = split_along(region, modes[0])
+  for mode in modes[1..] {
+    split = split_along(region, mode)
+    if split.cut.is_weaker_than(best.cut) { best = split }
+  }
+
+  best
+}
+
+fn split_along(region: Region, mode: Mode) -> Split {
   best = best_threshold(region.network, mode.pattern) else panic("a mode's pattern is constant")
   Split { members: region.members, mode, threshold: best.value, cut: best.cut }
+}
+
+fn modes_to_try(network: Network, accuracy: Accuracy) -> List<Mode> fails NotConverged {
+  pieces = network.pieces()
+  if pieces.count == 1 {
+    return slowest_modes(network, min(patterns_tried, network.item_count - 1), accuracy)
+  }
+
+  // An earlier cut can leave a group in pieces. Any pattern that's constant on each piece then
+  // never fades. Dealing them out in order of size keeps the two largest apart, and the sides about
+  // even.
+  ranks = pieces.size_ranks()
+  pattern = pieces.labels.map(piece => F64(ranks[piece] % 2))
+  [Mode { pattern, eigenvalue: 0.0, residual: 0.0 }]
 }
 
 // The two regions that a split of this one leaves.
 pub fn halves(region: Region, split: Split) -> List<Region> {
   sides = split.mode.pattern.map(value => Size(Int(value > split.threshold)))
   region.divide(Partition.by_key(sides))
-}
-
-// An earlier cut can leave a group in pieces. Any pattern that's constant on each piece then never
-// fades. Dealing them out in order of size keeps the two largest apart, and the sides about even.
-fn slowest_mode(network: Network, accuracy: Accuracy) -> Mode fails NotConverged {
-  pieces = network.pieces()
-  if pieces.count == 1 { return slowest_modes(network, 1, accuracy)[0] }
-
-  ranks = pieces.size_ranks()
-  Mode {
-    pattern: pieces.labels.map(piece => F64(ranks[piece] % 2)),
-    eigenvalue: 0.0,
-    residual: 0.0,
-  }
 }

@@ -1,4 +1,5 @@
-import ./samples { RawLink, SmallCount, chain, ring, small_network }
+import ./network { Link }
+import ./samples { RawLink, SmallCount, chain, network_of, ring, small_network }
 
 fn split_of(network: Network) -> Split { best_split(Region.whole(network), Accuracy {}) }
 
@@ -14,6 +15,15 @@ test "a chain is split at its weak link" {
 
 expect split_of(ring(40)).cut == Cut { weight: 2, volumes: (40, 40) }
 
+test "a ladder with faint rungs is split lengthwise, though its slowest pattern runs along it" {
+  rails = chain(List<u32>.filled_by(39, i => if i == 19 { 0 } else { 100 }))
+  rungs = List.filled_by(20, a => Link { a, b: a + 20, weight: 2 })
+  ladder = network_of(40, rails.links + rungs)
+  split = split_of(ladder)
+  expect split.cut.weight == 40 and split.sides()[0] == List<Size>.filled_by(20, item => item)
+  expect split.mode.eigenvalue > 1.5 * slowest_modes(ladder, 1, Accuracy {})[0].eigenvalue
+}
+
 test "a group that's in pieces is split between them, at no cost" {
   split = split_of(chain([0, 5, 5, 0, 5]))
   expect split.sides() == [[0, 1, 2, 3], [4, 5]] and split.cut.weight == 0
@@ -22,8 +32,9 @@ test "a group that's in pieces is split between them, at no cost" {
 // This ties the solver to the sweep, by a theorem that neither of them uses.
 test "a split obeys Cheeger's inequality" (size: SmallCount, links: [RawLink]) {
   if size == 1 { return }
-  split = split_of(small_network(size, links))
-  conductance = split.cut.conductance()
-  expect (split.mode.eigenvalue - split.mode.residual) / 2.0 <= conductance + 1e-12
-  expect conductance <= (2.0 * split.mode.eigenvalue).sqrt()
+  network = small_network(size, links)
+  slowest = modes_to_try(network, Accuracy {})[0]
+  conductance = split_of(network).cut.conductance()
+  expect (slowest.eigenvalue - slowest.residual) / 2.0 <= conductance + 1e-12
+  expect conductance <= (2.0 * slowest.eigenvalue).sqrt()
 }
