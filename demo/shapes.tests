@@ -1,0 +1,35 @@
+import spectral
+
+test "each shape's groups are counted and found" {
+  set_time_limit(120s)
+  shape = each(Shape.all)
+  points = shape.points(900, seed: each(0..4))
+  network = spectral.link_by_distance(points, distance)
+  expect spectral.suggest_count(network).count == shape.group_count
+  for item, label in spectral.cluster(network, shape.group_count).labels {
+    expect label == points[item].group or has_strayed_into(label, points[item], points)
+  }
+}
+
+// Noise can carry a point into another group, so that most of its neighbors belong to that one.
+fn has_strayed_into(group: Size, point: Point, points: [Point]) -> Bool {
+  nearest = points.sorted_by(other => distance(point, other))
+  nearest[1..=10].count(other => other.group == group) >= 8
+}
+
+test "rings and spirals are cut apart when links join them into one piece" {
+  set_time_limit(120s)
+  (shape, neighbors, misplaced) = each(
+    (Shape.spirals, 16, 0),
+    (Shape.rings, 20, 0),  // The pattern between the outer two rings is their slowest.
+    // It nearly ties with the two that run around them, and blends with those.
+    (Shape.rings, 24, 2),
+    (Shape.rings, 28, 0),  // It's faster than those.
+  )
+
+  points = shape.points(600, seed: 1)
+  network = spectral.link_by_distance(points, distance, neighbors)
+  expect network.pieces().count == 1
+  labels = spectral.cluster(network, shape.group_count).labels
+  expect List.filled_by(600, item => Int(labels[item] != points[item].group)).sum() == misplaced
+}
