@@ -1,4 +1,6 @@
 // What it costs to divide items in two, and the best place to do that along a pattern.
+part cut_proofs
+
 import ./network { Link, Network }
 
 // `weight` is the total of the links between two sides. A side's volume adds up the links of each
@@ -24,7 +26,7 @@ pub data Threshold { value: F64, cut: Cut }
 pub fn best_threshold(network: Network, pattern: [F64]) -> Threshold? {
   require pattern.size == network.item_count, pattern.all(value => value.is_finite())
 
-  tested claim if result is some(best) { is_best(best, network.links, pattern) }
+  claim if result is some(best) { is_best(best, network.links, pattern) }
   claim if result is none {
     every value in pattern { not divides(pattern, value) }
   }
@@ -32,8 +34,36 @@ pub fn best_threshold(network: Network, pattern: [F64]) -> Threshold? {
   values = pattern.sorted_by(value => value)
   ranks = pattern.map(value => values.partition_point(other => other < value))
   cuts = cuts_by_rank(network, ranks)
+  prove every value in values { value.is_finite() }
+  prove every j in 0..values.size {
+    every i in 0..=j { values[i] <= values[j] }
+  }
+
+  prove every value in pattern {
+    any other in values { other == value }
+  }
+
+  prove every value in values {
+    any other in pattern { other == value }
+  }
+
+  prove every rank, value in values {
+    every item in 0..pattern.size { (ranks[item] <= rank) == (pattern[item] <= value) }
+  }
+
+  prove every rank, value in values { is_cut_at(cuts[rank], network.links, pattern, value) } by {
+    ranks_stand_for_values(network.links, pattern, value, ranks, rank)
+  }
+
   var best: Threshold? = none
   for rank, value in values {
+    invariant (best is none) == (rank == 0)
+    invariant if best is some(found) {
+      divides(pattern, found.value)
+        and is_cut_at(found.cut, network.links, pattern, found.value)
+        and every done in 0..rank { not cuts[done].is_weaker_than(found.cut) }
+    }
+
     if value == values[values.size - 1] { break }
     if best is some(so_far) and not cuts[rank].is_weaker_than(so_far.cut) { continue }
     best = Threshold { value, cut: cuts[rank] }
@@ -45,9 +75,23 @@ pub fn best_threshold(network: Network, pattern: [F64]) -> Threshold? {
 // For each rank, the cut between the items up to that rank and the rest. A link is cut from the
 // rank of its lower end until that of its higher one, so one pass over the links prices them all.
 fn cuts_by_rank(network: Network, ranks: [Int]) -> List<Cut> {
+  require ranks.all(rank => rank >= 0)
+
+  claim result.size == ranks.size
+  claim every rank, cut in result { is_cut_at_rank(cut, network.links, ranks, rank) }
+
   var weight_steps = List.filled(ranks.size, 0), volume_steps = List.filled(ranks.size, 0)
   var total_volume = 0
-  for link in network.links {
+  for at, link in network.links {
+    invariant total_volume == network.links[..at].sum(each => 2 * Int(each.weight))
+    invariant every rank, step in weight_steps {
+      step == weight_step(network.links[..at], ranks, rank)
+    }
+
+    invariant every rank, step in volume_steps {
+      step == volume_step(network.links[..at], ranks, rank)
+    }
+
     weight = Int(link.weight)
     weight_steps[min(ranks[link.a], ranks[link.b])] += weight
     weight_steps[max(ranks[link.a], ranks[link.b])] -= weight
@@ -57,7 +101,14 @@ fn cuts_by_rank(network: Network, ranks: [Int]) -> List<Cut> {
   }
 
   var cuts = List<Cut>(), weight = 0, volume = 0
+  proof nothing_is_below_rank_0(network.links, ranks)
   for rank in 0..ranks.size {
+    invariant weight == weight_at_rank(network.links, ranks, rank - 1)
+    invariant volume == volume_at_rank(network.links, ranks, rank - 1)
+    invariant cuts.size == rank
+    invariant every done, cut in cuts { is_cut_at_rank(cut, network.links, ranks, done) }
+
+    proof steps_add_up(network.links, ranks, rank)
     weight += weight_steps[rank]
     volume += volume_steps[rank]
     cuts.push(Cut { weight, volumes: (volume, total_volume - volume) })
@@ -70,15 +121,19 @@ fn cuts_by_rank(network: Network, ranks: [Int]) -> List<Cut> {
 // threshold that divides the items has a lower conductance.
 pub spec fn is_best(best: Threshold, links: [Link], pattern: [F64]) -> Bool {
   divides(pattern, best.value)
-    and best.cut.weight == weight_across(links, pattern, best.value)
-    and best.cut.volumes.0 == low_volume(links, pattern, best.value)
-    and best.cut.volumes.1 == high_volume(links, pattern, best.value)
+    and is_cut_at(best.cut, links, pattern, best.value)
     and every other in pattern {
       if divides(pattern, other) {
         weight_across(links, pattern, best.value) * divisor(links, pattern, other)
           <= weight_across(links, pattern, other) * divisor(links, pattern, best.value)
       }
     }
+}
+
+spec fn is_cut_at(cut: Cut, links: [Link], pattern: [F64], threshold: F64) -> Bool {
+  cut.weight == weight_across(links, pattern, threshold)
+    and cut.volumes.0 == low_volume(links, pattern, threshold)
+    and cut.volumes.1 == high_volume(links, pattern, threshold)
 }
 
 pub spec fn divides(pattern: [F64], threshold: F64) -> Bool {
