@@ -8,6 +8,7 @@ pub data Link { a: Int, b: Int, weight: u32 }
 
 pub type Network { pub readonly item_count: Size, pub readonly links: List<Link> }
   claim every link in @links { link.is_within(@item_count) }
+  claim every link in @links { link.weight > 0 and link.a != link.b }
 
 // A link names an item that isn't in the network.
 pub data UnknownItem { link: Link, item_count: Size }

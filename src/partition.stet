@@ -41,8 +41,15 @@ pub fn Partition.by_key(keys: [Size]) -> Partition {
 
 // The items of each set, in rising order.
 pub fn Partition.sets(self) -> List<List<Size>> {
+  claim result.size == @count and are_sets_of(result, @labels)
+
   var sets = List.filled(@count, List<Size>())
-  for item, label in @labels { sets[label].push(item) }
+  for item, label in @labels {
+    invariant are_sets_of(sets, @labels[..item])
+
+    sets[label].push(item)
+  }
+
   sets
 }
 
@@ -53,4 +60,18 @@ pub fn Partition.size_ranks(self) -> List<Size> {
   var ranks = List<Size>.filled(@count, 0)
   for rank, label in largest_first { ranks[label] = rank }
   ranks
+}
+
+// Whether each item is in the set that its label names, once, and in no other.
+pub spec fn are_sets_of(sets: [List<Size>], labels: [Size]) -> Bool {
+  (every item, label in labels { label < sets.size and sets[label].has(item) })
+    and every label, set in sets {
+      is_rising(set) and every item in set { item < labels.size and labels[item] == label }
+    }
+}
+
+pub spec fn is_rising(items: [Size]) -> Bool {
+  every j in 0..items.size {
+    every i in 0..j { items[i] < items[j] }
+  }
 }
