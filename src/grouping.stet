@@ -2,7 +2,7 @@
 import ./boundary { Boundary, boundaries }
 import ./diffusion { Accuracy, NotConverged }
 import ./network { Network, refines }
-import ./partition { Partition }
+import ./partition { Partition, are_sets_of }
 import ./region { Region }
 import ./split { Split, best_split, halves }
 
@@ -25,13 +25,24 @@ pub BadGroupCount is Shown {
 
 pub fn cluster(network: Network, count: Int, accuracy: Accuracy) -> Clustering
     fails BadGroupCount | NotConverged {
-  tested claim if succeeds and count >= network.pieces().count {
+  claim if succeeds and count >= network.pieces().count {
     refines(result.labels, network.pieces().labels)
   }
 
-  tested claim if succeeds and count <= network.pieces().count {
-    network.is_uncut_by(result.labels)
+  claim if succeeds and count <= network.pieces().count { network.is_uncut_by(result.labels) }
+
+  claim if succeeds {
+    result.labels.size == network.item_count and are_sets_of(result.groups, result.labels)
   }
+
+  claim if succeeds { result.groups.all(group => group.size > 0) }
+  claim if succeeds { result.splits.size == max(count - network.pieces().count, 0) }
+  claim if succeeds {
+    every split in result.splits { is_sound(split, network, accuracy) }
+  }
+
+  claim (fails BadGroupCount)
+    == not (1 <= count <= network.item_count or count == network.item_count)
 
   item_count = network.item_count
   if count < min(1, item_count) or count > item_count { fail BadGroupCount { count, item_count } }
@@ -54,6 +65,9 @@ pub fn cluster(network: Network, count: Int, accuracy: Accuracy) -> Clustering
 
 // The largest pieces get a group each, and the rest share the last. Returns each item's group.
 fn pool_smallest(pieces: Partition, count: Size) -> List<Size> {
+  claim refines(pieces.labels, result)
+  claim if count == pieces.count { refines(result, pieces.labels) }
+
   ranks = pieces.size_ranks()
   pieces.labels.map(piece => Size(min(ranks[piece], count - 1)))
 }
@@ -69,17 +83,32 @@ fn split_pieces(
   count: Size,
   accuracy: Accuracy,
 ) -> (List<Size>, List<Split>) fails NotConverged {
+  claim if succeeds { refines(result.0, pieces.labels) }
+  claim if succeeds { result.1.size == max(count - pieces.count, 0) }
+  claim if succeeds {
+    every split in result.1 { is_sound(split, network, accuracy) }
+  }
+
   var keys = pieces.labels, splits = List<Split>(), candidates = Heap<Candidate>()
   var unexamined = Region.whole(network).divide(pieces)
   for new_key in pieces.count..count {
+    invariant refines(keys, pieces.labels) and keys.all(key => key < new_key)
+    invariant splits.size == new_key - pieces.count
+    invariant every split in splits { is_sound(split, network, accuracy) }
+    invariant every region in unexamined { is_in_one_piece(region, network, pieces) }
+    invariant every each in candidates.items() { each.is_sound(network, pieces, accuracy) }
+
     for region in take unexamined {
+      invariant every each in candidates.items() { each.is_sound(network, pieces, accuracy) }
+
       if region.members.size < 2 { continue }
       split = best_split(region, accuracy)
       candidates.push(Candidate { region, split }, is_weaker)
     }
 
     weakest = candidates.pop(is_weaker) else panic("there are more groups than items")
-    for item in weakest.split.high_side() { keys[item] = new_key }
+    prove weakest.is_sound(network, pieces, accuracy)
+    move_items(edit keys, weakest.split.high_side(), new_key)
     unexamined = halves(weakest.region, weakest.split)
     splits.push(weakest.split)
   }
@@ -87,4 +116,28 @@ fn split_pieces(
   (keys, splits)
 }
 
+fn move_items(edit keys: [Size], items: [Size], new_key: Size) {
+  claim every item, key in keys {
+    key == if items.has(item) { new_key } else { (old keys)[item] }
+  }
+
+  for item in items { keys[item] = new_key }
+}
+
 fn is_weaker(a: Candidate, b: Candidate) -> Bool { a.split.cut.is_weaker_than(b.split.cut) }
+
+spec fn is_sound(split: Split, network: Network, accuracy: Accuracy) -> Bool {
+  split.is_best_in(network) and split.mode.has_converged(accuracy)
+}
+
+spec fn is_in_one_piece(region: Region, network: Network, pieces: Partition) -> Bool {
+  region.is_part_of(network) and every a in region.members {
+    every b in region.members { pieces.labels.get(a) == pieces.labels.get(b) }
+  }
+}
+
+spec fn Candidate.is_sound(self, network: Network, pieces: Partition, accuracy: Accuracy) -> Bool {
+  @split.members == @region.members
+    and is_in_one_piece(@region, network, pieces)
+    and is_sound(@split, network, accuracy)
+}

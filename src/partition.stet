@@ -55,10 +55,23 @@ pub fn Partition.sets(self) -> List<List<Size>> {
 
 // Each set's place in order of size, with 0 for the largest. Of two that tie, the earlier is first.
 pub fn Partition.size_ranks(self) -> List<Size> {
+  claim result.size == @count and result.all(rank => rank < @count)
+  claim every b in 0..@count {
+    every a in 0..b { result[a] != result[b] }
+  }
+
   sets = @sets()
   largest_first = List.filled_by(@count, label => label).sorted_by(label => -sets[label].size)
   var ranks = List<Size>.filled(@count, 0)
-  for rank, label in largest_first { ranks[label] = rank }
+  prove every label in 0..@count { largest_first.has(label) }
+  for rank, label in largest_first {
+    invariant every done in largest_first[..rank] {
+      0 <= done < @count and ranks[done] < rank and largest_first[ranks[done]] == done
+    }
+
+    ranks[label] = rank
+  }
+
   ranks
 }
 

@@ -6,9 +6,11 @@ import ./partition { Partition, are_sets_of, is_rising }
 
 // `network` numbers the items from 0, and `members` has their numbers in the whole network.
 pub type Region { pub readonly members: List<Size>, pub readonly network: Network }
+  claim @network.item_count == @members.size
 
 pub fn Region.whole(network: Network) -> Region {
   claim result.is_part_of(network)
+  claim every item, member in result.members { member == item }
 
   members = List<Size>.filled_by(network.item_count, item => item)
   proof all_items_keep_all_links(network.links, members)
@@ -92,9 +94,7 @@ fn Region.narrowed(self, items: [Size], links: [Link]) -> Region {
 
 // Whether the region has exactly the links that the whole network has among its members.
 pub spec fn Region.is_part_of(self, whole: Network) -> Bool {
-  is_rising(@members)
-    and @network.item_count == @members.size
-    and @network.links == links_among(whole.links, @members)
+  is_rising(@members) and @network.links == links_among(whole.links, @members)
 }
 
 // The links with both ends in `members`, with each end renumbered to its place there.

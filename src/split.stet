@@ -1,9 +1,9 @@
 // Divides one group in two, along one of its slowest patterns.
-import ./cut { Cut, best_threshold }
+import ./cut { Cut, Threshold, best_threshold, is_best }
 import ./diffusion { Accuracy, Mode, NotConverged, slowest_modes }
-import ./network { Network }
+import ./network { Link, Network }
 import ./partition { Partition }
-import ./region { Region }
+import ./region { Region, links_among }
 
 // The weakest boundary needn't lie along the very slowest pattern. In two rings that lie close
 // together, the patterns that run around both can be slower than the one that runs between them.
@@ -20,6 +20,8 @@ pub fn Split.low_side(self) -> List<Size> { @side(is_high: false) }
 pub fn Split.high_side(self) -> List<Size> { @side(is_high: true) }
 
 fn Split.side(self, is_high: Bool) -> List<Size> {
+  claim every item in result { @members.has(item) }
+
   var items = List<Size>()
   for i, item in @members {
     if (@mode.pattern[i] > @threshold) == is_high { items.push(item) }
@@ -32,9 +34,13 @@ fn Split.side(self, is_high: Bool) -> List<Size> {
 pub fn best_split(region: Region, accuracy: Accuracy) -> Split fails NotConverged {
   require region.members.size >= 2
 
+  claim if succeeds { result.is_of(region) and result.mode.has_converged(accuracy) }
+
   modes = modes_to_try(region.network, accuracy)
   var best = split_along(region, modes[0])
   for mode in modes[1..] {
+    invariant best.is_of(region) and best.mode.has_converged(accuracy)
+
     split = split_along(region, mode)
     if split.cut.is_weaker_than(best.cut) { best = split }
   }
@@ -43,11 +49,15 @@ pub fn best_split(region: Region, accuracy: Accuracy) -> Split fails NotConverge
 }
 
 fn split_along(region: Region, mode: Mode) -> Split {
+  claim result.is_of(region) and identical(result.mode, mode)
+
   best = best_threshold(region.network, mode.pattern) else panic("a mode's pattern is constant")
   Split { members: region.members, mode, threshold: best.value, cut: best.cut }
 }
 
 fn modes_to_try(network: Network, accuracy: Accuracy) -> List<Mode> fails NotConverged {
+  claim if succeeds { result.all(mode => mode.has_converged(accuracy)) }
+
   pieces = network.pieces()
   if pieces.count == 1 {
     return slowest_modes(network, min(patterns_tried, network.item_count - 1), accuracy)
@@ -63,6 +73,31 @@ fn modes_to_try(network: Network, accuracy: Accuracy) -> List<Mode> fails NotCon
 
 // The two regions that a split of this one leaves.
 pub fn halves(region: Region, split: Split) -> List<Region> {
+  claim every half in result {
+    every item in half.members { region.members.has(item) }
+  }
+
+  claim every whole: Network {
+    if region.is_part_of(whole) {
+      every half in result { half.is_part_of(whole) }
+    }
+  }
+
   sides = split.mode.pattern.map(value => Size(Int(value > split.threshold)))
   region.divide(Partition.by_key(sides))
+}
+
+// Whether the threshold is the best along the pattern, and the cut is what the network's links
+// among the members add up to.
+pub spec fn Split.is_best_in(self, network: Network) -> Bool {
+  @is_best_for(links_among(network.links, @members))
+}
+
+spec fn Split.is_of(self, region: Region) -> Bool {
+  @members == region.members and @is_best_for(region.network.links)
+}
+
+spec fn Split.is_best_for(self, links: [Link]) -> Bool {
+  @mode.pattern.size == @members.size
+    and is_best(Threshold { value: @threshold, cut: @cut }, links, @mode.pattern)
 }
