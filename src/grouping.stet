@@ -1,5 +1,5 @@
 // Divides a network into a given number of groups.
-import ./boundary { Boundary, boundaries }
+import ./boundary { Boundary, are_boundaries_of, boundaries }
 import ./diffusion { Accuracy, NotConverged }
 import ./network { Network, refines }
 import ./partition { Partition, are_sets_of }
@@ -39,6 +39,10 @@ pub fn cluster(network: Network, count: Int, accuracy: Accuracy) -> Clustering
   claim if succeeds { result.splits.size == max(count - network.pieces().count, 0) }
   claim if succeeds {
     every split in result.splits { is_sound(split, network, accuracy) }
+  }
+
+  claim if succeeds {
+    are_boundaries_of(result.boundaries, network.links, result.labels)
   }
 
   claim (fails BadGroupCount)
