@@ -34,13 +34,10 @@ pub fn best_threshold(network: Network, pattern: [F64]) -> Threshold? {
   values = pattern.sorted_by(value => value)
   ranks = pattern.map(value => values.partition_point(other => other < value))
   cuts = cuts_by_rank(network, ranks)
-  prove every value in values { value.is_finite() }
+
+  // Items that tie get the same rank, so cutting after a rank is cutting at its value.
   prove every j in 0..values.size {
     every i in 0..=j { values[i] <= values[j] }
-  }
-
-  prove every value in pattern {
-    any other in values { other == value }
   }
 
   prove every value in values {
@@ -101,12 +98,9 @@ fn cuts_by_rank(network: Network, ranks: [Int]) -> List<Cut> {
   }
 
   var cuts = List<Cut>(), weight = 0, volume = 0
-  proof nothing_is_below_rank_0(network.links, ranks)
   for rank in 0..ranks.size {
     invariant weight == weight_at_rank(network.links, ranks, rank - 1)
     invariant volume == volume_at_rank(network.links, ranks, rank - 1)
-    invariant cuts.size == rank
-    invariant every done, cut in cuts { is_cut_at_rank(cut, network.links, ranks, done) }
 
     proof steps_add_up(network.links, ranks, rank)
     weight += weight_steps[rank]

@@ -35,12 +35,6 @@ spec fn is_cut_at_rank(cut: Cut, links: [Link], ranks: [Int], rank: Int) -> Bool
     and cut.volumes.0 + cut.volumes.1 == links.sum(link => 2 * Int(link.weight))
 }
 
-proof fn nothing_is_below_rank_0(links: [Link], ranks: [Int]) {
-  require ranks.all(rank => rank >= 0)
-
-  claim weight_at_rank(links, ranks, -1) == 0 and volume_at_rank(links, ranks, -1) == 0
-}
-
 proof fn steps_add_up(links: [Link], ranks: [Int], rank: Int) {
   claim weight_at_rank(links, ranks, rank)
     == weight_at_rank(links, ranks, rank - 1) + weight_step(links, ranks, rank)
@@ -62,8 +56,4 @@ proof fn ranks_stand_for_values(
   claim low_volume(links, pattern, value) == volume_at_rank(links, ranks, rank)
   claim low_volume(links, pattern, value) + high_volume(links, pattern, value)
     == links.sum(link => 2 * Int(link.weight))
-
-  prove every link in links {
-    low_ends(link, pattern, value) == ends_up_to(link, ranks, rank)
-  }
 }

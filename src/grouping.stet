@@ -25,17 +25,21 @@ pub BadGroupCount is Shown {
 
 pub fn cluster(network: Network, count: Int, accuracy: Accuracy) -> Clustering
     fails BadGroupCount | NotConverged {
+  // With enough groups, pieces never share one. With no more than that, no piece is cut.
   claim if succeeds and count >= network.pieces().count {
     refines(result.labels, network.pieces().labels)
   }
 
   claim if succeeds and count <= network.pieces().count { network.is_uncut_by(result.labels) }
 
+  // Each item is in just one group, and no group is empty.
   claim if succeeds {
     result.labels.size == network.item_count and are_sets_of(result.groups, result.labels)
   }
 
   claim if succeeds { result.groups.all(group => group.size > 0) }
+
+  // Each split is the best along a pattern that converged, and each cost is that of the links cut.
   claim if succeeds { result.splits.size == max(count - network.pieces().count, 0) }
   claim if succeeds {
     every split in result.splits { is_sound(split, network, accuracy) }
@@ -98,13 +102,10 @@ fn split_pieces(
   for new_key in pieces.count..count {
     invariant refines(keys, pieces.labels) and keys.all(key => key < new_key)
     invariant splits.size == new_key - pieces.count
-    invariant every split in splits { is_sound(split, network, accuracy) }
     invariant every region in unexamined { is_in_one_piece(region, network, pieces) }
     invariant every each in candidates.items() { each.is_sound(network, pieces, accuracy) }
 
     for region in take unexamined {
-      invariant every each in candidates.items() { each.is_sound(network, pieces, accuracy) }
-
       if region.members.size < 2 { continue }
       split = best_split(region, accuracy)
       candidates.push(Candidate { region, split }, is_weaker)

@@ -65,7 +65,6 @@ pub fn Network.pieces(self) -> Partition {
       joined.smallest_in_set(done.a) == joined.smallest_in_set(done.b)
     }
 
-    invariant every item in 0..@item_count { 0 <= joined.smallest_in_set(item) <= item }
     invariant every sides: List<Size> {
       if @is_uncut_by(sides) {
         every item in 0..@item_count { sides[joined.smallest_in_set(item)] == sides[item] }

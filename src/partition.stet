@@ -24,8 +24,6 @@ pub fn Partition.by_key(keys: [Size]) -> Partition {
       if known is some(label) { label < count and key_of_label[label] == k }
     }
 
-    invariant every label in 0..count { labels.has(label) }
-
     if label_of_key[key] is some(label) {
       labels.push(label)
     } else {
@@ -44,11 +42,7 @@ pub fn Partition.sets(self) -> List<List<Size>> {
   claim result.size == @count and are_sets_of(result, @labels)
 
   var sets = List.filled(@count, List<Size>())
-  for item, label in @labels {
-    invariant are_sets_of(sets, @labels[..item])
-
-    sets[label].push(item)
-  }
+  for item, label in @labels { sets[label].push(item) }
 
   sets
 }
@@ -63,7 +57,6 @@ pub fn Partition.size_ranks(self) -> List<Size> {
   sets = @sets()
   largest_first = List.filled_by(@count, label => label).sorted_by(label => -sets[label].size)
   var ranks = List<Size>.filled(@count, 0)
-  prove every label in 0..@count { largest_first.has(label) }
   for rank, label in largest_first {
     invariant every done in largest_first[..rank] {
       0 <= done < @count and ranks[done] < rank and largest_first[ranks[done]] == done

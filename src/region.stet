@@ -52,12 +52,6 @@ fn links_by_set(network: Network, labels: [Size], sets: [List<Size>]) -> List<Li
     place < sets[labels[item]].size and sets[labels[item]][place] == item
   }
 
-  prove every label, set in sets {
-    every item, place in places {
-      place_of(set, item) == if labels[item] == label { place } else { -1 }
-    }
-  }
-
   var links = List.filled(sets.size, List<Link>())
   for at, link in network.links {
     invariant every label, set in sets { links[label] == links_among(network.links[..at], set) }

@@ -10,7 +10,6 @@ proof fn all_items_keep_all_links(links: [Link], members: [Size]) {
   if links.last() is some(link) {
     all_items_keep_all_links(links[..links.size - 1], members)
     prove members[link.a] == link.a and members[link.b] == link.b
-    prove renumbered(link, members) == [link]
   }
 }
 
@@ -27,8 +26,6 @@ proof fn place_after_narrowing(outer: [Size], places: [Size], inner: [Size], ite
   require every i, place in places { place < outer.size and inner[i] == outer[place] }
 
   claim place_of(inner, item) == place_of(places, place_of(outer, item))
-
-  prove every i, place in places { (inner[i] == item) == (place == place_of(outer, item)) }
 }
 
 proof fn narrowing_twice(links: [Link], outer: [Size], places: [Size], inner: [Size]) {

@@ -39,8 +39,6 @@ pub fn best_split(region: Region, accuracy: Accuracy) -> Split fails NotConverge
   modes = modes_to_try(region.network, accuracy)
   var best = split_along(region, modes[0])
   for mode in modes[1..] {
-    invariant best.is_of(region) and best.mode.has_converged(accuracy)
-
     split = split_along(region, mode)
     if split.cut.is_weaker_than(best.cut) { best = split }
   }
