@@ -82,11 +82,12 @@ fn find_neighborhoods<E>(
     // In sorted input the latest items are the nearest, so starting there turns the rest away fast.
     for edit other in reverse originals {
       other.distance = distance_between(other.item, item)
-      if other.distance == 0.0 and own.original is none {
-        own.original = other.item
-      } else {
-        own.offer(other, limit)
+      if other.distance == 0.0 {
+        own = Neighborhood { original: other.item }
+        break
       }
+
+      own.offer(other, limit)
     }
 
     if own.original is some(original) {
@@ -134,14 +135,15 @@ fn Neighborhood.spacing(self, neighborhoods: [Neighborhood]) -> F64 {
   0.0
 }
 
-// Links two items if either is among the other's neighbors.
+// Links two items if either is among the other's neighbors. A duplicate has its original's.
 fn link(neighborhoods: [Neighborhood]) -> Network {
   spacings = neighborhoods.map(neighborhood => neighborhood.spacing(neighborhoods))
   var links = List<Link>()
   for item, neighborhood in neighborhoods {
     if neighborhood.original is some(a) { links.push(Link { a, b: item, weight: full_weight }) }
-    for other in neighborhood.nearest.unordered() {
-      weight = weight_for(other.distance, spacings[item], spacings[other.item])
+    source = neighborhood.original else item
+    for other in neighborhoods[source].nearest.unordered() {
+      weight = weight_for(other.distance, spacings[source], spacings[other.item])
       links.push(Link { a: min(item, other.item), b: max(item, other.item), weight })
     }
   }
@@ -153,8 +155,6 @@ fn link(neighborhoods: [Neighborhood]) -> Network {
 
 // It's never 0, or a stray item would be a piece by itself, and use up one of the groups.
 fn weight_for(distance: F64, spacing_a: F64, spacing_b: F64) -> u32 {
-  if distance == 0.0 { return full_weight }
-
   // This is distance² / (spacing_a * spacing_b), by logarithms so that no step overflows.
   exponent = (2.0 * distance.ln() - (spacing_a.ln() + spacing_b.ln())).exp()
   closeness = (-exponent).exp()

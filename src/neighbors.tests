@@ -26,6 +26,12 @@ test "duplicates don't crowd out other neighbors" {
   expect network.links.has(Link { a: 20, b: 39, weight: full_weight })
 }
 
+test "a duplicate has its original's neighbors, even those that come after it" {
+  network = on_line([0.0, 1.0, 50.0, 50.0, 51.0], 1)
+  expect pairs(network) == [(0, 1), (2, 3), (2, 4), (3, 4)]
+  expect network.links[2].weight == network.links[3].weight
+}
+
 test "large groups with few distinct values are only faintly linked" {
   places = List.filled_by(60, item => F64(item / 30 * 100 + item % 3))
   for link in on_line(places, 10).links {
