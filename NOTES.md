@@ -14,3 +14,19 @@
 4. The cost that I'm shown for a split or a boundary is exactly the weight of the links that it cuts.
 5. I never get groups or a count from a calculation that didn't converge. I'm told that it didn't.
 6. The same input always gives me the same answer.
+
+## Other rules
+- Two items are linked if either is among the other's nearest. Of two that are equally near, the
+  earlier in the list is taken.
+- A link weighs 1,000,000,000 × exp(-distance² / the product of its items' spacings), rounded, and
+  never less than 1. An item's spacing is the distance that takes in half as many items as it has
+  neighbors.
+- A similarity s stands for the distance sqrt(-ln s). One that's over 1 by up to 0.00001 counts as 1.
+- A measure is taken to be symmetric, and is only asked with the earlier item first.
+- A duplicate is linked to the item that it repeats and to that item's nearest neighbors, but takes
+  up no place among anyone's neighbors.
+- `Network.new` leaves out links that have no weight or join an item to itself. Repeated links add up.
+- The next split is always the weakest that any group offers. If a cut has left a group in pieces,
+  splitting between those costs nothing.
+- Eigenvalues under 1e-12 count as equal when gaps are measured.
+- No items make 0 groups.

@@ -1,3 +1,111 @@
 # spectral
 
-Spectral clustering for any items with a distance or a similarity, as a Stet package.
+A Stet package that finds groups of any shape, such as rings and spirals, in any items that have a
+distance or a similarity. It links each item to its near neighbors, computes the slowest patterns of
+diffusion over those links (eigenvectors), and cuts along them where little link weight is lost. You
+get the groups, the weakness of each boundary, and a suggested count with its evidence.
+
+Add it to a project with `stet add DIR local/spectral`, where DIR is this folder.
+
+```stet
+import math { tau }
+import local/spectral
+
+data Point { x: F64, y: F64 }
+
+fn ring(radius: F64, size: Size) -> List<Point> {
+  List.filled_by(size, i => {
+    angle = tau * F64(i) / F64(size)
+    Point { x: radius * angle.cos(), y: radius * angle.sin() }
+  })
+}
+
+fn main() {
+  points = ring(1.0, 80) + ring(2.0, 60)
+  network = spectral.link_by_distance(points, (a, b) => (a.x - b.x).hypot(a.y - b.y))
+
+  suggestion = spectral.suggest_count(network)
+  Console.print("{suggestion}")
+
+  found = spectral.cluster(network, suggestion.count)
+  Console.print("sizes {found.groups.map(group => group.size)}")
+  for boundary in found.boundaries {
+    Console.print("{boundary.groups}: conductance {boundary.cut.conductance().to_fixed(4)}")
+  }
+}
+```
+```text
+2 groups: eigenvalue 3 is 18.0 times eigenvalue 2
+sizes [80, 60]
+(0, 1): conductance 0.0005
+```
+
+demo/main.stet draws rings, spirals and uneven blobs with their groups. To see it, run
+`stet build demo/main.stet -o tmp/demo && tmp/demo`.
+
+## Calls
+Results name an item by its position in your list.
+
+| Call | What it does |
+|-|-|
+| `link_by_distance(items, distance, neighbors: 10)` | Makes a `Network`. A distance is 0 for duplicates, and infinity for items that mustn't be linked. A negative one or a NaN fails with `BadDistance`. |
+| `link_by_similarity(items, similarity, neighbors: 10)` | The same for a similarity, such as a cosine. It's 1 for duplicates, and 0 or less for items that mustn't be linked. More than 1 or a NaN fails with `BadSimilarity`. For a score with no limit, pass `score / (1.0 + score)`. |
+| `Network.new(item_count, links)` | Takes your own `Link { a, b, weight }`s, whose weights are whole numbers and aren't rescaled. It can fail with `UnknownItem`. |
+| `suggest_count(network, max_groups: 10)` | Returns a `count` and its `reason`, with the `eigenvalues`, the `gaps` between them and the `piece_count`. |
+| `cluster(network, count)` | Returns each item's group in `labels`, each group's items in `groups`, the `splits` that made them and the `boundaries` between them. It fails with `BadGroupCount` if the items can't make that many groups. |
+
+The last two fail with `NotConverged` if a pattern doesn't settle, and that says how far off it was.
+To try for longer, pass `accuracy: spectral.Accuracy { max_rounds: 5000 }`. The default is 1000
+rounds, to a `tolerance` of 1e-6. A very loose tolerance can stop before it finds the slowest patterns.
+
+## Reading the results
+- A **cut** has the `weight` of its links, and the `volumes` of its sides, which add up the links of
+  each of their items. `conductance()` is the weight over the smaller volume. Near 0 is a weak boundary.
+- A **split** divided one group's `members` into `low_side()` and `high_side()`, at a `threshold`
+  along `mode.pattern`. It has the least conductance of any along that group's five slowest patterns.
+  Its `cut` only counts the links among those members.
+- A **boundary** is the `cut` between two of the final `groups`. Groups with no link have none.
+- A **piece** is a set of items that links connect. If you ask for fewer groups than there are
+  pieces, the largest get one each and the rest share one.
+- The **suggested count** is at the last gap where one eigenvalue is at least 5 times the one before.
+  With no such gap, it's the number of pieces.
+
+The count is a hint. Groups that touch or are thinly sampled are often counted as one, and weakly
+linked groups beyond `max_groups` aren't seen. A group needs more than `neighbors / 2` items to stand
+out, so lower `neighbors` for very small groups, and raise it if a shape falls into pieces.
+
+## Speed
+Linking measures every pair, so its time grows with the square of the items, though its memory
+doesn't. For more than about 100,000, find the neighbors with an index and use `Network.new`.
+bench/main.stet gave these times on four cores, for points in a plane.
+
+| Items | Linking | Suggesting | Clustering into up to 3 groups |
+|-|-|-|-|
+| 10,000 | 0.4 s | 0.4 s | up to 0.4 s |
+| 100,000 | 40 s | 5 to 8 s | up to 7 s |
+
+In 16 dimensions each took about three times as long. Memory stayed under 300 MB.
+
+## What's proved
+These hold for every network and count, whenever `cluster` returns groups.
+- Items with no path of links between them never share a group, if you asked for at least as many
+  groups as there are pieces. If you asked for no more than that, no link is cut.
+- Each item is in just one group, and no group is empty.
+- No threshold along a reported split's pattern has a lower conductance than the one reported.
+- A reported split's weight and volumes are exactly what the network's links among its members add
+  up to.
+- A boundary's weight is exactly that of the links between its two groups, and every link between
+  groups is in a boundary.
+
+It's also proved that `BadGroupCount` comes exactly when the count is impossible.
+
+Convergence is checked on every call: each pattern's residual is computed afresh, and none is used
+unless that's within the tolerance.
+
+The rest is only tested:
+- that there are as many groups as you asked for, and that they're what the splits make of the pieces
+- the eigenvalues, the residuals, and that the patterns are the slowest, against known spectra and a
+  dense solver
+- the choice of neighbors and their weights, and of which pattern and group to split
+- a boundary's volumes, the float that `conductance()` returns, and the suggested count
+- that calls end without a panic, and that the same input gives the same answer

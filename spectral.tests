@@ -22,6 +22,7 @@ test "no items make no groups" {
 }
 
 expect cluster(ring(200), 2, Accuracy { max_rounds: 1 }) fails NotConverged { rounds: 1, .. }
+expect suggest_count(ring(200), accuracy: Accuracy { max_rounds: 1 }) fails NotConverged { .. }
 
 test "any clustering keeps the rules" (size: SmallCount, links: [RawLink], wanted: u8) {
   network = small_network(size, links)
