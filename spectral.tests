@@ -1,3 +1,4 @@
+import random
 import ./src/samples { RawLink, SmallCount, chain, ring, small_network }
 
 test "the weakest links are cut first" {
@@ -103,4 +104,83 @@ fn plain_pieces(network: Network) -> List<List<Size>> {
   }
 
   pieces
+}
+
+fn link_numbers(numbers: [F64], neighbors: NeighborCount = default_neighbors) -> Network {
+  link_by_distance(numbers, (a, b) => (a - b).abs(), neighbors)
+}
+
+// Each of a row's bits is a yes or a no.
+fn link_answers(rows: [Int]) -> Network {
+  link_by_distance(rows, (a, b) => F64(u8(a ^ b).count_ones()).sqrt())
+}
+
+// So many copies of each value in turn.
+fn runs<T: Plain>(sizes: [Size], values: [T]) -> List<T> {
+  var items = List<T>()
+  for i, size in sizes { items.grow_by(size, values[i]) }
+  items
+}
+
+test "two values make two groups, however many copies each has" {
+  expect cluster(link_numbers(runs([90, 10], [0.0, 100.0])), 2).labels
+    == runs<Size>([90, 10], [0, 1])
+}
+
+test "duplicates share a group when they aren't next to each other" {
+  numbers = List.filled_by(100, item => if item % 10 == 0 { 100.0 } else { 0.0 })
+  expect cluster(link_numbers(numbers), 2).labels == numbers.map(each => Size(Int(each == 0.0)))
+}
+
+test "duplicates by similarity share a group" {
+  letters = runs<Char>([40, 3, 2], ['A', 'B', 'C'])
+  network = link_by_similarity(letters, (a, b) => if a == b { 1.0 } else { 0.2 })
+  expect cluster(network, 3).labels == runs<Size>([40, 3, 2], [0, 1, 2])
+}
+
+test "equal rows share a group, up to a group for each distinct row" {
+  sizes: List<Size> = [200, 5, 5, 5, 5, 60]
+  rows = runs(sizes, [0b0000, 0b0001, 0b0010, 0b0100, 0b1000, 0b1111])
+  count = each(1..=6)
+  found = cluster(link_answers(rows), count)
+  expect found.groups.size == count and decides(rows, found.labels)
+  if count == 6 { expect found.groups.map(group => group.size) == sizes }
+}
+
+test "a survey's equal rows share a group" {
+  var rng = random.new(each(0..20))
+  rows = List<Int>.filled_by(500, _ => rng.below(16))
+  found = cluster(link_answers(rows), 3)
+  expect found.groups.size == 3 and decides(rows, found.labels)
+}
+
+test "copies of an unlinked item are a group with no boundary" {
+  numbers = runs([90, 10, 20], [0.0, 100.0, F64.infinity()])
+  network = link_by_distance(numbers, (a, b) => if a == b { 0.0 } else { (a - b).abs() })
+  (two, three) = (cluster(network, 2), cluster(network, 3))
+  expect two.labels == runs<Size>([100, 20], [0, 1]) and two.boundaries == []
+  expect three.labels == runs<Size>([90, 10, 20], [0, 1, 2])
+  expect three.boundaries.map(border => border.groups) == [(0, 1)]
+}
+
+test "with more groups than distinct items, copies are divided and never mixed" {
+  network = link_numbers(runs([9, 1], [0.0, 100.0]))
+  count = each(2..=10)
+  groups = cluster(network, count).groups
+  expect groups.size == count and groups[count - 1] == [9]
+  expect cluster(network, 11) fails BadGroupCount { count: 11, item_count: 10 }
+}
+
+test "copies of one item are counted as one group, but can be divided" {
+  network = link_numbers(List.filled(200, 7.0))
+  expect suggest_count(network).count == 1
+  groups = cluster(network, 2).groups
+  expect groups.size == 2 and groups.all(group => group.size > 0)
+}
+
+// Whether items that are equal in the first list are always equal in the second.
+fn decides<A: Equal, B: Equal>(first: [A], second: [B]) -> Bool {
+  every b in 0..first.size {
+    every a in 0..b { first[a] != first[b] or second[a] == second[b] }
+  }
 }
