@@ -28,9 +28,12 @@ expect suggest_count(ring(200), accuracy: Accuracy { max_rounds: 1 }) fails NotC
 test "any clustering keeps the rules" (size: SmallCount, links: [RawLink], wanted: u8) {
   network = small_network(size, links)
   count = 1 + Int(wanted) % size
-  found = cluster(network, count)
+  expect_rules_kept(network, count, cluster(network, count))
+}
+
+fn expect_rules_kept(network: Network, count: Int, found: Clustering) {
   expect found == cluster(network, count)
-  expect found.groups.size == count and found.groups.sum(group => group.size) == size
+  expect found.groups.size == count and found.groups.sum(group => group.size) == network.item_count
   for label, group in found.groups {
     expect group.size > 0 and group.all(item => found.labels[item] == label)
   }
@@ -176,6 +179,41 @@ test "copies of one item are counted as one group, but can be divided" {
   expect suggest_count(network).count == 1
   groups = cluster(network, 2).groups
   expect groups.size == 2 and groups.all(group => group.size > 0)
+}
+
+// There are few of these, so that drawn ones often repeat. Islands are infinitely far apart.
+data Spot { island: Bool, step: SmallCount }
+
+fn Spot.distance(self, other: Spot) -> F64 {
+  if @island != other.island { return F64.infinity() }
+  F64(@step.pow(3) - other.step.pow(3)).abs() / 100.0
+}
+
+test "groups divide copies only once each distinct item has its own" (
+  drawn: [(Spot, SmallCount)],
+  neighbors: SmallCount,
+  is_by_similarity: Bool,
+  seed: Int,
+) {
+  set_time_limit(120s)
+  var rng = random.new(seed)
+  var spots = drawn.first_items(12).flat_map(((spot, copies)) => List.filled(copies, spot))
+  if spots.is_empty() { return }
+  rng.shuffle(edit spots)
+  network = if is_by_similarity {
+    link_by_similarity(spots, (a, b) => 1.0 / (1.0 + a.distance(b)), neighbors)
+  } else {
+    link_by_distance(spots, (a, b) => a.distance(b), neighbors)
+  }
+
+  distinct = Set.of(spots).size
+  expect network.pieces().count <= suggest_count(network).count <= distinct
+
+  count = 1 + rng.below(min(2 * distinct, spots.size))
+  found = cluster(network, count)
+  if count <= distinct { expect decides(spots, found.labels) }
+  if count >= distinct { expect decides(found.labels, spots) }
+  expect_rules_kept(network, count, found)
 }
 
 // Whether items that are equal in the first list are always equal in the second.

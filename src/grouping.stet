@@ -32,6 +32,11 @@ pub fn cluster(network: Network, count: Int, accuracy: Accuracy) -> Clustering
 
   claim if succeeds and count <= network.pieces().count { network.is_uncut_by(result.labels) }
 
+  // Duplicates share a group, unless there are more groups than distinct items.
+  claim if succeeds and count <= network.duplicates().count {
+    refines(network.duplicates().labels, result.labels)
+  }
+
   // Each item is in just one group, and no group is empty.
   claim if succeeds {
     result.labels.size == network.item_count and are_sets_of(result.groups, result.labels)

@@ -150,7 +150,10 @@ fn link(neighborhoods: [Neighborhood]) -> Network {
 
   links.sort_by(link => (link.a, link.b))
   links.dedup()
-  Network.new(neighborhoods.size, links) catch _ { panic("a neighbor isn't one of the items") }
+  var network =
+    Network.new(neighborhoods.size, links) catch _ { panic("a neighbor isn't one of the items") }
+  network.mark_duplicates(network.links.filter(link => neighborhoods[link.b].original == link.a))
+  network
 }
 
 // It's never 0, or a stray item would be a piece by itself, and use up one of the groups.

@@ -6,9 +6,14 @@ import ./partition { Partition }
 // the rounding in a sum of strong links could outweigh a weak boundary.
 pub data Link { a: Int, b: Int, weight: u32 }
 
-pub type Network { pub readonly item_count: Size, pub readonly links: List<Link> }
+pub type Network {
+  pub readonly item_count: Size,
+  pub readonly links: List<Link>,
+  internal readonly duplicate_links: List<Link> = [],  // Those that join an item to a copy of it.
+}
   claim every link in @links { link.is_within(@item_count) }
   claim every link in @links { link.weight > 0 and link.a != link.b }
+  claim every link in @duplicate_links { @links.has(link) }
 
 // A link names an item that isn't in the network.
 pub data UnknownItem { link: Link, item_count: Size }
@@ -36,6 +41,13 @@ pub fn Network.new(item_count: Size, links: [Link]) -> Network fails UnknownItem
   }
 
   Network { item_count, links: links.filter(link => link.weight > 0 and link.a != link.b) }
+}
+
+// Marks the links that join an item to a copy of it.
+internal fn Network.mark_duplicates(edit self, take links: List<Link>) {
+  proved require every link in links { @links.has(link) }
+
+  @duplicate_links = links
 }
 
 // The total weight of each item's links.
@@ -75,6 +87,21 @@ pub fn Network.pieces(self) -> Partition {
   }
 
   Partition.by_key(joined.labels(@item_count))
+}
+
+// A set for each distinct item, with all its copies.
+internal fn Network.duplicates(self) -> Partition {
+  claim @keeps_duplicates(result.labels)
+  claim every sides: List<Size> {
+    if @keeps_duplicates(sides) { refines(result.labels, sides) }
+  }
+
+  Network { item_count: @item_count, links: @duplicate_links }.pieces()
+}
+
+// Whether each item has a label, and its copies have the same one.
+internal spec fn Network.keeps_duplicates(self, labels: [Size]) -> Bool {
+  labels.size == @item_count and every link in @duplicate_links { labels[link.a] == labels[link.b] }
 }
 
 // Whether each item has a label, and both ends of every link have the same one.
