@@ -14,6 +14,9 @@
 4. The cost that I'm shown for a split or a boundary is exactly the weight of the links that it cuts.
 5. I never get groups or a count from a calculation that didn't converge. I'm told that it didn't.
 6. The same input always gives me the same answer.
+7. Duplicates never get different groups, unless I ask for more groups than there are distinct
+   items. Then no group holds two different items.
+8. The suggested count is never more than the number of distinct items.
 
 ## Other rules
 - Two items are linked if either is among the other's nearest. Of two that are equally near, the
@@ -27,6 +30,7 @@
   up no place among anyone's neighbors.
 - `Network.new` leaves out links that have no weight or join an item to itself. Repeated links add up.
 - The next split is always the weakest that any group offers. If a cut has left a group in pieces,
-  splitting between those costs nothing.
+  splitting between those costs nothing. A group of one item's copies offers no split until each
+  distinct item has a group. After that it's split by its links, like any other.
 - Eigenvalues under 1e-12 count as equal when gaps are measured.
 - No items make 0 groups.

@@ -130,6 +130,8 @@ test "two values make two groups, however many copies each has" {
     == runs<Size>([90, 10], [0, 1])
 }
 
+expect cluster(link_numbers(runs([1, 4], [0.01, 0.08]), 1), 2).labels == [0, 1, 1, 1, 1]
+
 test "duplicates share a group when they aren't next to each other" {
   numbers = List.filled_by(100, item => if item % 10 == 0 { 100.0 } else { 0.0 })
   expect cluster(link_numbers(numbers), 2).labels == numbers.map(each => Size(Int(each == 0.0)))
@@ -179,6 +181,14 @@ test "copies of one item are counted as one group, but can be divided" {
   expect suggest_count(network).count == 1
   groups = cluster(network, 2).groups
   expect groups.size == 2 and groups.all(group => group.size > 0)
+}
+
+test "every copy counts in the costs and volumes" {
+  found = cluster(link_numbers(runs([90, 10], [0.0, 100.0])), 2)
+  across = 99 * 367_879_441
+  volumes = (2 * 89 * full_weight + across, 2 * 9 * full_weight + across)
+  expect found.boundaries == [Boundary { groups: (0, 1), cut: Cut { weight: across, volumes } }]
+  expect found.splits[0].members.size == 100 and found.splits[0].cut.weight == across
 }
 
 // There are few of these, so that drawn ones often repeat. Islands are infinitely far apart.

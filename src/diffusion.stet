@@ -8,6 +8,7 @@ import random
 import ./dense { Vector }
 import ./elimination { Elimination }
 import ./network { Network }
+import ./partition { Partition }
 
 // Rounding hides eigenvalues and residuals that are much smaller than this.
 pub const resolution = 1e-12
@@ -25,7 +26,7 @@ pub type Tolerance = F64 where 0.0 <= it < 1.0
 pub data Accuracy { tolerance: Tolerance = 1e-6, max_rounds: Size = 1000 }
 
 // A pattern has a value for each item. Each step of diffusion shrinks it by the share `eigenvalue`,
-// and the network has a true eigenvalue within `residual` of that.
+// and the network, with its duplicates merged, has a true eigenvalue within `residual` of that.
 pub data Mode { pattern: List<F64>, eigenvalue: F64, residual: F64 }
 
 // A pattern's residual was still over what's allowed, when the last round had been used.
@@ -46,19 +47,30 @@ pub spec fn Mode.has_converged(self, accuracy: Accuracy) -> Bool {
   @residual <= accuracy.tolerance * @eigenvalue + 1e-12
 }
 
+// Whether each item has a value, and its copies have the same one.
+pub spec fn Mode.keeps_duplicates(self, network: Network) -> Bool {
+  @pattern.size == network.item_count
+    and every link in network.duplicate_links { identical(@pattern[link.a], @pattern[link.b]) }
+}
+
 // The slowest modes of a connected network, slowest first. The constant one, which never fades,
-// is left out.
+// is left out. An item and its copies diffuse as one, so that no threshold can come between them.
 pub fn slowest_modes(network: Network, count: Size, accuracy: Accuracy) -> List<Mode>
     fails NotConverged {
-  require 1 <= count < network.item_count
+  require 1 <= count < network.duplicates().count
 
   claim if succeeds {
     result.size == count and result.all(mode => mode.has_converged(accuracy))
   }
 
+  claim if succeeds {
+    every mode in result { mode.keeps_duplicates(network) }
+  }
+
   var rng = random.new(seed), rounds: Size = 0
-  laplacian = Laplacian.new(network, edit rng)
-  var search = Search.start(laplacian, min(count + spare_vectors, network.item_count - 1), edit rng)
+  duplicates = network.duplicates()
+  laplacian = Laplacian.new(network, duplicates, edit rng)
+  var search = Search.start(laplacian, min(count + spare_vectors, duplicates.count - 1), edit rng)
   while search.estimates[..count].first_where(each => not each.is_settled(accuracy)) is some(late) {
     decreases accuracy.max_rounds - rounds
 
@@ -72,7 +84,7 @@ pub fn slowest_modes(network: Network, count: Size, accuracy: Accuracy) -> List<
   }
 
   search.estimates[..count].map(estimate => Mode {
-    pattern: dense.product(estimate.vector, laplacian.inverse_roots),
+    pattern: duplicates.labels.map(set => estimate.vector[set] * laplacian.inverse_roots[set]),
     eigenvalue: estimate.value,
     residual: estimate.residual,
   })
@@ -80,10 +92,15 @@ pub fn slowest_modes(network: Network, count: Size, accuracy: Accuracy) -> List<
 
 // The normalized Laplacian. The vectors that it works on are patterns that have been multiplied by
 // `roots`, the square roots of the items' volumes, which makes it symmetric.
-type Laplacian { network: read Network, roots: Vector, inverse_roots: Vector, inverse: Elimination }
+type Laplacian { network: Network, roots: Vector, inverse_roots: Vector, inverse: Elimination }
 
-fn Laplacian.new(network: Network, edit rng: random.Rng) -> Laplacian {
-  roots = network.volumes().map(volume => F64(volume).sqrt())
+// Each set of duplicates is one item here. It keeps their whole volume, with the links among them.
+fn Laplacian.new(whole: Network, duplicates: Partition, edit rng: random.Rng) -> Laplacian {
+  var volumes = List.filled(duplicates.count, 0)
+  for item, volume in whole.volumes() { volumes[duplicates.labels[item]] += volume }
+
+  network = whole.merged(duplicates)
+  roots = volumes.map(volume => F64(volume).sqrt())
   inverse_roots = roots.map(root => 1.0 / root)
   Laplacian {
     network,

@@ -51,6 +51,18 @@ test "running out of rounds is a failure" {
   expect false
 }
 
+test "duplicates diffuse as one item that has all their volume" {
+  heavy = u32.max_value()
+  copies: List<Link> = [Link { a: 0, b: 2, weight: heavy }]
+  var network = network_of(3, copies + chain([heavy, heavy]).links)
+  network.mark_duplicates(copies)
+
+  // In units of `heavy`, a weight of 2 joins volumes of 4 and 2.
+  expect_eigenvalues(network, [2.0 / 4.0 + 2.0 / 2.0])
+  pattern = slowest_modes(network, 1, Accuracy {})[0].pattern
+  expect pattern[0] == pattern[2] and (pattern[1] / pattern[0]).is_near(-2.0, 1e-12)
+}
+
 // The links of a chain are added, so that the network is connected.
 test "the modes are the slowest that the whole matrix has" (
   size: SmallCount,

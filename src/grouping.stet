@@ -3,7 +3,7 @@ import ./boundary { Boundary, are_boundaries_of, boundaries }
 import ./diffusion { Accuracy, NotConverged }
 import ./network { Network, refines }
 import ./partition { Partition, are_sets_of }
-import ./region { Region }
+import ./region { Region, inner_links_are_kept, is_closed }
 import ./split { Split, best_split, halves }
 
 // Groups are numbered from 0, in the order of their first items.
@@ -61,10 +61,11 @@ pub fn cluster(network: Network, count: Int, accuracy: Accuracy) -> Clustering
   if count < min(1, item_count) or count > item_count { fail BadGroupCount { count, item_count } }
 
   pieces = network.pieces()
+  distinct_count = network.duplicates().count
   (keys, splits) = if count <= pieces.count {
     (pool_smallest(pieces, count), List<Split>())
   } else {
-    split_pieces(network, pieces, count, accuracy)
+    split_pieces(network, pieces, distinct_count, count, accuracy)
   }
 
   groups = Partition.by_key(keys)
@@ -89,35 +90,72 @@ fn pool_smallest(pieces: Partition, count: Size) -> List<Size> {
 data Candidate { region: Region, split: Split }
 
 // Starts with a group for each piece, and keeps making the weakest split that any group offers.
-// Returns each item's group, and the splits.
+// A group of one item's copies offers none until each distinct item has a group. Returns each
+// item's group, and the splits.
 fn split_pieces(
   network: Network,
   pieces: Partition,
+  distinct_count: Size,
   count: Size,
   accuracy: Accuracy,
 ) -> (List<Size>, List<Split>) fails NotConverged {
+  proved require network.keeps_duplicates(pieces.labels)
+
   claim if succeeds { refines(result.0, pieces.labels) }
+  claim if succeeds and count <= distinct_count { network.keeps_duplicates(result.0) }
   claim if succeeds { result.1.size == max(count - pieces.count, 0) }
   claim if succeeds {
     every split in result.1 { is_sound(split, network, accuracy) }
   }
 
   var keys = pieces.labels, splits = List<Split>(), candidates = Heap<Candidate>()
-  var unexamined = Region.whole(network).divide(pieces)
+  var unexamined = Region.whole(network).divide(pieces), uniform = List<Region>()
   for new_key in pieces.count..count {
     invariant refines(keys, pieces.labels) and keys.all(key => key < new_key)
     invariant splits.size == new_key - pieces.count
     invariant every region in unexamined { is_in_one_piece(region, network, pieces) }
     invariant every each in candidates.items() { each.is_sound(network, pieces, accuracy) }
+    invariant every region in uniform { is_in_one_piece(region, network, pieces) }
+    invariant if count <= distinct_count { network.keeps_duplicates(keys) }
+    invariant if count <= distinct_count {
+      every region in unexamined { region.has_all_copies(network) }
+    }
 
+    invariant if count <= distinct_count {
+      every each in candidates.items() { each.keeps_duplicates(network) }
+    }
+
+    if new_key == distinct_count {
+      unexamined =
+        (replace(edit uniform, []) + unexamined).map(region => region.with_copies_distinct())
+    }
+
+    prove every region in unexamined { is_in_one_piece(region, network, pieces) }
     for region in take unexamined {
+      invariant every each in candidates.items() { each.is_sound(network, pieces, accuracy) }
+      invariant if count <= distinct_count {
+        every each in candidates.items() { each.keeps_duplicates(network) }
+      }
+
       if region.members.size < 2 { continue }
+      if region.network.duplicates().count == 1 {
+        uniform.push(region)
+        continue
+      }
+
       split = best_split(region, accuracy)
       candidates.push(Candidate { region, split }, is_weaker)
     }
 
     weakest = candidates.pop(is_weaker) else panic("there are more groups than items")
     prove weakest.is_sound(network, pieces, accuracy)
+    prove if count <= distinct_count { weakest.keeps_duplicates(network) }
+    prove if count <= distinct_count {
+      is_closed(weakest.split.high_side(), network.duplicate_links)
+    } by {
+      high_side_has_all_copies(weakest, network)
+    }
+
     move_items(edit keys, weakest.split.high_side(), new_key)
     unexamined = halves(weakest.region, weakest.split)
     splits.push(weakest.split)
@@ -150,4 +188,16 @@ spec fn Candidate.is_sound(self, network: Network, pieces: Partition, accuracy: 
   @split.members == @region.members
     and is_in_one_piece(@region, network, pieces)
     and is_sound(@split, network, accuracy)
+}
+
+spec fn Candidate.keeps_duplicates(self, network: Network) -> Bool {
+  @region.has_all_copies(network) and @split.mode.keeps_duplicates(@region.network)
+}
+
+proof fn high_side_has_all_copies(candidate: Candidate, network: Network) {
+  require candidate.keeps_duplicates(network), candidate.split.members == candidate.region.members
+
+  claim is_closed(candidate.split.high_side(), network.duplicate_links)
+
+  inner_links_are_kept(network.duplicate_links, candidate.region.members)
 }

@@ -150,8 +150,10 @@ fn link(neighborhoods: [Neighborhood]) -> Network {
 
   links.sort_by(link => (link.a, link.b))
   links.dedup()
-  var network =
-    Network.new(neighborhoods.size, links) catch _ { panic("a neighbor isn't one of the items") }
+  var network = Network.new(neighborhoods.size, links) catch _ {
+    panic("a neighbor isn't one of the items")
+  }
+
   network.mark_duplicates(network.links.filter(link => neighborhoods[link.b].original == link.a))
   network
 }

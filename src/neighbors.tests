@@ -32,6 +32,11 @@ test "a duplicate has its original's neighbors, even those that come after it" {
   expect network.links[2].weight == network.links[3].weight
 }
 
+test "a link of full weight doesn't make its items duplicates" {
+  network = on_line([0.0, 1e-9, 1.0, 2.0, 3.0], 4)
+  expect network.links[0].weight == full_weight and network.duplicates().count == 5
+}
+
 test "large groups with few distinct values are only faintly linked" {
   places = List.filled_by(60, item => F64(item / 30 * 100 + item % 3))
   for link in on_line(places, 10).links {

@@ -99,6 +99,12 @@ internal fn Network.duplicates(self) -> Partition {
   Network { item_count: @item_count, links: @duplicate_links }.pieces()
 }
 
+// A network with one item for each set, and the links between sets.
+internal fn Network.merged(self, sets: Partition) -> Network {
+  links = @links.map(link => Link { ..link, a: sets.labels[link.a], b: sets.labels[link.b] })
+  Network.new(sets.count, links) catch _ { panic("a label isn't one of the sets") }
+}
+
 // Whether each item has a label, and its copies have the same one.
 internal spec fn Network.keeps_duplicates(self, labels: [Size]) -> Bool {
   labels.size == @item_count and every link in @duplicate_links { labels[link.a] == labels[link.b] }

@@ -9,11 +9,16 @@ pub type Region { pub readonly members: List<Size>, pub readonly network: Networ
   claim @network.item_count == @members.size
 
 pub fn Region.whole(network: Network) -> Region {
-  claim result.is_part_of(network)
+  claim result.is_part_of(network) and result.has_all_copies(network)
   claim every item, member in result.members { member == item }
 
   members = List<Size>.filled_by(network.item_count, item => item)
   proof all_items_keep_all_links(network.links, members)
+  proof all_items_keep_all_links(network.duplicate_links, members)
+  prove every link in network.duplicate_links {
+    members[link.a] == link.a and members[link.b] == link.b
+  }
+
   Region { members, network }
 }
 
@@ -27,6 +32,12 @@ pub fn Region.divide(self, partition: Partition) -> List<Region> {
     }
   }
 
+  claim every whole: Network {
+    if @has_all_copies(whole) and @network.keeps_duplicates(partition.labels) {
+      every region in result { region.has_all_copies(whole) }
+    }
+  }
+
   claim every label, region in result {
     every member in region.members {
       any item, original in @members { original == member and partition.labels[item] == label }
@@ -34,17 +45,18 @@ pub fn Region.divide(self, partition: Partition) -> List<Region> {
   }
 
   sets = partition.sets()
-  links = links_by_set(@network, partition.labels, sets)
-  List.filled_by(sets.size, label => @narrowed(sets[label], links[label]))
+  links = links_by_set(@network.links, partition.labels, sets)
+  duplicate_links = links_by_set(@network.duplicate_links, partition.labels, sets)
+  List.filled_by(sets.size, label => @narrowed(sets[label], links[label], duplicate_links[label]))
 }
 
 // The links within each set, with their ends renumbered to their places in it.
-fn links_by_set(network: Network, labels: [Size], sets: [List<Size>]) -> List<List<Link>> {
-  require labels.size == network.item_count
+fn links_by_set(all_links: [Link], labels: [Size], sets: [List<Size>]) -> List<List<Link>> {
+  proved require all_links.all(link => link.is_within(labels.size))
   proved require are_sets_of(sets, labels)
 
   claim result.size == sets.size
-  claim every label, set in sets { result[label] == links_among(network.links, set) }
+  claim every label, set in sets { result[label] == links_among(all_links, set) }
 
   places =
     List.filled_by(labels.size, item => sets[labels[item]].partition_point(other => other < item))
@@ -53,8 +65,8 @@ fn links_by_set(network: Network, labels: [Size], sets: [List<Size>]) -> List<Li
   }
 
   var links = List.filled(sets.size, List<Link>())
-  for at, link in network.links {
-    invariant every label, set in sets { links[label] == links_among(network.links[..at], set) }
+  for at, link in all_links {
+    invariant every label, set in sets { links[label] == links_among(all_links[..at], set) }
 
     if labels[link.a] == labels[link.b] {
       links[labels[link.a]].push(Link { a: places[link.a], b: places[link.b], weight: link.weight })
@@ -65,13 +77,20 @@ fn links_by_set(network: Network, labels: [Size], sets: [List<Size>]) -> List<Li
 }
 
 // The region of some of this one's items, given the links among them.
-fn Region.narrowed(self, items: [Size], links: [Link]) -> Region {
+fn Region.narrowed(self, items: [Size], links: [Link], duplicate_links: [Link]) -> Region {
   proved require is_rising(items) and items.all(item => item < @members.size)
   proved require links == links_among(@network.links, items)
+  proved require duplicate_links == links_among(@network.duplicate_links, items)
 
   claim result.members == items.map(item => @members[item])
   claim every whole: Network {
     if @is_part_of(whole) { result.is_part_of(whole) }
+  }
+
+  claim every whole: Network {
+    if @has_all_copies(whole) and is_closed(items, @network.duplicate_links) {
+      result.has_all_copies(whole)
+    }
   }
 
   members = items.map(item => @members[item])
@@ -82,13 +101,49 @@ fn Region.narrowed(self, items: [Size], links: [Link]) -> Region {
     narrowing_twice(whole.links, @members, items, members)
   }
 
-  network = Network.new(items.size, links) catch _ { panic("a link leaves its region") }
+  proof fewer_links_keep_fewer(@network.duplicate_links, @network.links, items)
+  prove every whole: Network {
+    if @has_all_copies(whole) and is_closed(items, @network.duplicate_links) {
+      duplicate_links == links_among(whole.duplicate_links, members)
+        and is_closed(members, whole.duplicate_links)
+    }
+  } by {
+    narrowing_twice(whole.duplicate_links, @members, items, members)
+    narrowing_stays_closed(whole.duplicate_links, @members, items, members)
+  }
+
+  var network = Network.new(items.size, links) catch _ { panic("a link leaves its region") }
+  network.mark_duplicates(duplicate_links)
   Region { members, network }
+}
+
+// The same members and links, with each copy taken as a distinct item.
+pub fn Region.with_copies_distinct(self) -> Region {
+  claim result.members == @members and result.network.links == @network.links
+
+  var network = @network
+  network.mark_duplicates([])
+  Region { members: @members, network }
 }
 
 // Whether the region has exactly the links that the whole network has among its members.
 pub spec fn Region.is_part_of(self, whole: Network) -> Bool {
   is_rising(@members) and @network.links == links_among(whole.links, @members)
+}
+
+// Whether the region has every copy of each of its members, and knows them to be copies.
+pub spec fn Region.has_all_copies(self, whole: Network) -> Bool {
+  opaque
+  is_rising(@members)
+    and is_closed(@members, whole.duplicate_links)
+    and @network.duplicate_links == links_among(whole.duplicate_links, @members)
+}
+
+// Whether no link leads out of `members`.
+pub spec fn is_closed(members: [Size], links: [Link]) -> Bool {
+  every link in links {
+    (place_of(members, link.a) >= 0) == (place_of(members, link.b) >= 0)
+  }
 }
 
 // The links with both ends in `members`, with each end renumbered to its place there.

@@ -40,3 +40,38 @@ proof fn narrowing_twice(links: [Link], outer: [Size], places: [Size], inner: [S
     place_after_narrowing(outer, places, inner, link.b)
   }
 }
+
+pub proof fn inner_links_are_kept(links: [Link], members: [Size]) {
+  claim every link in links {
+    if renumbered(link, members).first() is some(kept) { links_among(links, members).has(kept) }
+  }
+
+  if links.size > 0 { inner_links_are_kept(links[..links.size - 1], members) }
+}
+
+proof fn fewer_links_keep_fewer(fewer: [Link], links: [Link], members: [Size]) {
+  require every link in fewer { links.has(link) }
+
+  claim every link in links_among(fewer, members) { links_among(links, members).has(link) }
+
+  inner_links_are_kept(links, members)
+  if fewer.size > 0 {
+    fewer_links_keep_fewer(fewer[..fewer.size - 1], links, members)
+  }
+}
+
+proof fn narrowing_stays_closed(links: [Link], outer: [Size], places: [Size], inner: [Size]) {
+  require is_rising(outer), inner.size == places.size
+  require every i, place in places { place < outer.size and inner[i] == outer[place] }
+  require is_closed(outer, links), is_closed(places, links_among(links, outer))
+
+  claim is_closed(inner, links)
+
+  inner_links_are_kept(links, outer)
+  prove every link in links {
+    (place_of(inner, link.a) >= 0) == (place_of(inner, link.b) >= 0)
+  } by {
+    place_after_narrowing(outer, places, inner, link.a)
+    place_after_narrowing(outer, places, inner, link.b)
+  }
+}

@@ -2,7 +2,7 @@
 import ./cut { Cut, Threshold, best_threshold, is_best }
 import ./diffusion { Accuracy, Mode, NotConverged, slowest_modes }
 import ./network { Link, Network }
-import ./partition { Partition }
+import ./partition { Partition, is_rising }
 import ./region { Region, links_among }
 
 // The weakest boundary needn't lie along the very slowest pattern. In two rings that lie close
@@ -21,6 +21,11 @@ pub fn Split.high_side(self) -> List<Size> { @side(is_high: true) }
 
 fn Split.side(self, is_high: Bool) -> List<Size> {
   claim every item in result { @members.has(item) }
+  claim if is_rising(@members) {
+    every i, item in @members {
+      result.has(item) == ((@mode.pattern[i] > @threshold) == is_high)
+    }
+  }
 
   var items = List<Size>()
   for i, item in @members {
@@ -32,9 +37,10 @@ fn Split.side(self, is_high: Bool) -> List<Size> {
 
 // Finds the best threshold along each of the slowest patterns, and takes the weakest of those.
 pub fn best_split(region: Region, accuracy: Accuracy) -> Split fails NotConverged {
-  require region.members.size >= 2
+  require region.network.duplicates().count >= 2
 
   claim if succeeds { result.is_of(region) and result.mode.has_converged(accuracy) }
+  claim if succeeds { result.mode.keeps_duplicates(region.network) }
 
   modes = modes_to_try(region.network, accuracy)
   var best = split_along(region, modes[0])
@@ -55,10 +61,13 @@ fn split_along(region: Region, mode: Mode) -> Split {
 
 fn modes_to_try(network: Network, accuracy: Accuracy) -> List<Mode> fails NotConverged {
   claim if succeeds { result.all(mode => mode.has_converged(accuracy)) }
+  claim if succeeds {
+    every mode in result { mode.keeps_duplicates(network) }
+  }
 
   pieces = network.pieces()
   if pieces.count == 1 {
-    return slowest_modes(network, min(patterns_tried, network.item_count - 1), accuracy)
+    return slowest_modes(network, min(patterns_tried, network.duplicates().count - 1), accuracy)
   }
 
   // An earlier cut can leave a group in pieces. Any pattern that's constant on each piece then
@@ -78,6 +87,12 @@ pub fn halves(region: Region, split: Split) -> List<Region> {
   claim every whole: Network {
     if region.is_part_of(whole) {
       every half in result { half.is_part_of(whole) }
+    }
+  }
+
+  claim every whole: Network {
+    if region.has_all_copies(whole) and split.mode.keeps_duplicates(region.network) {
+      every half in result { half.has_all_copies(whole) }
     }
   }
 
