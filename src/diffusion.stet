@@ -57,7 +57,7 @@ pub spec fn Mode.keeps_duplicates(self, network: Network) -> Bool {
 // is left out. An item and its copies diffuse as one, so that no threshold can come between them.
 pub fn slowest_modes(network: Network, count: Size, accuracy: Accuracy) -> List<Mode>
     fails NotConverged {
-  require 1 <= count < network.duplicates().count
+  require 1 <= count < network.distinct_count()
 
   claim if succeeds {
     result.size == count and result.all(mode => mode.has_converged(accuracy))

@@ -138,7 +138,7 @@ fn split_pieces(
       }
 
       if region.members.size < 2 { continue }
-      if region.network.duplicates().count == 1 {
+      if region.network.distinct_count() == 1 {
         uniform.push(region)
         continue
       }

@@ -99,6 +99,10 @@ internal fn Network.duplicates(self) -> Partition {
   Network { item_count: @item_count, links: @duplicate_links }.pieces()
 }
 
+internal fn Network.distinct_count(self) -> Size {
+  if @duplicate_links.is_empty() { @item_count } else { @duplicates().count }
+}
+
 // A network with one item for each set, and the links between sets.
 internal fn Network.merged(self, sets: Partition) -> Network {
   links = @links.map(link => Link { ..link, a: sets.labels[link.a], b: sets.labels[link.b] })

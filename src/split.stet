@@ -37,7 +37,7 @@ fn Split.side(self, is_high: Bool) -> List<Size> {
 
 // Finds the best threshold along each of the slowest patterns, and takes the weakest of those.
 pub fn best_split(region: Region, accuracy: Accuracy) -> Split fails NotConverged {
-  require region.network.duplicates().count >= 2
+  require region.network.distinct_count() >= 2
 
   claim if succeeds { result.is_of(region) and result.mode.has_converged(accuracy) }
   claim if succeeds { result.mode.keeps_duplicates(region.network) }
@@ -67,7 +67,7 @@ fn modes_to_try(network: Network, accuracy: Accuracy) -> List<Mode> fails NotCon
 
   pieces = network.pieces()
   if pieces.count == 1 {
-    return slowest_modes(network, min(patterns_tried, network.duplicates().count - 1), accuracy)
+    return slowest_modes(network, min(patterns_tried, network.distinct_count() - 1), accuracy)
   }
 
   // An earlier cut can leave a group in pieces. Any pattern that's constant on each piece then

@@ -47,7 +47,7 @@ pub fn suggest_count(network: Network, max_groups: GroupLimit, accuracy: Accurac
   wanted = max(max_groups - pieces.count, 0) + 1
   var above_zero = List<F64>()
   for region in Region.whole(network).divide(pieces) {
-    distinct_count = region.network.duplicates().count
+    distinct_count = region.network.distinct_count()
     if distinct_count < 2 { continue }
     modes = slowest_modes(region.network, min(wanted, distinct_count - 1), accuracy)
     above_zero += modes.map(mode => mode.eigenvalue)
