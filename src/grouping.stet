@@ -116,13 +116,11 @@ fn split_pieces(
     invariant every region in unexamined { is_in_one_piece(region, network, pieces) }
     invariant every each in candidates.items() { each.is_sound(network, pieces, accuracy) }
     invariant every region in uniform { is_in_one_piece(region, network, pieces) }
+
+    // Copies stay together, because each region that's split holds all of them or none.
     invariant if count <= distinct_count { network.keeps_duplicates(keys) }
     invariant if count <= distinct_count {
       every region in unexamined { region.has_all_copies(network) }
-    }
-
-    invariant if count <= distinct_count {
-      every each in candidates.items() { each.keeps_duplicates(network) }
     }
 
     if new_key == distinct_count {

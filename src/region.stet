@@ -14,7 +14,6 @@ pub fn Region.whole(network: Network) -> Region {
 
   members = List<Size>.filled_by(network.item_count, item => item)
   proof all_items_keep_all_links(network.links, members)
-  proof all_items_keep_all_links(network.duplicate_links, members)
   prove every link in network.duplicate_links {
     members[link.a] == link.a and members[link.b] == link.b
   }

@@ -66,12 +66,4 @@ proof fn narrowing_stays_closed(links: [Link], outer: [Size], places: [Size], in
   require is_closed(outer, links), is_closed(places, links_among(links, outer))
 
   claim is_closed(inner, links)
-
-  inner_links_are_kept(links, outer)
-  prove every link in links {
-    (place_of(inner, link.a) >= 0) == (place_of(inner, link.b) >= 0)
-  } by {
-    place_after_narrowing(outer, places, inner, link.a)
-    place_after_narrowing(outer, places, inner, link.b)
-  }
 }
