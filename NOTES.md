@@ -5,6 +5,8 @@
   single items, so it's the least conductance: the weight cut, over the link weight of the lighter side.
 - SPEC.md doesn't say which gap suggests the count. Differences between eigenvalues keep growing
   along a ring or a chain, so gaps are measured as ratios.
+- Should a few values with many copies each be suggested as a group each? No gap can follow the last
+  distinct item's eigenvalue, so for now they aren't, unless they're unlinked.
 
 ## Rules that always hold
 1. I get exactly as many groups as I asked for. None is empty, and each item is in just one.

@@ -74,6 +74,25 @@ The count is a hint. Groups that touch or are thinly sampled are often counted a
 linked groups beyond `max_groups` aren't seen. A group needs more than `neighbors / 2` items to stand
 out, so lower `neighbors` for very small groups, and raise it if a shape falls into pieces.
 
+## Duplicates
+Items with a distance of 0, or a similarity of 1, are copies of one distinct item.
+- Copies share a group, unless you ask for more groups than there are distinct items. Then you still
+  get as many as you asked for, and no group holds two different items.
+- Each copy has its own label and links, and counts in every weight and volume.
+- Patterns and eigenvalues are those of the network with each item's copies merged into one, which
+  has all their volume. Only a split that has to divide copies gives them different values.
+- If your measure disagrees with itself, the order of the list decides. An item is a copy of the
+  latest earlier item that it's the same as, leaving out those that are copies themselves. So if A is
+  the same as B, and B as C, but A isn't the same as C, the list A, B, C has two distinct items: A
+  with its copy B, and C.
+- A network from `Network.new` has no duplicates, whatever its links weigh.
+
+The suggested count is never more than the number of distinct items, and with only a few of those,
+expect it to be low. There's one eigenvalue for each, so no gap follows the last, and a group for each
+is only suggested if none of them are linked. Ninety 0s and ten 100s get a count of 1, since there's
+no other distance to compare theirs with. Thirty each of 0, 1 and 100 get 2. If you want a group for
+each value, ask for that many.
+
 ## Speed
 Linking measures every pair, so its time grows with the square of the items, though its memory
 doesn't. For more than about 100,000, find the neighbors with an index and use `Network.new`.
@@ -90,6 +109,8 @@ In 16 dimensions each took about three times as long. Memory stayed under 300 MB
 These hold for every network and count, whenever `cluster` returns groups.
 - Items with no path of links between them never share a group, if you asked for at least as many
   groups as there are pieces. If you asked for no more than that, no link is cut.
+- Items that linking found to be duplicates share a group, if you asked for no more groups than there
+  are distinct items. Finding them is only tested.
 - Each item is in just one group, and no group is empty.
 - No threshold along a reported split's pattern has a lower conductance than the one reported.
 - A reported split's weight and volumes are exactly what the network's links among its members add
@@ -104,6 +125,7 @@ unless that's within the tolerance.
 
 The rest is only tested:
 - that there are as many groups as you asked for, and that they're what the splits make of the pieces
+- that no group holds two different items, once there are as many groups as distinct items
 - the eigenvalues, the residuals, and that the patterns are the slowest, against known spectra and a
   dense solver
 - the choice of neighbors and their weights, and of which pattern and group to split

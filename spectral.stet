@@ -71,7 +71,7 @@ pub fn link_by_similarity<T: Any, E>(
 }
 
 // Suggests how many groups to ask for, with the evidence. It considers counts up to `max_groups`,
-// but never suggests fewer than the network has pieces.
+// but never suggests fewer than the network has pieces, or more than it has distinct items.
 pub fn suggest_count(
   network: Network,
   max_groups: GroupLimit = 10,
@@ -81,7 +81,8 @@ pub fn suggest_count(
 }
 
 // Divides the items into exactly `count` groups. If the network is in more pieces than that, the
-// largest get a group each and the rest share one.
+// largest get a group each and the rest share one. Duplicates share a group, unless `count` is more
+// than the number of distinct items.
 pub fn cluster(network: Network, count: Int, accuracy: Accuracy = Accuracy {}) -> Clustering
     fails BadGroupCount | NotConverged {
   grouping.cluster(network, count, accuracy)

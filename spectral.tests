@@ -191,6 +191,27 @@ test "every copy counts in the costs and volumes" {
   expect found.splits[0].members.size == 100 and found.splits[0].cut.weight == across
 }
 
+test "a measure that disagrees with itself is settled by the order of the items" {
+  (items, labels) = each(([1, 2, 3], [0, 0, 1]), ([1, 3, 2], [0, 1, 1]), ([2, 1, 3], [0, 0, 0]))
+  network = link_by_distance(items[..] + [9], (a, b) => F64(max((a - b).abs() - 1, 0)))
+  found = cluster(network, Set.of(labels).size + 1)
+  expect found.labels[..3].map(label => Int(label)) == labels and found.groups.has([3])
+}
+
+test "a few values are only counted as a group each if they aren't linked" {
+  numbers = runs([90, 10], [0.0, 100.0])
+  expect suggest_count(link_numbers(numbers)).count == 1
+  expect suggest_count(link_by_similarity(numbers, (a, b) => F64(Int(a == b)))).count == 2
+
+  found = suggest_count(link_numbers(runs([30, 30, 30], [0.0, 1.0, 100.0])))
+  expect found.count == 2 and found.eigenvalues.size == 3
+}
+
+test "a network from my own links has no duplicates" {
+  links = link_numbers(runs([9, 1], [0.0, 100.0])).links
+  expect suggest_count(Network.new(10, links)).eigenvalues.size == 10
+}
+
 // There are few of these, so that drawn ones often repeat. Islands are infinitely far apart.
 data Spot { island: Bool, step: SmallCount }
 
