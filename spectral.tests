@@ -1,4 +1,5 @@
 import random
+import ./src/plain { Matrix, is_accurate }
 import ./src/samples { RawLink, SmallCount, chain, ring, small_network }
 
 test "the weakest links are cut first" {
@@ -28,7 +29,9 @@ expect suggest_count(ring(200), accuracy: Accuracy { max_rounds: 1 }) fails NotC
 test "any clustering keeps the rules" (size: SmallCount, links: [RawLink], wanted: u8) {
   network = small_network(size, links)
   count = 1 + Int(wanted) % size
-  expect_rules_kept(network, count, cluster(network, count))
+  found = cluster(network, count)
+  expect_rules_kept(network, count, found)
+  expect_true_spectra(network, List.filled_by(size, item => item), found)
 }
 
 fn expect_rules_kept(network: Network, count: Int, found: Clustering) {
@@ -54,6 +57,32 @@ fn expect_rules_kept(network: Network, count: Int, found: Clustering) {
 
   expect groups.sorted() == found.groups
   expect_true_boundaries(network, found)
+}
+
+// Compares the suggestion's eigenvalues, and each split's mode, with the whole matrix's. Items are
+// copies if they're equal in `kinds`.
+fn expect_true_spectra<T: Key + Copy + Owned>(network: Network, kinds: [T], found: Clustering) {
+  exact = Matrix(network.links, kinds).eigenvalues()
+  suggested = suggest_count(network)
+  expect suggested.eigenvalues.size == min(max(suggested.piece_count, 10) + 1, exact.size)
+  for i, value in suggested.eigenvalues { expect is_accurate(value, exact[i]) }
+
+  for made in found.splits {
+    matrix = matrix_among(network, kinds, made.members)
+    matrix.expect_converged(made.mode, Accuracy {})
+    slowest_five = matrix.eigenvalues()[1..].first_items(5)
+    expect slowest_five.any(value => is_accurate(made.mode.eigenvalue, value))
+  }
+}
+
+// Copies are merged, unless the members are all copies of one item.
+fn matrix_among<T: Key + Copy + Owned>(network: Network, kinds: [T], members: [Size]) -> Matrix {
+  links = network.links.filter_map(link => {
+    Link { ..link, a: try members.find(link.a), b: try members.find(link.b) }
+  })
+
+  own_kinds = members.map(item => kinds[item])
+  if Set.of(own_kinds).size == 1 { Matrix(links, members) } else { Matrix(links, own_kinds) }
 }
 
 fn expect_true_boundaries(network: Network, found: Clustering) {
@@ -245,6 +274,7 @@ test "groups divide copies only once each distinct item has its own" (
   if count <= distinct { expect decides(spots, found.labels) }
   if count >= distinct { expect decides(found.labels, spots) }
   expect_rules_kept(network, count, found)
+  expect_true_spectra(network, spots, found)
 }
 
 // Whether items that are equal in the first list are always equal in the second.

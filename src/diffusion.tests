@@ -1,5 +1,6 @@
 import math { pi, tau }
 import ./network { Link }
+import ./plain { Matrix, is_accurate }
 import ./samples { RawLink, SmallCount, chain, clique, network_of, ring, small_network }
 
 fn expect_eigenvalues(network: Network, expected: [F64]) {
@@ -73,31 +74,10 @@ test "the modes are the slowest that the whole matrix has" (
   if size == 1 { return }
   joining = chain(spine[..size - 1].map(weight => max(weight, 1)))
   network = network_of(size, small_network(size, links).links + joining.links)
-  matrix = whole_matrix(network)
-  expected = dense.eigenpairs(matrix)
+  matrix = Matrix(network.links, List.filled_by(size, item => item))
+  expected = matrix.eigenvalues()
   for i, mode in slowest_modes(network, 1 + Int(wanted) % (size - 1), Accuracy {}) {
-    expect mode.eigenvalue.is_near(expected[i + 1].value, 1e-6 * mode.eigenvalue + 1e-12)
-    expect mode.residual.is_near(true_residual(network, matrix, mode), 1e-14)
+    expect is_accurate(mode.eigenvalue, expected[i + 1])
+    matrix.expect_converged(mode, Accuracy {})
   }
-}
-
-fn whole_matrix(network: Network) -> List<Vector> {
-  size = network.item_count
-  volumes = network.volumes()
-  var rows = List.filled_by(size, i => List.filled_by(size, j => if i == j { 1.0 } else { 0.0 }))
-  for link in network.links {
-    entry = F64(link.weight) / (F64(volumes[link.a]) * F64(volumes[link.b])).sqrt()
-    rows[link.a][link.b] -= entry
-    rows[link.b][link.a] -= entry
-  }
-
-  rows
-}
-
-fn true_residual(network: Network, matrix: [Vector], mode: Mode) -> F64 {
-  roots = network.volumes().map(volume => F64(volume).sqrt())
-  vector = dense.unit(dense.product(mode.pattern, roots))
-  dense.length(
-    List.filled_by(vector.size, i => dense.dot(matrix[i], vector) - mode.eigenvalue * vector[i])
-  )
 }

@@ -1,0 +1,52 @@
+// A slow and obvious way to get a spectrum, from the whole matrix, for tests to compare with.
+import ./dense { Vector }
+import ./diffusion { Accuracy, Mode }
+import ./network { Link }
+
+// A normalized Laplacian with a row for each kind of item. Copies are items of the same kind.
+pub type Matrix { row_of_item: List<Size>, roots: Vector, rows: List<Vector> }
+
+// `kinds` has a value for each item.
+pub fn Matrix.new<T: Key + Copy + Owned>(links: [Link], kinds: [T]) -> Matrix {
+  distinct = Set.of(kinds).keys()
+  row_of_item = kinds.map(kind => Size(distinct.find(kind) else panic("a kind was lost")))
+  size = distinct.size
+  var sums = List.filled(size, List.filled(size, 0)), volumes = List.filled(size, 0)
+  for link in links {
+    (a, b) = (row_of_item[link.a], row_of_item[link.b])
+    for (from, to) in [(a, b), (b, a)] {
+      volumes[from] += link.weight
+      sums[from][from] += link.weight
+      sums[from][to] -= link.weight
+    }
+  }
+
+  // An item with no links has a row of zeros, whatever volume it's given.
+  roots = volumes.map(volume => F64(max(volume, 1)).sqrt())
+  rows =
+    List.filled_by(size, i => List.filled_by(size, j => F64(sums[i][j]) / (roots[i] * roots[j])))
+  Matrix { row_of_item, roots, rows }
+}
+
+pub fn Matrix.eigenvalues(self) -> List<F64> { dense.eigenpairs(@rows).map(pair => pair.value) }
+
+// Works the residual out afresh from the pattern, and expects it to be as reported, and allowed.
+pub fn Matrix.expect_converged(self, mode: Mode, accuracy: Accuracy) {
+  var vector = List.filled(@rows.size, 0.0)
+  for item, row in @row_of_item { vector[row] = mode.pattern[item] }
+  expect mode.pattern == @row_of_item.map(row => vector[row])
+
+  var squared_error = 0.0, squared_length = 0.0
+  for i, row in @rows {
+    var error = -mode.eigenvalue * @roots[i] * vector[i]
+    for j, entry in row { error += entry * @roots[j] * vector[j] }
+    squared_error += error * error
+    squared_length += (@roots[i] * vector[i]).powi(2)
+  }
+
+  expect mode.residual.is_near((squared_error / squared_length).sqrt(), 1e-14)
+  expect mode.residual <= accuracy.tolerance * mode.eigenvalue + 1e-12
+}
+
+// Whether an eigenvalue is as near to the true one as the default accuracy promises.
+pub fn is_accurate(found: F64, exact: F64) -> Bool { found.is_near(exact, 1e-6 * found + 1e-12) }
