@@ -1,6 +1,6 @@
 import random
 import ./src/plain { Matrix, is_accurate }
-import ./src/samples { RawLink, SmallCount, chain, ring, small_network }
+import ./src/samples { LargerCount, Layout, RawLink, SmallCount, chain, ring, small_network }
 
 test "the weakest links are cut first" {
   network = chain([90, 90, 3, 90, 90, 1, 90, 90])
@@ -29,6 +29,25 @@ expect suggest_count(ring(200), accuracy: Accuracy { max_rounds: 1 }) fails NotC
 test "any clustering keeps the rules" (size: SmallCount, links: [RawLink], wanted: u8) {
   network = small_network(size, links)
   count = 1 + Int(wanted) % size
+  found = cluster(network, count)
+  expect_rules_kept(network, count, found)
+  expect_true_spectra(network, List.filled_by(size, item => item), found)
+}
+
+test "a link that's repeated many times only adds rounding to a residual" {
+  network = small_network(5, List<RawLink>.filled(189, (0, 2, 11)))
+  expect_true_spectra(network, [0, 1, 2, 3, 4], cluster(network, 5))
+}
+
+test "a larger network's clustering keeps the rules" (
+  layout: Layout,
+  size: LargerCount,
+  seed: Int,
+) {
+  set_time_limit(120s)
+  var rng = random.new(seed)
+  network = layout.network(size, edit rng)
+  count = 1 + rng.below(min(size, network.pieces().count + 8))
   found = cluster(network, count)
   expect_rules_kept(network, count, found)
   expect_true_spectra(network, List.filled_by(size, item => item), found)
@@ -266,15 +285,39 @@ test "groups divide copies only once each distinct item has its own" (
     link_by_distance(spots, (a, b) => a.distance(b), neighbors)
   }
 
-  distinct = Set.of(spots).size
+  expect_copies_kept(network, spots, 1 + rng.below(min(2 * Set.of(spots).size, spots.size)))
+}
+
+test "many distinct points with copies keep the rules" (
+  size: LargerCount,
+  neighbors: SmallCount,
+  seed: Int,
+) {
+  set_time_limit(120s)
+  var rng = random.new(seed)
+  places = List.filled_by(size, i => (i % 3 * 30 + rng.below(25), rng.below(25)))
+  var points = places + List.filled_by(size, _ => places[rng.below(1 + rng.below(size))])
+  rng.shuffle(edit points)
+  network = link_by_distance(points, (a, b) => F64(a.0 - b.0).hypot(F64(a.1 - b.1)), neighbors)
+
+  // The count is either a usual one, or next to the one at which copies start to be divided.
+  step = rng.below(8)
+  expect_copies_kept(
+    network,
+    points,
+    if step < 5 { 2 + step } else { Set.of(points).size + step - 6 },
+  )
+}
+
+fn expect_copies_kept<T: Key + Copy + Owned>(network: Network, items: [T], count: Int) {
+  distinct = Set.of(items).size
   expect network.pieces().count <= suggest_count(network).count <= distinct
 
-  count = 1 + rng.below(min(2 * distinct, spots.size))
   found = cluster(network, count)
-  if count <= distinct { expect decides(spots, found.labels) }
-  if count >= distinct { expect decides(found.labels, spots) }
+  if count <= distinct { expect decides(items, found.labels) }
+  if count >= distinct { expect decides(found.labels, items) }
   expect_rules_kept(network, count, found)
-  expect_true_spectra(network, spots, found)
+  expect_true_spectra(network, items, found)
 }
 
 // Whether items that are equal in the first list are always equal in the second.

@@ -4,7 +4,7 @@ import ./diffusion { Accuracy, Mode }
 import ./network { Link }
 
 // A normalized Laplacian with a row for each kind of item. Copies are items of the same kind.
-pub type Matrix { row_of_item: List<Size>, roots: Vector, rows: List<Vector> }
+pub type Matrix { row_of_item: List<Size>, roots: Vector, rows: List<Vector>, rounding: F64 }
 
 // `kinds` has a value for each item.
 pub fn Matrix.new<T: Key + Copy + Owned>(links: [Link], kinds: [T]) -> Matrix {
@@ -25,7 +25,11 @@ pub fn Matrix.new<T: Key + Copy + Owned>(links: [Link], kinds: [T]) -> Matrix {
   roots = volumes.map(volume => F64(max(volume, 1)).sqrt())
   rows =
     List.filled_by(size, i => List.filled_by(size, j => F64(sums[i][j]) / (roots[i] * roots[j])))
-  Matrix { row_of_item, roots, rows }
+
+  // The solver adds up each row's links one at a time, in floats, and each can add an error.
+  ends = links.flat_map(link => [row_of_item[link.a], row_of_item[link.b]])
+  most_links = row_of_item.map(row => ends.count(end => end == row)).max() else 0
+  Matrix { row_of_item, roots, rows, rounding: max(F64(most_links) * F64.epsilon(), 1e-14) }
 }
 
 pub fn Matrix.eigenvalues(self) -> List<F64> { dense.eigenpairs(@rows).map(pair => pair.value) }
@@ -44,7 +48,7 @@ pub fn Matrix.expect_converged(self, mode: Mode, accuracy: Accuracy) {
     squared_length += (@roots[i] * vector[i]).powi(2)
   }
 
-  expect mode.residual.is_near((squared_error / squared_length).sqrt(), 1e-14)
+  expect mode.residual.is_near((squared_error / squared_length).sqrt(), @rounding)
   expect mode.residual <= accuracy.tolerance * mode.eigenvalue + 1e-12
 }
 

@@ -1,4 +1,5 @@
 // Networks that several modules' tests share.
+import random
 import ./network { Link, Network }
 
 // Few items, so that generated links often meet or repeat.
@@ -37,3 +38,40 @@ pub fn clique(size: Size) -> Network {
 pub fn ring(size: Size) -> Network {
   network_of(size, List.filled_by(size, a => Link { a, b: (a + 1) % size, weight: 1 }))
 }
+
+pub type LargerCount = Int where 13 <= it <= 60
+
+// With more than about 20 items, the solver can no longer search the whole space at once.
+pub type Layout =
+  | blocks     // Five groups, with a few faint links between them.
+  | scattered  // Links at random, which may leave pieces.
+  | tree
+  | twins  // Equal chains that hang from one item, so that eigenvalues repeat.
+  | grid   // Its links are equal, so that values and cuts tie.
+
+pub fn Layout.network(self, size: LargerCount, edit rng: random.Rng) -> Network {
+  var links = List<Link>()
+  width = 2 + rng.below(6)
+  for b in 1..Int(size) {
+    match self {
+      :blocks => for a in 0..b {
+        (odds, weight) = if a % 5 == b % 5 { (2, 1000) } else { (40, 1 + rng.below(100)) }
+        if rng.below(odds) == 0 { links.push(Link { a, b, weight: u32(weight) }) }
+      }
+      :scattered => for _ in 0..rng.below(width) {
+        links.push(Link { a: rng.below(size), b, weight: any_weight(edit rng) })
+      }
+      :tree => links.push(Link { a: rng.below(b), b, weight: any_weight(edit rng) })
+      :twins => links.push(Link { a: max(b - width, 0), b, weight: if b > width { 99 } else { 1 } })
+      :grid => {
+        if b % width > 0 { links.push(Link { a: b - 1, b, weight: 1 }) }
+        if b >= width { links.push(Link { a: b - width, b, weight: 1 }) }
+      }
+    }
+  }
+
+  network_of(size, links)
+}
+
+// Each power of two is as likely as the next.
+fn any_weight(edit rng: random.Rng) -> u32 { u32.max_value() >> rng.below(32) }
