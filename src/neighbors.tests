@@ -1,3 +1,7 @@
+import random
+import ./partition { Partition }
+import ./samples { SmallCount }
+
 fn on_line(places: [F64], limit: NeighborCount) -> Network {
   link_by_distance(places, (a, b) => (a - b).abs(), limit)
 }
@@ -65,6 +69,16 @@ test "a similarity that was rounded away from 1 counts as 1" {
   expect link_by_similarity([1, 2], (_, _) => similarity, 3).links[0].weight == full_weight
 }
 
+test "a similarity that's further under 1 than rounding leaves it isn't a duplicate's" {
+  expect link_by_similarity([1, 2], (_, _) => 1.0 - 4.0 * F64.epsilon(), 3).distinct_count() == 1
+  expect link_by_similarity([1, 2], (_, _) => 1.0 - 4.5 * F64.epsilon(), 3).distinct_count() == 2
+}
+
+test "a similarity may be over 1 by 0.00001, and no more" {
+  expect link_by_similarity([1, 2], (_, _) => 1.00001, 3).distinct_count() == 1
+  expect link_by_similarity([1, 2], (_, _) => 1.000011, 3) fails BadSimilarity { .. }
+}
+
 test "a measure that's out of range is refused" {
   (distance, similarity) = each((-1.0, 1.5), (F64.nan(), F64.nan()))
   expect link_by_distance([1, 2], (_, _) => distance, 3) fails BadDistance { a: 0, b: 1, .. }
@@ -89,6 +103,77 @@ test "the links are those that sorting each item's distances gives" (spots: [u8]
   }
 
   expect pairs(on_line(places, limit)) == expected.keys().sorted()
+}
+
+// The distances between up to 24 items. They needn't agree with each other, and often tie.
+data Table { size: Size, distances: List<F64> }
+
+fn Table.drawn(edit rng: random.Rng) -> Table {
+  (size, odds_of_copy) = (rng.below(25), 2 + rng.below(30))
+  distances = List.filled_by(size * size, _ => {
+    if rng.below(odds_of_copy) == 0 { return 0.0 }
+    [0.5, 1.0, 1.5, 2.0, 3.0, 7.0, 40.0, F64.infinity()][rng.below(8)]
+  })
+
+  Table { size, distances }
+}
+
+fn Table.distance(self, a: Size, b: Size) -> F64 { @distances[min(a, b) * @size + max(a, b)] }
+
+// The latest earlier item that each is the same as, leaving out copies, or else the item itself.
+fn Table.originals(self) -> List<Size> {
+  var originals = List<Size>()
+  for b in 0..@size {
+    same = List.filled_by(b, a => a).filter(a => originals[a] == a and @distance(a, b) == 0.0)
+    originals.push(same.last() else b)
+  }
+
+  originals
+}
+
+// Follows the rules in NOTES.md, one at a time.
+fn Table.plain_links(self, limit: NeighborCount) -> List<Link> {
+  originals = @originals()
+  distinct = Set.of(originals).keys()
+  nearest = originals.map(a => {
+    others = distinct.filter(b => b != a and @distance(a, b).is_finite())
+    copy others.sorted_by(b => @distance(a, b)).first_items(limit)
+  })
+
+  spacings = List.filled_by(@size, item => {
+    with_copies = nearest[item].flat_map(b => originals.filter(original => original == b))
+    half = with_copies.first_items(max(nearest[item].size / 2, 1))
+    half.last().map(b => @distance(originals[item], b)) else 0.0
+  })
+
+  var links = List<Link>()
+  for a in 0..@size {
+    for b in a + 1..@size {
+      if originals[b] == a {
+        links.push(Link { a, b, weight: 1_000_000_000 })
+      } else if nearest[a].has(b) or nearest[b].has(a) {
+        distance = @distance(originals[a], originals[b])
+        weight = 1e9 * (-distance * distance / (spacings[a] * spacings[b])).exp()
+        links.push(Link { a, b, weight: u32(weight.round().to_int_clamped(1, 1_000_000_000)) })
+      }
+    }
+  }
+
+  links
+}
+
+test "links, weights and copies are those that the rules give" (limit: SmallCount, seed: Int) {
+  var rng = random.new(seed), asked = Set<(Size, Size)>()
+  measure = Table.drawn(edit rng)
+  items = List<Size>.filled_by(measure.size, item => item)
+  network = link_by_distance(items, (a, b) => {
+    expect a < b and not asked.has((a, b))
+    asked.add((a, b))
+    measure.distance(a, b)
+  }, limit)
+
+  expect network.links == measure.plain_links(limit)
+  expect network.duplicates().labels == Partition.by_key(measure.originals()).labels
 }
 
 test "distances needn't obey any geometry" (distances: [F64; 36]) {
