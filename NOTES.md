@@ -34,5 +34,7 @@
 - The next split is always the weakest that any group offers. If a cut has left a group in pieces,
   splitting between those costs nothing. A group of one item's copies offers no split until each
   distinct item has a group. After that it's split by its links, like any other.
+- If a search hasn't settled after 100 rounds, a group of up to 200 distinct items is solved whole in
+  the next. A larger one carries on until it runs out of rounds.
 - Eigenvalues under 1e-12 count as equal when gaps are measured.
 - No items make 0 groups.

@@ -34,6 +34,75 @@ test "any clustering keeps the rules" (size: SmallCount, links: [RawLink], wante
   expect_true_spectra(network, List.filled_by(size, item => item), found)
 }
 
+test "with few rounds, I get answers that converged or am told that they didn't" (
+  layout: Layout,
+  size: LargerCount,
+  seed: Int,
+) {
+  set_time_limit(120s)
+  var rng = random.new(seed)
+  network = layout.network(size, edit rng)
+  items = List.filled_by(size, item => item)
+  accuracy = Accuracy { tolerance: [0.0, 1e-9, 1e-6][rng.below(3)], max_rounds: rng.below(16) }
+
+  {
+    exact = Matrix(network.links, items).eigenvalues()
+    for i, value in suggest_count(network, 3, accuracy).eigenvalues {
+      expect value.is_near(exact[i], accuracy.tolerance * value + 1e-12)
+    }
+  } catch e {
+    expect e.rounds == accuracy.max_rounds and e.residual > e.allowed
+  }
+
+  {
+    for made in cluster(network, min(network.pieces().count + 2, size), accuracy).splits {
+      matrix_among(network, items, made.members).expect_converged(made.mode, accuracy)
+    }
+  } catch NotConverged(e) {
+    expect e.rounds == accuracy.max_rounds and e.residual > e.allowed
+  }
+}
+
+test "one piece that doesn't converge is reported, though the others do" {
+  // The pieces are pairs, which need no rounds, and a chain of 200, which needs several.
+  (before, after) = each((0, 5), (5, 0), (5, 5))
+  weights = List<u32>.filled_by(2 * before, i => u32(1 - i % 2))
+    + List.filled(199, u32(1))
+    + List<u32>.filled_by(2 * after, i => u32(i % 2))
+  (network, accuracy) = (chain(weights), Accuracy { max_rounds: 1 })
+  expect suggest_count(network, 20, accuracy) fails NotConverged { item_count: 200, .. }
+  expect cluster(network, before + after + 2, accuracy) fails NotConverged { item_count: 200, .. }
+}
+
+test "a tree with many leaves can be taken apart" {
+  var rng = random.new(60)
+  expect cluster(Layout.tree.network(30, edit rng), 30).groups.size == 30
+}
+
+test "each split is the weakest that any group offers" (
+  layout: Layout,
+  size: LargerCount,
+  seed: Int,
+) {
+  set_time_limit(120s)
+  var rng = random.new(seed)
+  network = layout.network(size, edit rng)
+
+  // With a group for each item, every split that's ever offered is made in the end.
+  splits = cluster(network, size).splits
+  var groups = plain_pieces(network)
+  for at, made in splits {
+    for offered in splits[at..].filter(later => groups.has(later.members)) {
+      expect made.cut.conductance() <= offered.cut.conductance()
+    }
+
+    groups += [made.low_side(), made.high_side()]
+  }
+
+  fewer = rng.below(splits.size + 1)
+  expect cluster(network, size - fewer).splits == splits[..splits.size - fewer]
+}
+
 test "a link that's repeated many times only adds rounding to a residual" {
   network = small_network(5, List<RawLink>.filled(189, (0, 2, 11)))
   expect_true_spectra(network, [0, 1, 2, 3, 4], cluster(network, 5))
@@ -63,6 +132,11 @@ fn expect_rules_kept(network: Network, count: Int, found: Clustering) {
   var groups = plain_pieces(network)
   if count < groups.size {
     expect network.links.all(link => found.labels[link.a] == found.labels[link.b])
+    expect found.splits == [] and found.boundaries == []
+
+    // The largest pieces get a group each, and of two that tie, the earlier does.
+    groups.sort_by(piece => (-piece.size, piece[0]))
+    expect groups[..count - 1].all(piece => found.groups.has(piece))
     return
   }
 

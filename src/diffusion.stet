@@ -16,6 +16,12 @@ pub const resolution = 1e-12
 // Searching for more vectors than are wanted keeps a close next eigenvalue from slowing the last.
 const spare_vectors = 2
 
+// A search stalls if more eigenvalues lie close together than it has vectors, as they do around an
+// item with many leaves. So after this many rounds, a small network is searched whole, which takes
+// one round, and time that grows with the cube of its size.
+const stalled_rounds = 100
+const max_searched_whole = 200
+
 // It's fixed, so that the same input always gives the same answer.
 const seed = 1
 
@@ -77,6 +83,10 @@ pub fn slowest_modes(network: Network, count: Size, accuracy: Accuracy) -> List<
     if rounds >= accuracy.max_rounds {
       allowed = accuracy.allowed_residual(late.value)
       fail NotConverged { item_count: network.item_count, rounds, residual: late.residual, allowed }
+    }
+
+    if rounds == stalled_rounds and duplicates.count <= max_searched_whole {
+      search = Search.start(laplacian, duplicates.count - 1, edit rng)
     }
 
     search.improve(laplacian, accuracy)

@@ -42,6 +42,19 @@ test "a large wheel runs out of rounds, and converges when it's given more" {
   expect mode.eigenvalue.is_near(1.0 - 2.0 / 3.0 * (tau / 3000.0).cos(), mode.residual)
 }
 
+// Its fourth eigenvalue is 0.99991, and is followed by seven of 1 and one of 1.00009.
+test "a small tree on which the search stalls still converges" {
+  parents = [0, 0, 1, 3, 4, 2, 5, 4, 4, 5, 3, 0, 2, 2, 2, 2]
+  bits = [28, 25, 26, 30, 15, 17, 2, 10, 12, 13, 4, 25, 31, 19, 24, 25]
+  tree = network_of(17, List.filled_by(16, i => {
+    Link { a: parents[i], b: i + 1, weight: u32.max_value() >> (32 - bits[i]) }
+  }))
+
+  exact = Matrix(tree.links, List.filled_by(17, item => item)).eigenvalues()
+  expect_eigenvalues(tree, exact[1..=5])
+  expect slowest_modes(tree, 5, Accuracy { max_rounds: 100 }) fails NotConverged { .. }
+}
+
 test "running out of rounds is a failure" {
   max_rounds = each(0, 1)
   _ = slowest_modes(ring(200), 1, Accuracy { max_rounds }) catch e {

@@ -1,5 +1,8 @@
+import random
 import ./network { Link }
-import ./samples { RawLink, SmallCount, chain, network_of, ring, small_network }
+import ./samples {
+  LargerCount, Layout, RawLink, SmallCount, chain, network_of, ring, small_network,
+}
 
 fn split_of(network: Network) -> Split { best_split(Region.whole(network), Accuracy {}) }
 
@@ -27,6 +30,21 @@ test "a ladder with faint rungs is split lengthwise, though its slowest pattern 
 test "a group that's in pieces is split between them, at no cost" {
   split = split_of(chain([0, 5, 5, 0, 5]))
   expect split.sides() == [[0, 1, 2, 3], [4, 5]] and split.cut.weight == 0
+}
+
+test "a split is the weakest along any of the five slowest patterns" (
+  layout: Layout,
+  size: LargerCount,
+  seed: Int,
+) {
+  set_time_limit(120s)
+  var rng = random.new(seed)
+  network = layout.network(size, edit rng)
+  if network.pieces().count > 1 { return }
+  offered = slowest_modes(network, 5, Accuracy {})
+    .filter_map(mode => { best_threshold(network, mode.pattern)?.cut.conductance() })
+
+  expect split_of(network).cut.conductance() == offered.min()
 }
 
 // This ties the solver to the sweep, by a theorem that neither of them uses.
