@@ -1,5 +1,5 @@
 // Measures where finished groups touch.
-import ./cut { Cut }
+import ./cut { Cut, conductances_are_ordered }
 import ./network { Link, Network }
 import ./partition { Partition }
 
@@ -15,7 +15,11 @@ pub fn boundaries(network: Network, groups: Partition) -> List<Boundary> {
 
   var weights = Map<(Size, Size), Int>(), volumes = List.filled(groups.count, 0)
   for at, link in network.links {
-    invariant every pair, _ in weights { pair.0 < pair.1 }
+    invariant every pair, weight in weights { pair.0 < pair.1 and weight > 0 }
+    invariant every group, volume in volumes {
+      volume == volume_of(network.links[..at], groups.labels, group)
+    }
+
     invariant every pair: (Size, Size) {
       if pair.0 < pair.1 {
         (weights.get(pair) else 0) == weight_between(network.links[..at], groups.labels, pair)
@@ -37,21 +41,52 @@ pub fn boundaries(network: Network, groups: Partition) -> List<Boundary> {
     Boundary { groups: pair, cut: Cut { weight, volumes: (volumes[pair.0], volumes[pair.1]) } }
   })
 
-  found.sort_with((a, b) => a.cut.is_weaker_than(b.cut))
+  sort_weakest_first(edit found)
   found
+}
+
+fn sort_weakest_first(edit found: [Boundary]) {
+  claim is_permutation(found, old found)
+  claim every later in 0..found.size {
+    every earlier in 0..later { found[earlier].cut.conducts_no_more_than(found[later].cut) }
+  }
+
+  prove every a in found {
+    every b in found {
+      every c in found {
+        if a.cut.conducts_no_more_than(b.cut) and b.cut.conducts_no_more_than(c.cut) {
+          a.cut.conducts_no_more_than(c.cut)
+        }
+      }
+    }
+  } by {
+    conductances_are_ordered(a.cut, b.cut, c.cut)
+  }
+
+  found.sort_with((a, b) => a.cut.is_weaker_than(b.cut))
 }
 
 fn in_order(a: Size, b: Size) -> (Size, Size) { (min(a, b), max(a, b)) }
 
-// Whether each boundary weighs what its links do, and every link between groups is in a boundary.
+// Whether there's one true boundary for each pair of linked groups and no other, weakest first.
 pub spec fn are_boundaries_of(found: [Boundary], links: [Link], labels: [Size]) -> Bool {
-  (every each in found {
-    each.cut.weight == weight_between(links, labels, each.groups)
-  })
-    and every link in links {
+  (every each in found { each.is_true_of(links, labels) })
+    and (every link in links {
       labels.get(link.a) == labels.get(link.b)
         or found.any(each => joins(link, labels, each.groups))
+    })
+    and found.all_distinct(each => each.groups)
+    and every later in 0..found.size {
+      every earlier in 0..later { found[earlier].cut.conducts_no_more_than(found[later].cut) }
     }
+}
+
+spec fn Boundary.is_true_of(self, links: [Link], labels: [Size]) -> Bool {
+  @groups.0 < @groups.1
+    and @cut.weight > 0
+    and @cut.weight == weight_between(links, labels, @groups)
+    and @cut.volumes.0 == volume_of(links, labels, @groups.0)
+    and @cut.volumes.1 == volume_of(links, labels, @groups.1)
 }
 
 spec fn joins(link: Link, labels: [Size], pair: (Size, Size)) -> Bool {
@@ -61,4 +96,12 @@ spec fn joins(link: Link, labels: [Size], pair: (Size, Size)) -> Bool {
 
 spec fn weight_between(links: [Link], labels: [Size], pair: (Size, Size)) -> Int {
   links.sum(link => if joins(link, labels, pair) { Int(link.weight) } else { 0 })
+}
+
+spec fn volume_of(links: [Link], labels: [Size], group: Size) -> Int {
+  links.sum(link => ends_in(link, labels, group) * link.weight)
+}
+
+spec fn ends_in(link: Link, labels: [Size], group: Size) -> Int {
+  Int(labels.get(link.a) == group) + Int(labels.get(link.b) == group)
 }

@@ -15,7 +15,14 @@ fn Cut.lighter_volume(self) -> Int { max(min(@volumes.0, @volumes.1), 1) }
 
 // Compares conductances exactly.
 pub fn Cut.is_weaker_than(self, other: Cut) -> Bool {
+  claim result == not other.conducts_no_more_than(self)
+
   i128(@weight) * other.lighter_volume() < i128(other.weight) * @lighter_volume()
+}
+
+pub spec fn Cut.conducts_no_more_than(self, other: Cut) -> Bool {
+  @weight * max(min(other.volumes.0, other.volumes.1), 1)
+    <= other.weight * max(min(@volumes.0, @volumes.1), 1)
 }
 
 // The items whose pattern is at most `value` are on the first side of `cut`.
