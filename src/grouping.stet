@@ -1,10 +1,13 @@
 // Divides a network into a given number of groups.
+part grouping_proofs
+
 import ./boundary { Boundary, are_boundaries_of, boundaries }
 import ./diffusion { Accuracy, NotConverged }
-import ./network { Network, refines }
-import ./partition { Partition, are_sets_of }
-import ./region { Region, inner_links_are_kept, is_closed }
-import ./split { Split, best_split, halves }
+import ./network { Network }
+import ./partition { Partition, are_sets_of, is_one_set, is_rising, refines, uses_labels }
+import ./region { Region, are_disjoint, inner_links_are_kept, is_closed }
+import ./split { Split, halves }
+import ./waiting { Candidate, Waiting, holder_count, is_group }
 
 // Groups are numbered from 0, in the order of their first items.
 pub data Clustering {
@@ -42,12 +45,20 @@ pub fn cluster(network: Network, count: Int, accuracy: Accuracy) -> Clustering
     result.labels.size == network.item_count and are_sets_of(result.groups, result.labels)
   }
 
-  claim if succeeds { result.groups.all(group => group.size > 0) }
+  claim if succeeds {
+    result.groups.size == count and result.groups.all(group => group.size > 0)
+  }
+
+  // With enough groups, they're just what the reported splits make of the pieces.
+  claim if succeeds and count >= network.pieces().count {
+    are_made_by(result.labels, network.pieces().labels, result.splits)
+      and each_divides_a_group(result.splits, network.pieces().labels)
+  }
 
   // Each split is the best along a pattern that converged, and each cost is that of the links cut.
   claim if succeeds { result.splits.size == max(count - network.pieces().count, 0) }
   claim if succeeds {
-    every split in result.splits { is_sound(split, network, accuracy) }
+    every split in result.splits { split.is_sound(network, accuracy) }
   }
 
   claim if succeeds {
@@ -79,15 +90,16 @@ pub fn cluster(network: Network, count: Int, accuracy: Accuracy) -> Clustering
 
 // The largest pieces get a group each, and the rest share the last. Returns each item's group.
 fn pool_smallest(pieces: Partition, count: Size) -> List<Size> {
+  proved require min(pieces.count, 1) <= count <= pieces.count
+
+  claim uses_labels(result, count)
   claim refines(pieces.labels, result)
   claim if count == pieces.count { refines(result, pieces.labels) }
 
   ranks = pieces.size_ranks()
+  proof pigeonhole_in_range(ranks, rank => rank, 0, pieces.count)
   pieces.labels.map(piece => Size(min(ranks[piece], count - 1)))
 }
-
-// A group, and the split that it would get.
-data Candidate { region: Region, split: Split }
 
 // Starts with a group for each piece, and keeps making the weakest split that any group offers.
 // A group of one item's copies offers none until each distinct item has a group. Returns each
@@ -99,63 +111,68 @@ fn split_pieces(
   count: Size,
   accuracy: Accuracy,
 ) -> (List<Size>, List<Split>) fails NotConverged {
-  proved require network.keeps_duplicates(pieces.labels)
+  proved require network.keeps_duplicates(pieces.labels) and pieces.count < count
+
+  claim if succeeds { uses_labels(result.0, count) }
+  claim if succeeds {
+    are_made_by(result.0, pieces.labels, result.1) and each_divides_a_group(result.1, pieces.labels)
+  }
 
   claim if succeeds { refines(result.0, pieces.labels) }
   claim if succeeds and count <= distinct_count { network.keeps_duplicates(result.0) }
   claim if succeeds { result.1.size == max(count - pieces.count, 0) }
   claim if succeeds {
-    every split in result.1 { is_sound(split, network, accuracy) }
+    every split in result.1 { split.is_sound(network, accuracy) }
   }
 
-  var keys = pieces.labels, splits = List<Split>(), candidates = Heap<Candidate>()
-  var unexamined = Region.whole(network).divide(pieces), uniform = List<Region>()
+  var keys = pieces.labels, splits = List<Split>(), waiting = Waiting {}
+  var unexamined = Region.whole(network).divide(pieces)
+  proof disjoint_regions_hold_once(unexamined)
   for new_key in pieces.count..count {
-    invariant refines(keys, pieces.labels) and keys.all(key => key < new_key)
+    invariant refines(keys, pieces.labels) and uses_labels(keys, new_key)
     invariant splits.size == new_key - pieces.count
-    invariant every region in unexamined { is_in_one_piece(region, network, pieces) }
-    invariant every each in candidates.items() { each.is_sound(network, pieces, accuracy) }
-    invariant every region in uniform { is_in_one_piece(region, network, pieces) }
+    invariant every split in splits { split.is_sound(network, accuracy) }
+    invariant are_made_by(keys, pieces.labels, splits)
+    invariant each_divides_a_group(splits, pieces.labels)
+
+    // Each region is a whole group, and no group has two, so a split leaves the others as they are.
+    invariant every region in unexamined { is_group(region, network, keys) }
+    invariant waiting.is_sound(network, keys, accuracy)
+    invariant every item: Size {
+      holder_count(unexamined, item) + waiting.times_held(item) <= 1
+    }
 
     // Copies stay together, because each region that's split holds all of them or none.
     invariant if count <= distinct_count { network.keeps_duplicates(keys) }
     invariant if count <= distinct_count {
-      every region in unexamined { region.has_all_copies(network) }
+      waiting.keeps_duplicates(network)
+        and every region in unexamined { region.has_all_copies(network) }
     }
 
-    if new_key == distinct_count {
-      unexamined =
-        (replace(edit uniform, []) + unexamined).map(region => region.with_copies_distinct())
-    }
-
-    prove every region in unexamined { is_in_one_piece(region, network, pieces) }
-    for region in take unexamined {
-      invariant every each in candidates.items() { each.is_sound(network, pieces, accuracy) }
-      invariant if count <= distinct_count {
-        every each in candidates.items() { each.keeps_duplicates(network) }
-      }
-
-      if region.members.size < 2 { continue }
-      if region.network.distinct_count() == 1 {
-        uniform.push(region)
-        continue
-      }
-
-      split = best_split(region, accuracy)
-      candidates.push(Candidate { region, split }, is_weaker)
-    }
-
-    weakest = candidates.pop(is_weaker) else panic("there are more groups than items")
-    prove weakest.is_sound(network, pieces, accuracy)
-    prove if count <= distinct_count { weakest.keeps_duplicates(network) }
+    if new_key == distinct_count { unexamined = waiting.with_copies_distinct(unexamined) }
+    waiting.examine(unexamined, accuracy)
+    weakest = waiting.take_weakest()
+    prove is_group(weakest.region, network, keys) and weakest.is_best(accuracy)
+    prove weakest.split.is_sound(network, accuracy)
+    prove if count <= distinct_count { weakest.region.has_all_copies(network) }
     prove if count <= distinct_count {
       is_closed(weakest.split.high_side(), network.duplicate_links)
     } by {
       high_side_has_all_copies(weakest, network)
     }
 
+    spec before = keys
     move_items(edit keys, weakest.split.high_side(), new_key)
+    prove is_moved(before, keys, weakest.split, new_key)
+    proof moving_makes_one_more_group(before, keys, weakest.split, new_key, network)
+    proof moving_makes_the_split(before, keys, weakest.split, new_key, pieces.labels, splits)
+    proof moving_leaves_the_others(before, keys, weakest.split, new_key, waiting, network, accuracy)
     unexamined = halves(weakest.region, weakest.split)
+    proof disjoint_regions_hold_once(unexamined)
+    prove every item: Size {
+      holder_count(unexamined, item) <= Int(weakest.region.members.has(item))
+    }
+
     splits.push(weakest.split)
   }
 
@@ -170,32 +187,26 @@ fn move_items(edit keys: [Size], items: [Size], new_key: Size) {
   for item in items { keys[item] = new_key }
 }
 
-fn is_weaker(a: Candidate, b: Candidate) -> Bool { a.split.cut.is_weaker_than(b.split.cut) }
-
-spec fn is_sound(split: Split, network: Network, accuracy: Accuracy) -> Bool {
-  split.is_best_in(network) and split.mode.has_converged(accuracy)
-}
-
-spec fn is_in_one_piece(region: Region, network: Network, pieces: Partition) -> Bool {
-  region.is_part_of(network) and every a in region.members {
-    every b in region.members { pieces.labels.get(a) == pieces.labels.get(b) }
+// Whether two items share a group exactly when they're in one piece and no split parts them.
+pub spec fn are_made_by(labels: [Size], pieces: [Size], splits: [Split]) -> Bool {
+  every a, label_a in labels {
+    every b, label_b in labels { (label_a == label_b) == stay_together(a, b, pieces, splits) }
   }
 }
 
-spec fn Candidate.is_sound(self, network: Network, pieces: Partition, accuracy: Accuracy) -> Bool {
-  @split.members == @region.members
-    and is_in_one_piece(@region, network, pieces)
-    and is_sound(@split, network, accuracy)
+// Whether each split's members are one whole group, of those that the earlier splits left.
+pub spec fn each_divides_a_group(splits: [Split], pieces: [Size]) -> Bool {
+  every at, split in splits { is_group_after(split.members, pieces, splits[..at]) }
 }
 
-spec fn Candidate.keeps_duplicates(self, network: Network) -> Bool {
-  @region.has_all_copies(network) and @split.mode.keeps_duplicates(@region.network)
+spec fn is_group_after(members: [Size], pieces: [Size], splits: [Split]) -> Bool {
+  is_rising(members) and every a in members {
+    a < pieces.size
+      and every b, _ in pieces { members.has(b) == stay_together(a, b, pieces, splits) }
+  }
 }
 
-proof fn high_side_has_all_copies(candidate: Candidate, network: Network) {
-  require candidate.keeps_duplicates(network), candidate.split.members == candidate.region.members
-
-  claim is_closed(candidate.split.high_side(), network.duplicate_links)
-
-  inner_links_are_kept(network.duplicate_links, candidate.region.members)
+spec fn stay_together(a: Int, b: Int, pieces: [Size], splits: [Split]) -> Bool {
+  pieces.get(a) == pieces.get(b)
+    and every split in splits { split.puts_high(a) == split.puts_high(b) }
 }

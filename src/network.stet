@@ -1,6 +1,6 @@
 // Items, and the weighted links between them.
 import graph
-import ./partition { Partition }
+import ./partition { Partition, refines }
 
 // A link has no direction. Its weight is a whole number, so that every total is exact: with floats,
 // the rounding in a sum of strong links could outweigh a weak boundary.
@@ -117,13 +117,4 @@ internal spec fn Network.keeps_duplicates(self, labels: [Size]) -> Bool {
 // Whether each item has a label, and both ends of every link have the same one.
 pub spec fn Network.is_uncut_by(self, labels: [Size]) -> Bool {
   labels.size == @item_count and every link in @links { labels[link.a] == labels[link.b] }
-}
-
-// Whether items that share a label in `fine` always share one in `coarse`.
-pub spec fn refines(fine: [Size], coarse: [Size]) -> Bool {
-  fine.size == coarse.size and every a in 0..fine.size {
-    every b in 0..fine.size {
-      if fine[a] == fine[b] { coarse[a] == coarse[b] }
-    }
-  }
 }

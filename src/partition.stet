@@ -14,6 +14,10 @@ pub fn Partition.by_key(keys: [Size]) -> Partition {
     }
   }
 
+  claim every key_count: Size {
+    if uses_labels(keys, key_count) { result.count == key_count }
+  }
+
   var label_of_key = List<Size?>.filled(keys.size, none), labels = List<Size>(), count: Size = 0
   spec var key_of_label = List<Size>()
   for item, key in keys {
@@ -32,6 +36,13 @@ pub fn Partition.by_key(keys: [Size]) -> Partition {
       count += 1
       spec key_of_label = key_of_label + [key]
     }
+  }
+
+  prove every key_count: Size {
+    if uses_labels(keys, key_count) { count == key_count }
+  } by {
+    finer_has_more_sets(keys, key_count, labels, count)
+    finer_has_more_sets(labels, count, keys, key_count)
   }
 
   Partition { labels, count }
@@ -66,6 +77,60 @@ pub fn Partition.size_ranks(self) -> List<Size> {
   }
 
   ranks
+}
+
+// Whether the labels are the numbers below `count`, with none left out.
+pub spec fn uses_labels(labels: [Size], count: Int) -> Bool {
+  (every label in labels { label < count }) and every label in 0..count {
+    any used in labels { used == label }
+  }
+}
+
+// Whether items that share a label in `fine` always share one in `coarse`.
+pub spec fn refines(fine: [Size], coarse: [Size]) -> Bool {
+  fine.size == coarse.size and every a in 0..fine.size {
+    every b in 0..fine.size {
+      if fine[a] == fine[b] { coarse[a] == coarse[b] }
+    }
+  }
+}
+
+// Whether the members are all the items that have some label, and no others.
+pub spec fn is_one_set(members: [Size], labels: [Size]) -> Bool {
+  every a in members {
+    a < labels.size and every b, label in labels { members.has(b) == (label == labels[a]) }
+  }
+}
+
+// Dividing sets makes more of them, so if there are no more, none was divided.
+pub proof fn finer_has_more_sets(
+  fine: [Size],
+  fine_count: Size,
+  coarse: [Size],
+  coarse_count: Size,
+) {
+  require refines(fine, coarse), uses_labels(fine, fine_count), uses_labels(coarse, coarse_count)
+
+  claim coarse_count <= fine_count
+  claim if coarse_count == fine_count { refines(coarse, fine) }
+
+  inside = range_list(0, coarse_count).map(label => fine_label_in(label, fine, coarse))
+  prove every label in 0..coarse_count {
+    any item in 0..fine.size { coarse[item] == label and fine[item] == inside[label] }
+  }
+
+  pigeonhole_in_range(inside, label => label, 0, fine_count)
+  prove every item in 0..fine.size {
+    if coarse_count == fine_count { inside[coarse[item]] == fine[item] }
+  } by {
+    if coarse_count == fine_count and inside.find_where(each => each == fine[item]) is some(label) {
+      prove coarse[item] == label
+    }
+  }
+}
+
+spec fn fine_label_in(coarse_label: Int, fine: [Size], coarse: [Size]) -> Int {
+  fine.get(coarse.find_where(label => label == coarse_label) else 0) else 0
 }
 
 // Whether each item is in the set that its label names, once, and in no other.

@@ -37,6 +37,15 @@ pub fn Region.divide(self, partition: Partition) -> List<Region> {
     }
   }
 
+  claim if is_rising(@members) { are_disjoint(result) }
+  claim if is_rising(@members) {
+    every label, region in result {
+      every item, member in @members {
+        region.members.has(member) == (partition.labels[item] == label)
+      }
+    }
+  }
+
   claim every label, region in result {
     every member in region.members {
       any item, original in @members { original == member and partition.labels[item] == label }
@@ -136,6 +145,14 @@ pub spec fn Region.has_all_copies(self, whole: Network) -> Bool {
   is_rising(@members)
     and is_closed(@members, whole.duplicate_links)
     and @network.duplicate_links == links_among(whole.duplicate_links, @members)
+}
+
+pub spec fn are_disjoint(regions: [Region]) -> Bool {
+  every j in 0..regions.size {
+    every i in 0..j {
+      every item in regions[i].members { not regions[j].members.has(item) }
+    }
+  }
 }
 
 // Whether no link leads out of `members`.

@@ -3,7 +3,7 @@ import ./cut { Cut, Threshold, best_threshold, is_best }
 import ./diffusion { Accuracy, Mode, NotConverged, slowest_modes }
 import ./network { Link, Network }
 import ./partition { Partition, is_rising }
-import ./region { Region, links_among }
+import ./region { Region, are_disjoint, links_among }
 
 // The weakest boundary needn't lie along the very slowest pattern. In two rings that lie close
 // together, the patterns that run around both can be slower than the one that runs between them.
@@ -14,10 +14,31 @@ const patterns_tried = 5
 pub data Split { members: List<Size>, mode: Mode, threshold: F64, cut: Cut }
 
 // The items on the cut's first side, which are at or below the threshold.
-pub fn Split.low_side(self) -> List<Size> { @side(is_high: false) }
+pub fn Split.low_side(self) -> List<Size> {
+  claim if is_rising(@members) {
+    every item: Size {
+      result.has(item) == (@members.has(item) and not @puts_high(item))
+    }
+  }
+
+  @side(is_high: false)
+}
 
 // The items on the cut's second side, which are above the threshold.
-pub fn Split.high_side(self) -> List<Size> { @side(is_high: true) }
+pub fn Split.high_side(self) -> List<Size> {
+  claim if is_rising(@members) {
+    every item: Size { result.has(item) == @puts_high(item) }
+  }
+
+  @side(is_high: true)
+}
+
+// Whether the item is a member whose value is above the threshold.
+pub spec fn Split.puts_high(self, item: Int) -> Bool {
+  any i, member in @members {
+    member == item and @mode.pattern.get(i) is some(value) and value > @threshold
+  }
+}
 
 fn Split.side(self, is_high: Bool) -> List<Size> {
   claim every item in result { @members.has(item) }
@@ -84,6 +105,18 @@ pub fn halves(region: Region, split: Split) -> List<Region> {
     every item in half.members { region.members.has(item) }
   }
 
+  claim if is_rising(region.members) and split.members == region.members {
+    every half in result {
+      every a in half.members {
+        every b in region.members {
+          half.members.has(b) == (split.puts_high(a) == split.puts_high(b))
+        }
+      }
+    }
+  }
+
+  claim if is_rising(region.members) { are_disjoint(result) }
+
   claim every whole: Network {
     if region.is_part_of(whole) {
       every half in result { half.is_part_of(whole) }
@@ -106,7 +139,11 @@ pub spec fn Split.is_best_in(self, network: Network) -> Bool {
   @is_best_for(links_among(network.links, @members))
 }
 
-spec fn Split.is_of(self, region: Region) -> Bool {
+pub spec fn Split.is_sound(self, network: Network, accuracy: Accuracy) -> Bool {
+  @is_best_in(network) and @mode.has_converged(accuracy)
+}
+
+internal spec fn Split.is_of(self, region: Region) -> Bool {
   @members == region.members and @is_best_for(region.network.links)
 }
 
