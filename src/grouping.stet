@@ -4,7 +4,9 @@ part grouping_proofs
 import ./boundary { Boundary, are_boundaries_of, boundaries }
 import ./diffusion { Accuracy, NotConverged }
 import ./network { Network }
-import ./partition { Partition, are_sets_of, is_one_set, is_rising, refines, uses_labels }
+import ./partition {
+  Partition, are_sets_of, finer_has_more_sets, is_one_set, is_rising, refines, uses_labels,
+}
 import ./region { Region, are_disjoint, inner_links_are_kept, is_closed }
 import ./split { Split, halves }
 import ./waiting { Candidate, Waiting, holder_count, is_group }
@@ -40,7 +42,12 @@ pub fn cluster(network: Network, count: Int, accuracy: Accuracy) -> Clustering
     refines(network.duplicates().labels, result.labels)
   }
 
-  // Each item is in just one group, and no group is empty.
+  // With a group for each distinct item, no group holds two different ones.
+  claim if succeeds and count >= network.duplicates().count {
+    refines(result.labels, network.duplicates().labels)
+  }
+
+  // There are as many groups as were asked for. Each item is in just one, and none is empty.
   claim if succeeds {
     result.labels.size == network.item_count and are_sets_of(result.groups, result.labels)
   }
@@ -72,11 +79,12 @@ pub fn cluster(network: Network, count: Int, accuracy: Accuracy) -> Clustering
   if count < min(1, item_count) or count > item_count { fail BadGroupCount { count, item_count } }
 
   pieces = network.pieces()
-  distinct_count = network.duplicates().count
+  duplicates = network.duplicates()
+  proof finer_has_more_sets(duplicates.labels, duplicates.count, pieces.labels, pieces.count)
   (keys, splits) = if count <= pieces.count {
     (pool_smallest(pieces, count), List<Split>())
   } else {
-    split_pieces(network, pieces, distinct_count, count, accuracy)
+    split_pieces(network, pieces, duplicates, count, accuracy)
   }
 
   groups = Partition.by_key(keys)
@@ -107,11 +115,14 @@ fn pool_smallest(pieces: Partition, count: Size) -> List<Size> {
 fn split_pieces(
   network: Network,
   pieces: Partition,
-  distinct_count: Size,
+  duplicates: Partition,
   count: Size,
   accuracy: Accuracy,
 ) -> (List<Size>, List<Split>) fails NotConverged {
   proved require network.keeps_duplicates(pieces.labels) and pieces.count < count
+  proved require every sides: List<Size> {
+    if network.keeps_duplicates(sides) { refines(duplicates.labels, sides) }
+  }
 
   claim if succeeds { uses_labels(result.0, count) }
   claim if succeeds {
@@ -119,7 +130,8 @@ fn split_pieces(
   }
 
   claim if succeeds { refines(result.0, pieces.labels) }
-  claim if succeeds and count <= distinct_count { network.keeps_duplicates(result.0) }
+  claim if succeeds and count <= duplicates.count { network.keeps_duplicates(result.0) }
+  claim if succeeds and count >= duplicates.count { refines(result.0, duplicates.labels) }
   claim if succeeds { result.1.size == max(count - pieces.count, 0) }
   claim if succeeds {
     every split in result.1 { split.is_sound(network, accuracy) }
@@ -128,6 +140,7 @@ fn split_pieces(
   var keys = pieces.labels, splits = List<Split>(), waiting = Waiting {}
   var unexamined = Region.whole(network).divide(pieces)
   proof disjoint_regions_hold_once(unexamined)
+  proof finer_has_more_sets(duplicates.labels, duplicates.count, keys, pieces.count)
   for new_key in pieces.count..count {
     invariant refines(keys, pieces.labels) and uses_labels(keys, new_key)
     invariant splits.size == new_key - pieces.count
@@ -143,19 +156,21 @@ fn split_pieces(
     }
 
     // Copies stay together, because each region that's split holds all of them or none.
-    invariant if count <= distinct_count { network.keeps_duplicates(keys) }
-    invariant if count <= distinct_count {
+    invariant if new_key <= duplicates.count { network.keeps_duplicates(keys) }
+    invariant if new_key <= duplicates.count {
       waiting.keeps_duplicates(network)
         and every region in unexamined { region.has_all_copies(network) }
     }
 
-    if new_key == distinct_count { unexamined = waiting.with_copies_distinct(unexamined) }
+    invariant if new_key >= duplicates.count { refines(keys, duplicates.labels) }
+
+    if new_key == duplicates.count { unexamined = waiting.with_copies_distinct(unexamined) }
     waiting.examine(unexamined, accuracy)
     weakest = waiting.take_weakest()
     prove is_group(weakest.region, network, keys) and weakest.is_best(accuracy)
     prove weakest.split.is_sound(network, accuracy)
-    prove if count <= distinct_count { weakest.region.has_all_copies(network) }
-    prove if count <= distinct_count {
+    prove if new_key < duplicates.count { weakest.region.has_all_copies(network) }
+    prove if new_key < duplicates.count {
       is_closed(weakest.split.high_side(), network.duplicate_links)
     } by {
       high_side_has_all_copies(weakest, network)
@@ -167,6 +182,11 @@ fn split_pieces(
     proof moving_makes_one_more_group(before, keys, weakest.split, new_key, network)
     proof moving_makes_the_split(before, keys, weakest.split, new_key, pieces.labels, splits)
     proof moving_leaves_the_others(before, keys, weakest.split, new_key, waiting, network, accuracy)
+    prove if new_key + 1 == duplicates.count { refines(keys, duplicates.labels) } by {
+      prove network.keeps_duplicates(keys)
+      finer_has_more_sets(duplicates.labels, duplicates.count, keys, new_key + 1)
+    }
+
     unexamined = halves(weakest.region, weakest.split)
     proof disjoint_regions_hold_once(unexamined)
     prove every item: Size {

@@ -51,6 +51,7 @@ pub fn Partition.by_key(keys: [Size]) -> Partition {
 // The items of each set, in rising order.
 pub fn Partition.sets(self) -> List<List<Size>> {
   claim result.size == @count and are_sets_of(result, @labels)
+  claim result.all(set => set.size > 0)
 
   var sets = List.filled(@count, List<Size>())
   for item, label in @labels { sets[label].push(item) }
