@@ -1,5 +1,7 @@
 // Links each item to its nearest neighbors, with weights that are scaled to the spacing around
 // them, as in Zelnik-Manor and Perona's "Self-Tuning Spectral Clustering".
+part neighbors_proofs
+
 import ./network { Link, Network }
 
 // The weight of a link between two items that are no distance apart.
@@ -40,11 +42,16 @@ pub fn link_by_distance<T: Any, E>(
   distance: fn(T, T) -> F64 fails E,
   limit: NeighborCount,
 ) -> Network fails BadDistance | E {
-  link(find_neighborhoods(items.size, limit, (a, b) => {
+  claim if succeeds { result.item_count == items.size }
+  claim if succeeds {
+    result.has_copies_by((a, b) => distance(items[a], items[b]) returns value and value == 0.0)
+  }
+
+  link_nearest(items.size, limit, (a, b) => {
     value = distance(items[a], items[b])
     if value.is_nan() or value < 0.0 { fail BadDistance { a, b, value } }
     value
-  }))
+  })
 }
 
 pub fn link_by_similarity<T: Any, E>(
@@ -52,20 +59,48 @@ pub fn link_by_similarity<T: Any, E>(
   similarity: fn(T, T) -> F64 fails E,
   limit: NeighborCount,
 ) -> Network fails BadSimilarity | E {
-  link(find_neighborhoods(items.size, limit, (a, b) => {
+  claim if succeeds { result.item_count == items.size }
+  claim if succeeds {
+    result.has_copies_by(
+      (a, b) => similarity(items[a], items[b]) returns value and counts_as_one(value)
+    )
+  }
+
+  link_nearest(items.size, limit, (a, b) => {
     value = similarity(items[a], items[b])
     if value.is_nan() or value > 1.0 + similarity_slack { fail BadSimilarity { a, b, value } }
     distance_for(value)
-  }))
+  })
 }
 
 // The distance d at which exp(-d²) is this similarity.
 fn distance_for(similarity: F64) -> F64 {
+  claim if similarity >= 1.0 - 4.0 * F64.epsilon() { result == 0.0 }
+  tested claim if result == 0.0 { similarity >= 1.0 - 4.0 * F64.epsilon() }
+
   if similarity <= 0.0 { return F64.infinity() }
 
   // The cosine of a vector with its duplicate can be rounded to just under 1.
   if similarity >= 1.0 - 4.0 * F64.epsilon() { return 0.0 }
   (-similarity.ln()).sqrt()
+}
+
+pub spec fn counts_as_one(similarity: F64) -> Bool {
+  similarity <= 1.0 + similarity_slack and distance_for(similarity) == 0.0
+}
+
+fn link_nearest<E>(
+  item_count: Size,
+  limit: NeighborCount,
+  distance_between: fn(Size, Size) -> F64 fails E,
+) -> Network fails E {
+  claim if succeeds { result.item_count == item_count }
+  claim if succeeds {
+    result.has_copies_by((a, b) => distance_between(a, b) returns value and value == 0.0)
+  }
+
+  neighborhoods = find_neighborhoods(item_count, limit, distance_between)
+  link(neighborhoods)
 }
 
 // Measures each pair at most once. A duplicate is nobody's neighbor, since otherwise an item with
@@ -75,12 +110,47 @@ fn find_neighborhoods<E>(
   limit: NeighborCount,
   distance_between: fn(Size, Size) -> F64 fails E,
 ) -> List<Neighborhood> fails E {
+  claim if succeeds { result.size == item_count }
+  claim if succeeds {
+    every b in 0..item_count {
+      knows_original(result, b, (x, y) => distance_between(x, y) returns value and value == 0.0)
+    }
+  }
+
   var neighborhoods = List.filled(item_count, Neighborhood {}), originals = List<Neighbor>()
   for item in 0..item_count {
+    invariant neighborhoods.size == item_count
+    invariant every later in item..item_count { neighborhoods[later].original is none }
+    invariant every b in 0..item {
+      knows_original(
+        neighborhoods,
+        b,
+        (x, y) => distance_between(x, y) returns value and value == 0.0,
+      )
+    }
+
+    invariant every other in originals {
+      other.item < item and neighborhoods[other.item].original is none
+    }
+
+    invariant every a in 0..item {
+      if neighborhoods[a].original is none {
+        any other in originals { other.item == a }
+      }
+    }
+
+    spec known = neighborhoods
+    spec listed = originals
     edit own = neighborhoods[item]
 
     // In sorted input the latest items are the nearest, so starting there turns the rest away fast.
-    for edit other in reverse originals {
+    for at, edit other in reverse originals {
+      invariant own.original is none and originals.size == listed.size
+      invariant every i, each in originals { each.item == listed[i].item }
+      invariant every i in at..listed.size {
+        distance_between(listed[i].item, item) returns value and value != 0.0
+      }
+
       other.distance = distance_between(other.item, item)
       if other.distance == 0.0 {
         own = Neighborhood { original: other.item }
@@ -96,6 +166,9 @@ fn find_neighborhoods<E>(
     }
 
     for other in originals {
+      invariant neighborhoods.size == known.size
+        and every i, each in neighborhoods { each.original == known[i].original }
+
       neighborhoods[other.item].offer(Neighbor { item, distance: other.distance }, limit)
     }
 
@@ -137,25 +210,57 @@ fn Neighborhood.spacing(self, neighborhoods: [Neighborhood]) -> F64 {
 
 // Links two items if either is among the other's neighbors. A duplicate has its original's.
 fn link(neighborhoods: [Neighborhood]) -> Network {
+  proved require every b, each in neighborhoods {
+    if each.original is some(a) { a < b }
+  }
+
+  claim marks_originals(result, neighborhoods)
+
   spacings = neighborhoods.map(neighborhood => neighborhood.spacing(neighborhoods))
   var links = List<Link>()
   for item, neighborhood in neighborhoods {
+    invariant every b, each in neighborhoods[..item] {
+      if each.original is some(a) { links.has(Link { a, b, weight: full_weight }) }
+    }
+
     if neighborhood.original is some(a) { links.push(Link { a, b: item, weight: full_weight }) }
     source = neighborhood.original else item
     for other in neighborhoods[source].nearest.unordered() {
+      invariant every b, each in neighborhoods[..=item] {
+        if each.original is some(a) { links.has(Link { a, b, weight: full_weight }) }
+      }
+
       weight = weight_for(other.distance, spacings[source], spacings[other.item])
       links.push(Link { a: min(item, other.item), b: max(item, other.item), weight })
     }
   }
 
-  links.sort_by(link => (link.a, link.b))
-  links.dedup()
-  var network = Network.new(neighborhoods.size, links) catch _ {
-    panic("a neighbor isn't one of the items")
+  var network = without_repeats(neighborhoods.size, links)
+  copies = network.links.filter(link => neighborhoods[link.b].original == link.a)
+  prove every b, each in neighborhoods {
+    if each.original is some(a) { copies.has(Link { a, b, weight: full_weight }) }
   }
 
-  network.mark_duplicates(network.links.filter(link => neighborhoods[link.b].original == link.a))
+  prove every link in copies {
+    link.is_within(neighborhoods.size) and neighborhoods[link.b].original == link.a
+  }
+
+  network.mark_duplicates(copies)
   network
+}
+
+fn without_repeats(item_count: Size, take links: List<Link>) -> Network {
+  claim result.item_count == item_count
+  claim every link in old links {
+    if link.weight > 0 and link.a != link.b { result.links.has(link) }
+  }
+
+  spec unsorted = links
+  links.sort_by(link => (link.a, link.b))
+  prove every each in unsorted { links.has(each) }
+  links.dedup()
+  prove every each in unsorted { links.has(each) }
+  Network.new(item_count, links) catch _ { panic("a neighbor isn't one of the items") }
 }
 
 // It's never 0, or a stray item would be a piece by itself, and use up one of the groups.

@@ -118,3 +118,57 @@ internal spec fn Network.keeps_duplicates(self, labels: [Size]) -> Bool {
 pub spec fn Network.is_uncut_by(self, labels: [Size]) -> Bool {
   labels.size == @item_count and every link in @links { labels[link.a] == labels[link.b] }
 }
+
+// Whether each copy is the same as its original, and no two items that aren't copies are the same.
+// `is_same` is only asked with the earlier item first, and needn't agree with itself.
+internal spec fn Network.has_copies_by(self, is_same: fn(Size, Size) -> Bool) -> Bool {
+  (every link in @duplicate_links {
+    0 <= link.a < link.b < @item_count and is_same(link.a, link.b) and not @is_copy(link.a)
+  })
+    and every b in 0..@item_count {
+      every a in 0..b { @is_copy(a) or @is_copy(b) or not is_same(a, b) }
+    }
+}
+
+spec fn Network.is_copy(self, item: Int) -> Bool {
+  any link in @duplicate_links { link.b == item }
+}
+
+spec fn Network.original_of(self, item: Int) -> Int {
+  @duplicate_links.first_where(link => link.b == item)?.a else item
+}
+
+// Whether two items are the same just when they're of one kind.
+pub spec fn are_kinds_by(kinds: [Size], is_same: fn(Size, Size) -> Bool) -> Bool {
+  every b in 0..kinds.size {
+    every a in 0..b { is_same(a, b) == (kinds[a] == kinds[b]) }
+  }
+}
+
+// With a measure that agrees with itself, each set of duplicates is all the items of one kind.
+pub proof fn duplicates_are_kinds(
+  network: Network,
+  is_same: fn(Size, Size) -> Bool,
+  kinds: [Size],
+  sets: [Size],
+) {
+  require network.has_copies_by(is_same), network.keeps_duplicates(sets)
+  require kinds.size == network.item_count, are_kinds_by(kinds, is_same)
+
+  claim network.keeps_duplicates(kinds) and refines(kinds, sets)
+
+  prove network.keeps_duplicates(kinds)
+  prove every item in 0..kinds.size {
+    original = network.original_of(item)
+    0 <= original < kinds.size
+      and not network.is_copy(original)
+      and kinds[original] == kinds[item]
+      and sets[original] == sets[item]
+  }
+
+  prove every a in 0..kinds.size {
+    every b in 0..kinds.size {
+      if kinds[a] == kinds[b] { network.original_of(a) == network.original_of(b) }
+    }
+  }
+}
