@@ -4,6 +4,7 @@
 // groups. The next has to vary within a group, and fades much faster.
 import ./diffusion { Accuracy, NotConverged, resolution, slowest_modes }
 import ./network { Network }
+import ./partition { finer_has_more_sets }
 import ./region { Region }
 
 // An even chain, ring or star has no groups, and yet has gaps with a ratio of up to 4.
@@ -40,11 +41,29 @@ pub Suggestion is Shown {
 
 pub fn suggest_count(network: Network, max_groups: GroupLimit, accuracy: Accuracy) -> Suggestion
     fails NotConverged {
+  claim if succeeds {
+    result.piece_count == network.pieces().count and result.follows_its_evidence()
+  }
+
+  claim if succeeds {
+    result.piece_count <= result.count <= max(max_groups, result.piece_count)
+  }
+
+  claim if succeeds { result.count <= network.duplicates().count }
+
+  // Every search is held to the caller's accuracy, and one that falls short is never passed over.
+  claim before slowest_modes(_, _, asked) { identical(asked, accuracy) }
+  claim fails == (slowest_modes failed _)
+
   pieces = network.pieces()
+  duplicates = network.duplicates()
+  proof finer_has_more_sets(duplicates.labels, duplicates.count, pieces.labels, pieces.count)
+
+  // There's one eigenvalue for each distinct item, and a gap after the last count needs one more.
+  wanted = min(max(max_groups, pieces.count) + 1, duplicates.count) - pieces.count
 
   // A network's spectrum is its pieces' spectra together, and any one piece may have all the
   // lowest.
-  wanted = max(max_groups - pieces.count, 0) + 1
   var above_zero = List<F64>()
   for region in Region.whole(network).divide(pieces) {
     distinct_count = region.network.distinct_count()
@@ -59,8 +78,18 @@ pub fn suggest_count(network: Network, max_groups: GroupLimit, accuracy: Accurac
 // It takes the last clear gap and not the widest, so that one very remote group can't hide the
 // boundaries between the others.
 fn read_spectrum(piece_count: Size, above_zero: [F64]) -> Suggestion {
+  claim result.piece_count == piece_count and result.follows_its_evidence()
+  claim result.count == piece_count or piece_count < result.count < piece_count + above_zero.size
+  claim identical(result.eigenvalues[piece_count..], above_zero)
+
   var gaps = List<Gap>()
   for i in 1..above_zero.size {
+    invariant gaps.size == i - 1
+    invariant every at, gap in gaps {
+      gap.count == piece_count + at + 1
+        and identical(gap.ratio, ratio_of(above_zero[at], above_zero[at + 1]))
+    }
+
     ratio = max(above_zero[i], resolution) / max(above_zero[i - 1], resolution)
     gaps.push(Gap { count: piece_count + i, ratio })
   }
@@ -73,3 +102,24 @@ fn read_spectrum(piece_count: Size, above_zero: [F64]) -> Suggestion {
   eigenvalues = List.filled(piece_count, 0.0) + above_zero
   Suggestion { count, reason, piece_count, eigenvalues, gaps }
 }
+
+// Whether the gaps are those between the eigenvalues, and the count is at the last that's 5 or
+// more, or else is the number of pieces.
+pub spec fn Suggestion.follows_its_evidence(self) -> Bool {
+  @eigenvalues.size >= @piece_count
+    and @eigenvalues[..@piece_count].all(value => value == 0.0)
+    and @gaps.size == max(@eigenvalues.size - @piece_count - 1, 0)
+    and (every at, gap in @gaps {
+      gap.count == @piece_count + at + 1
+        and identical(gap.ratio, ratio_of(@eigenvalues[gap.count - 1], @eigenvalues[gap.count]))
+        and not (gap.count > @count and gap.ratio >= 5.0)
+    })
+    and match @reason {
+      :clear_gap(gap) => gap.count == @count
+        and gap.ratio >= 5.0
+        and any each in @gaps { identical(each, gap) }
+      :pieces => @count == @piece_count
+    }
+}
+
+spec fn ratio_of(lower: F64, higher: F64) -> F64 { max(higher, 1e-12) / max(lower, 1e-12) }
