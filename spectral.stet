@@ -7,13 +7,13 @@
 
 pub module
 
-import ./src/boundary
+import ./src/boundary { are_boundaries_of }
 import ./src/cut
 import ./src/diffusion
-import ./src/grouping
+import ./src/grouping { are_made_by, each_divides_a_group }
 import ./src/neighbors as linking
 import ./src/network as networks
-import ./src/partition
+import ./src/partition { are_sets_of, refines }
 import ./src/split
 import ./src/suggestion
 
@@ -57,6 +57,13 @@ pub fn link_by_distance<T: Any, E>(
   distance: fn(T, T) -> F64 fails E,
   neighbors: NeighborCount = default_neighbors,
 ) -> Network fails BadDistance | E {
+  claim if succeeds { result.item_count == items.size }
+
+  // A copy is no distance from its original, and of two items no distance apart, one is a copy.
+  claim if succeeds {
+    result.has_copies_by((a, b) => distance(items[a], items[b]) returns value and value == 0.0)
+  }
+
   linking.link_by_distance(items, distance, neighbors)
 }
 
@@ -67,6 +74,13 @@ pub fn link_by_similarity<T: Any, E>(
   similarity: fn(T, T) -> F64 fails E,
   neighbors: NeighborCount = default_neighbors,
 ) -> Network fails BadSimilarity | E {
+  claim if succeeds { result.item_count == items.size }
+  claim if succeeds {
+    result.has_copies_by(
+      (a, b) => similarity(items[a], items[b]) returns value and linking.counts_as_one(value)
+    )
+  }
+
   linking.link_by_similarity(items, similarity, neighbors)
 }
 
@@ -76,7 +90,23 @@ pub fn suggest_count(
   network: Network,
   max_groups: GroupLimit = 10,
   accuracy: Accuracy = Accuracy {},
-) -> Suggestion fails NotConverged {
+) -> Suggestion fails NotConverged uses nothing {
+  // The count is at the last clear gap between the eigenvalues, and `cluster` can meet it without
+  // joining pieces or dividing copies.
+  claim if succeeds {
+    result.piece_count == network.pieces().count and result.follows_its_evidence()
+  }
+
+  claim if succeeds {
+    result.piece_count <= result.count <= max(max_groups, result.piece_count)
+  }
+
+  claim if succeeds { result.count <= network.duplicates().count }
+
+  // Every search is held to the caller's accuracy, and one that falls short is never passed over.
+  claim before diffusion.slowest_modes(_, _, asked) { identical(asked, accuracy) }
+  claim fails == (diffusion.slowest_modes failed _)
+
   suggestion.suggest_count(network, max_groups, accuracy)
 }
 
@@ -84,6 +114,51 @@ pub fn suggest_count(
 // largest get a group each and the rest share one. Duplicates share a group, unless `count` is more
 // than the number of distinct items.
 pub fn cluster(network: Network, count: Int, accuracy: Accuracy = Accuracy {}) -> Clustering
-    fails BadGroupCount | NotConverged {
+    fails BadGroupCount | NotConverged uses nothing {
+  // With enough groups, pieces never share one. With no more than that, no piece is cut.
+  claim if succeeds and count >= network.pieces().count {
+    refines(result.labels, network.pieces().labels)
+  }
+
+  claim if succeeds and count <= network.pieces().count { network.is_uncut_by(result.labels) }
+
+  // Duplicates share a group, unless there are more groups than distinct items.
+  claim if succeeds and count <= network.duplicates().count {
+    refines(network.duplicates().labels, result.labels)
+  }
+
+  // With a group for each distinct item, no group holds two different ones.
+  claim if succeeds and count >= network.duplicates().count {
+    refines(result.labels, network.duplicates().labels)
+  }
+
+  // There are as many groups as were asked for. Each item is in just one, and none is empty.
+  claim if succeeds {
+    result.labels.size == network.item_count and are_sets_of(result.groups, result.labels)
+  }
+
+  claim if succeeds {
+    result.groups.size == count and result.groups.all(group => group.size > 0)
+  }
+
+  // With enough groups, they're just what the reported splits make of the pieces.
+  claim if succeeds and count >= network.pieces().count {
+    are_made_by(result.labels, network.pieces().labels, result.splits)
+      and each_divides_a_group(result.splits, network.pieces().labels)
+  }
+
+  // Each split is the best along a pattern that converged, and each cost is that of the links cut.
+  claim if succeeds { result.splits.size == max(count - network.pieces().count, 0) }
+  claim if succeeds {
+    every split in result.splits { split.is_sound(network, accuracy) }
+  }
+
+  claim if succeeds {
+    are_boundaries_of(result.boundaries, network.links, result.labels)
+  }
+
+  claim (fails BadGroupCount)
+    == not (1 <= count <= network.item_count or count == network.item_count)
+
   grouping.cluster(network, count, accuracy)
 }

@@ -28,53 +28,9 @@ pub BadGroupCount is Shown {
   }
 }
 
+// Its claims are on `spectral.cluster`, where callers can rely on them.
 pub fn cluster(network: Network, count: Int, accuracy: Accuracy) -> Clustering
     fails BadGroupCount | NotConverged {
-  // With enough groups, pieces never share one. With no more than that, no piece is cut.
-  claim if succeeds and count >= network.pieces().count {
-    refines(result.labels, network.pieces().labels)
-  }
-
-  claim if succeeds and count <= network.pieces().count { network.is_uncut_by(result.labels) }
-
-  // Duplicates share a group, unless there are more groups than distinct items.
-  claim if succeeds and count <= network.duplicates().count {
-    refines(network.duplicates().labels, result.labels)
-  }
-
-  // With a group for each distinct item, no group holds two different ones.
-  claim if succeeds and count >= network.duplicates().count {
-    refines(result.labels, network.duplicates().labels)
-  }
-
-  // There are as many groups as were asked for. Each item is in just one, and none is empty.
-  claim if succeeds {
-    result.labels.size == network.item_count and are_sets_of(result.groups, result.labels)
-  }
-
-  claim if succeeds {
-    result.groups.size == count and result.groups.all(group => group.size > 0)
-  }
-
-  // With enough groups, they're just what the reported splits make of the pieces.
-  claim if succeeds and count >= network.pieces().count {
-    are_made_by(result.labels, network.pieces().labels, result.splits)
-      and each_divides_a_group(result.splits, network.pieces().labels)
-  }
-
-  // Each split is the best along a pattern that converged, and each cost is that of the links cut.
-  claim if succeeds { result.splits.size == max(count - network.pieces().count, 0) }
-  claim if succeeds {
-    every split in result.splits { split.is_sound(network, accuracy) }
-  }
-
-  claim if succeeds {
-    are_boundaries_of(result.boundaries, network.links, result.labels)
-  }
-
-  claim (fails BadGroupCount)
-    == not (1 <= count <= network.item_count or count == network.item_count)
-
   item_count = network.item_count
   if count < min(1, item_count) or count > item_count { fail BadGroupCount { count, item_count } }
 
@@ -165,8 +121,11 @@ fn split_pieces(
     invariant if new_key >= duplicates.count { refines(keys, duplicates.labels) }
 
     if new_key == duplicates.count { unexamined = waiting.with_copies_distinct(unexamined) }
+    prove every region in unexamined { is_group(region, network, keys) }
     waiting.examine(unexamined, accuracy)
+    prove waiting.is_sound(network, keys, accuracy)
     weakest = waiting.take_weakest()
+    prove waiting.is_sound(network, keys, accuracy)
     prove is_group(weakest.region, network, keys) and weakest.is_best(accuracy)
     prove weakest.split.is_sound(network, accuracy)
     prove if new_key < duplicates.count { weakest.region.has_all_copies(network) }
@@ -189,6 +148,10 @@ fn split_pieces(
 
     unexamined = halves(weakest.region, weakest.split)
     proof disjoint_regions_hold_once(unexamined)
+    prove every region in unexamined { is_group(region, network, keys) } by {
+      a_half_is_a_group(before, keys, weakest.split, new_key, region.members)
+    }
+
     prove every item: Size {
       holder_count(unexamined, item) <= Int(weakest.region.members.has(item))
     }
@@ -221,8 +184,9 @@ pub spec fn each_divides_a_group(splits: [Split], pieces: [Size]) -> Bool {
 
 spec fn is_group_after(members: [Size], pieces: [Size], splits: [Split]) -> Bool {
   is_rising(members) and every a in members {
-    a < pieces.size
-      and every b, _ in pieces { members.has(b) == stay_together(a, b, pieces, splits) }
+    a < pieces.size and every b, _ in pieces {
+      members.any(member => member == b) == stay_together(a, b, pieces, splits)
+    }
   }
 }
 

@@ -60,6 +60,21 @@ proof fn moving_leaves_the_others(
   claim waiting.is_sound(network, after, accuracy)
 }
 
+proof fn a_half_is_a_group(
+  before: [Size],
+  after: [Size],
+  split: Split,
+  new_key: Size,
+  half: [Size],
+) {
+  require is_moved(before, after, split, new_key), every item in half { split.members.has(item) }
+  require every a in half {
+    every b in split.members { half.has(b) == (split.puts_high(a) == split.puts_high(b)) }
+  }
+
+  claim is_one_set(half, after)
+}
+
 proof fn disjoint_regions_hold_once(regions: [Region]) {
   require are_disjoint(regions)
 

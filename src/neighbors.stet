@@ -42,11 +42,6 @@ pub fn link_by_distance<T: Any, E>(
   distance: fn(T, T) -> F64 fails E,
   limit: NeighborCount,
 ) -> Network fails BadDistance | E {
-  claim if succeeds { result.item_count == items.size }
-  claim if succeeds {
-    result.has_copies_by((a, b) => distance(items[a], items[b]) returns value and value == 0.0)
-  }
-
   link_nearest(items.size, limit, (a, b) => {
     value = distance(items[a], items[b])
     if value.is_nan() or value < 0.0 { fail BadDistance { a, b, value } }
@@ -59,13 +54,6 @@ pub fn link_by_similarity<T: Any, E>(
   similarity: fn(T, T) -> F64 fails E,
   limit: NeighborCount,
 ) -> Network fails BadSimilarity | E {
-  claim if succeeds { result.item_count == items.size }
-  claim if succeeds {
-    result.has_copies_by(
-      (a, b) => similarity(items[a], items[b]) returns value and counts_as_one(value)
-    )
-  }
-
   link_nearest(items.size, limit, (a, b) => {
     value = similarity(items[a], items[b])
     if value.is_nan() or value > 1.0 + similarity_slack { fail BadSimilarity { a, b, value } }

@@ -90,7 +90,7 @@ pub fn Network.pieces(self) -> Partition {
 }
 
 // A set for each distinct item, with all its copies.
-internal fn Network.duplicates(self) -> Partition {
+pub fn Network.duplicates(self) -> Partition {
   claim @keeps_duplicates(result.labels)
   claim every sides: List<Size> {
     if @keeps_duplicates(sides) { refines(result.labels, sides) }
@@ -110,7 +110,7 @@ internal fn Network.merged(self, sets: Partition) -> Network {
 }
 
 // Whether each item has a label, and its copies have the same one.
-internal spec fn Network.keeps_duplicates(self, labels: [Size]) -> Bool {
+pub spec fn Network.keeps_duplicates(self, labels: [Size]) -> Bool {
   labels.size == @item_count and every link in @duplicate_links { labels[link.a] == labels[link.b] }
 }
 
@@ -121,7 +121,7 @@ pub spec fn Network.is_uncut_by(self, labels: [Size]) -> Bool {
 
 // Whether each copy is the same as its original, and no two items that aren't copies are the same.
 // `is_same` is only asked with the earlier item first, and needn't agree with itself.
-internal spec fn Network.has_copies_by(self, is_same: fn(Size, Size) -> Bool) -> Bool {
+pub spec fn Network.has_copies_by(self, is_same: fn(Size, Size) -> Bool) -> Bool {
   (every link in @duplicate_links {
     0 <= link.a < link.b < @item_count and is_same(link.a, link.b) and not @is_copy(link.a)
   })
@@ -150,25 +150,27 @@ pub proof fn duplicates_are_kinds(
   network: Network,
   is_same: fn(Size, Size) -> Bool,
   kinds: [Size],
-  sets: [Size],
 ) {
-  require network.has_copies_by(is_same), network.keeps_duplicates(sets)
+  require network.has_copies_by(is_same)
   require kinds.size == network.item_count, are_kinds_by(kinds, is_same)
 
-  claim network.keeps_duplicates(kinds) and refines(kinds, sets)
+  claim if network.duplicates() returns sets {
+    refines(kinds, sets.labels) and refines(sets.labels, kinds)
+  }
 
   prove network.keeps_duplicates(kinds)
   prove every item in 0..kinds.size {
     original = network.original_of(item)
-    0 <= original < kinds.size
-      and not network.is_copy(original)
-      and kinds[original] == kinds[item]
-      and sets[original] == sets[item]
+    0 <= original < kinds.size and not network.is_copy(original) and kinds[original] == kinds[item]
   }
 
   prove every a in 0..kinds.size {
     every b in 0..kinds.size {
       if kinds[a] == kinds[b] { network.original_of(a) == network.original_of(b) }
     }
+  }
+
+  prove if network.duplicates() returns sets {
+    every item, label in sets.labels { sets.labels[network.original_of(item)] == label }
   }
 }

@@ -98,8 +98,10 @@ pub spec fn refines(fine: [Size], coarse: [Size]) -> Bool {
 
 // Whether the members are all the items that have some label, and no others.
 pub spec fn is_one_set(members: [Size], labels: [Size]) -> Bool {
+  opaque
   every a in members {
-    a < labels.size and every b, label in labels { members.has(b) == (label == labels[a]) }
+    a < labels.size
+      and every b, label in labels { members.any(member => member == b) == (label == labels[a]) }
   }
 }
 

@@ -39,22 +39,9 @@ pub Suggestion is Shown {
   }
 }
 
+// Its claims are on `spectral.suggest_count`, where callers can rely on them.
 pub fn suggest_count(network: Network, max_groups: GroupLimit, accuracy: Accuracy) -> Suggestion
     fails NotConverged {
-  claim if succeeds {
-    result.piece_count == network.pieces().count and result.follows_its_evidence()
-  }
-
-  claim if succeeds {
-    result.piece_count <= result.count <= max(max_groups, result.piece_count)
-  }
-
-  claim if succeeds { result.count <= network.duplicates().count }
-
-  // Every search is held to the caller's accuracy, and one that falls short is never passed over.
-  claim before slowest_modes(_, _, asked) { identical(asked, accuracy) }
-  claim fails == (slowest_modes failed _)
-
   pieces = network.pieces()
   duplicates = network.duplicates()
   proof finer_has_more_sets(duplicates.labels, duplicates.count, pieces.labels, pieces.count)

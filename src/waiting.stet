@@ -68,6 +68,11 @@ pub fn Waiting.with_copies_distinct(edit self, take others: List<Region>) -> Lis
 }
 
 pub fn Waiting.take_weakest(edit self) -> Candidate {
+  claim identical(@uniform, old @uniform)
+  claim every each in @candidates.items() + [result] {
+    any earlier in old @candidates.items() { identical(each, earlier) }
+  }
+
   claim every item: Size {
     @times_held(item) + Int(result.region.members.has(item)) == (old self).times_held(item)
   }
@@ -103,6 +108,7 @@ pub spec fn Waiting.keeps_duplicates(self, network: Network) -> Bool {
 }
 
 pub spec fn Candidate.is_best(self, accuracy: Accuracy) -> Bool {
+  opaque
   @split.is_of(@region)
     and @split.mode.has_converged(accuracy)
     and @split.mode.keeps_duplicates(@region.network)
