@@ -13,7 +13,7 @@ import ./src/diffusion
 import ./src/grouping { are_made_by, each_divides_a_group }
 import ./src/neighbors as linking
 import ./src/network as networks
-import ./src/partition { are_sets_of, refines }
+import ./src/partition { are_sets_of, is_numbered_in_order, refines }
 import ./src/split
 import ./src/suggestion
 
@@ -56,7 +56,7 @@ pub fn link_by_distance<T: Any, E>(
   items: [T],
   distance: fn(T, T) -> F64 fails E,
   neighbors: NeighborCount = default_neighbors,
-) -> Network fails BadDistance | E {
+) -> Network fails BadDistance | E uses nothing {
   claim if succeeds { result.item_count == items.size }
 
   // A copy is no distance from its original, and of two items no distance apart, one is a copy.
@@ -73,7 +73,7 @@ pub fn link_by_similarity<T: Any, E>(
   items: [T],
   similarity: fn(T, T) -> F64 fails E,
   neighbors: NeighborCount = default_neighbors,
-) -> Network fails BadSimilarity | E {
+) -> Network fails BadSimilarity | E uses nothing {
   claim if succeeds { result.item_count == items.size }
   claim if succeeds {
     result.has_copies_by(
@@ -140,6 +140,8 @@ pub fn cluster(network: Network, count: Int, accuracy: Accuracy = Accuracy {}) -
   claim if succeeds {
     result.groups.size == count and result.groups.all(group => group.size > 0)
   }
+
+  claim if succeeds { is_numbered_in_order(result.labels) }
 
   // With enough groups, they're just what the reported splits make of the pieces.
   claim if succeeds and count >= network.pieces().count {

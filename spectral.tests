@@ -26,6 +26,19 @@ test "no items make no groups" {
 expect cluster(ring(200), 2, Accuracy { max_rounds: 1 }) fails NotConverged { rounds: 1, .. }
 expect suggest_count(ring(200), accuracy: Accuracy { max_rounds: 1 }) fails NotConverged { .. }
 
+test "a failure says what went wrong" {
+  expect "{BadGroupCount { count: 4, item_count: 1 }}" == "can't divide 1 item into 4 groups"
+  expect "{UnknownItem { link: Link { a: 0, b: 7, weight: 1 }, item_count: 3 }}"
+    == "can't link items 0 and 7: there are 3, numbered from 0"
+  expect "{BadDistance { a: 1, b: 2, value: -0.5 }}"
+    == "the distance between items 1 and 2 is -0.5, but has to be 0 or more"
+  expect "{BadSimilarity { a: 1, b: 2, value: 1.5 }}"
+    == "the similarity of items 1 and 2 is 1.5, but has to be 1 or less"
+  expect "{NotConverged { item_count: 9, rounds: 2, residual: 0.5, allowed: 0.25 }}"
+    == "a pattern over 9 items didn't converge in max_rounds (2): "
+      + "its residual is 0.5, and 0.25 is allowed"
+}
+
 test "any clustering keeps the rules" (size: SmallCount, links: [RawLink], wanted: u8) {
   network = small_network(size, links)
   count = 1 + Int(wanted) % size
@@ -157,6 +170,7 @@ fn expect_rules_kept(network: Network, count: Int, found: Clustering) {
 fn expect_true_spectra<T: Key + Copy + Owned>(network: Network, kinds: [T], found: Clustering) {
   exact = Matrix(network.links, kinds).eigenvalues()
   suggested = suggest_count(network)
+  expect suggested == suggest_count(network)
   expect suggested.eigenvalues.size == min(max(suggested.piece_count, 10) + 1, exact.size)
   for i, value in suggested.eigenvalues { expect is_accurate(value, exact[i]) }
 

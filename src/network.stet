@@ -25,6 +25,8 @@ pub UnknownItem is Shown {
 }
 
 pub fn Link.is_within(self, item_count: Size) -> Bool {
+  claim result == (min(@a, @b) >= 0 and max(@a, @b) < item_count)
+
   0 <= @a < item_count and 0 <= @b < item_count
 }
 
@@ -52,13 +54,22 @@ internal fn Network.mark_duplicates(edit self, take links: List<Link>) {
 
 // The total weight of each item's links.
 pub fn Network.volumes(self) -> List<Int> {
+  claim result.size == @item_count
+  claim every item, volume in result { volume == weight_at(@links, item) }
+
   var volumes = List.filled(@item_count, 0)
-  for link in @links {
+  for at, link in @links {
+    invariant every item, volume in volumes { volume == weight_at(@links[..at], item) }
+
     volumes[link.a] += link.weight
     volumes[link.b] += link.weight
   }
 
   volumes
+}
+
+spec fn weight_at(links: [Link], item: Int) -> Int {
+  links.sum(link => if link.a == item or link.b == item { Int(link.weight) } else { 0 })
 }
 
 // The connected pieces: two items are in the same one when a path of links joins them.

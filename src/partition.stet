@@ -4,6 +4,7 @@
 pub type Partition { pub readonly labels: List<Size>, pub readonly count: Size }
   claim every label in @labels { label < @count }
   claim every label in 0..@count { @labels.has(label) }
+  claim is_numbered_in_order(@labels)
 
 // Puts items in the same set when they have the same key. A key is less than the number of items.
 pub fn Partition.by_key(keys: [Size]) -> Partition {
@@ -21,6 +22,7 @@ pub fn Partition.by_key(keys: [Size]) -> Partition {
   var label_of_key = List<Size?>.filled(keys.size, none), labels = List<Size>(), count: Size = 0
   spec var key_of_label = List<Size>()
   for item, key in keys {
+    invariant is_numbered_in_order(labels)
     invariant labels.size == item and key_of_label.size == count
     invariant every i, label in labels { label < count and key_of_label[label] == keys[i] }
     invariant every label, k in key_of_label { k < keys.size and label_of_key[k] == label }
@@ -84,6 +86,13 @@ pub fn Partition.size_ranks(self) -> List<Size> {
 pub spec fn uses_labels(labels: [Size], count: Int) -> Bool {
   (every label in labels { label < count }) and every label in 0..count {
     any used in labels { used == label }
+  }
+}
+
+// Whether each label first appears after the one before it does.
+pub spec fn is_numbered_in_order(labels: [Size]) -> Bool {
+  every item, label in labels {
+    label == 0 or any earlier in 0..item { labels[earlier] == label - 1 }
   }
 }
 

@@ -91,12 +91,22 @@ fn modes_to_try(network: Network, accuracy: Accuracy) -> List<Mode> fails NotCon
     return slowest_modes(network, min(patterns_tried, network.distinct_count() - 1), accuracy)
   }
 
-  // An earlier cut can leave a group in pieces. Any pattern that's constant on each piece then
-  // never fades. Dealing them out in order of size keeps the two largest apart, and the sides about
-  // even.
+  [mode_between(pieces, network)]
+}
+
+// An earlier cut can leave a group in pieces. Any pattern that's constant on each piece then never
+// fades. Dealing them out in order of size keeps the two largest apart, and the sides about even.
+fn mode_between(pieces: Partition, network: Network) -> Mode {
+  proved require network.is_uncut_by(pieces.labels)
+
+  // Nothing flows along any link, so the eigenvalue and the residual are exactly 0.
+  claim result.eigenvalue == 0.0 and result.residual == 0.0
+  claim result.pattern.size == network.item_count
+  claim every link in network.links { identical(result.pattern[link.a], result.pattern[link.b]) }
+
   ranks = pieces.size_ranks()
   pattern = pieces.labels.map(piece => F64(ranks[piece] % 2))
-  [Mode { pattern, eigenvalue: 0.0, residual: 0.0 }]
+  Mode { pattern, eigenvalue: 0.0, residual: 0.0 }
 }
 
 // The two regions that a split of this one leaves.
