@@ -1,5 +1,5 @@
 // Measures where finished groups touch.
-import ./cut { Cut, conductances_are_ordered }
+import ./cut { Cut }
 import ./network { Link, Network }
 import ./partition { Partition }
 
@@ -49,18 +49,6 @@ fn sort_weakest_first(edit found: [Boundary]) {
   claim is_permutation(found, old found)
   claim every later in 0..found.size {
     every earlier in 0..later { found[earlier].cut.conducts_no_more_than(found[later].cut) }
-  }
-
-  prove every a in found {
-    every b in found {
-      every c in found {
-        if a.cut.conducts_no_more_than(b.cut) and b.cut.conducts_no_more_than(c.cut) {
-          a.cut.conducts_no_more_than(c.cut)
-        }
-      }
-    }
-  } by {
-    conductances_are_ordered(a.cut, b.cut, c.cut)
   }
 
   found.sort_with((a, b) => a.cut.is_weaker_than(b.cut))

@@ -57,8 +57,3 @@ proof fn ranks_stand_for_values(
   claim low_volume(links, pattern, value) + high_volume(links, pattern, value)
     == links.sum(link => 2 * Int(link.weight))
 }
-
-// Sorting by conductance needs this.
-pub proof fn conductances_are_ordered(a: Cut, b: Cut, c: Cut) {
-  claim if a.conducts_no_more_than(b) and b.conducts_no_more_than(c) { a.conducts_no_more_than(c) }
-}

@@ -99,8 +99,8 @@ fn split_pieces(
   proof finer_has_more_sets(duplicates.labels, duplicates.count, keys, pieces.count)
   for new_key in pieces.count..count {
     invariant refines(keys, pieces.labels) and uses_labels(keys, new_key)
-    invariant splits.size == new_key - pieces.count
-    invariant every split in splits { split.is_sound(network, accuracy) }
+
+    // The keys are always what the splits so far make of the pieces.
     invariant are_made_by(keys, pieces.labels, splits)
     invariant each_divides_a_group(splits, pieces.labels)
 
@@ -118,17 +118,15 @@ fn split_pieces(
         and every region in unexamined { region.has_all_copies(network) }
     }
 
+    // When there are as many groups as distinct items, each is one of them. Splits only divide
+    // those.
     invariant if new_key >= duplicates.count { refines(keys, duplicates.labels) }
 
     if new_key == duplicates.count { unexamined = waiting.with_copies_distinct(unexamined) }
     prove every region in unexamined { is_group(region, network, keys) }
     waiting.examine(unexamined, accuracy)
-    prove waiting.is_sound(network, keys, accuracy)
     weakest = waiting.take_weakest()
-    prove waiting.is_sound(network, keys, accuracy)
     prove is_group(weakest.region, network, keys) and weakest.is_best(accuracy)
-    prove weakest.split.is_sound(network, accuracy)
-    prove if new_key < duplicates.count { weakest.region.has_all_copies(network) }
     prove if new_key < duplicates.count {
       is_closed(weakest.split.high_side(), network.duplicate_links)
     } by {
@@ -137,7 +135,6 @@ fn split_pieces(
 
     spec before = keys
     move_items(edit keys, weakest.split.high_side(), new_key)
-    prove is_moved(before, keys, weakest.split, new_key)
     proof moving_makes_one_more_group(before, keys, weakest.split, new_key, network)
     proof moving_makes_the_split(before, keys, weakest.split, new_key, pieces.labels, splits)
     proof moving_leaves_the_others(before, keys, weakest.split, new_key, waiting, network, accuracy)

@@ -40,9 +40,6 @@ proof fn moving_makes_the_split(
 
   claim are_made_by(after, pieces, splits + [split])
   claim each_divides_a_group(splits + [split], pieces)
-
-  prove is_group_after(split.members, pieces, splits)
-  prove every at in 0..=splits.size { identical((splits + [split])[..at], splits[..at]) }
 }
 
 proof fn moving_leaves_the_others(

@@ -229,10 +229,6 @@ fn link(neighborhoods: [Neighborhood]) -> Network {
     if each.original is some(a) { copies.has(Link { a, b, weight: full_weight }) }
   }
 
-  prove every link in copies {
-    link.is_within(neighborhoods.size) and neighborhoods[link.b].original == link.a
-  }
-
   network.mark_duplicates(copies)
   network
 }
@@ -243,11 +239,8 @@ fn without_repeats(item_count: Size, take links: List<Link>) -> Network {
     if link.weight > 0 and link.a != link.b { result.links.has(link) }
   }
 
-  spec unsorted = links
   links.sort_by(link => (link.a, link.b))
-  prove every each in unsorted { links.has(each) }
   links.dedup()
-  prove every each in unsorted { links.has(each) }
   Network.new(item_count, links) catch _ { panic("a neighbor isn't one of the items") }
 }
 

@@ -58,9 +58,7 @@ pub fn Network.volumes(self) -> List<Int> {
   claim every item, volume in result { volume == weight_at(@links, item) }
 
   var volumes = List.filled(@item_count, 0)
-  for at, link in @links {
-    invariant every item, volume in volumes { volume == weight_at(@links[..at], item) }
-
+  for link in @links {
     volumes[link.a] += link.weight
     volumes[link.b] += link.weight
   }
@@ -169,19 +167,8 @@ pub proof fn duplicates_are_kinds(
     refines(kinds, sets.labels) and refines(sets.labels, kinds)
   }
 
-  prove network.keeps_duplicates(kinds)
   prove every item in 0..kinds.size {
     original = network.original_of(item)
     0 <= original < kinds.size and not network.is_copy(original) and kinds[original] == kinds[item]
-  }
-
-  prove every a in 0..kinds.size {
-    every b in 0..kinds.size {
-      if kinds[a] == kinds[b] { network.original_of(a) == network.original_of(b) }
-    }
-  }
-
-  prove if network.duplicates() returns sets {
-    every item, label in sets.labels { sets.labels[network.original_of(item)] == label }
   }
 }

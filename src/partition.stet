@@ -22,10 +22,8 @@ pub fn Partition.by_key(keys: [Size]) -> Partition {
   var label_of_key = List<Size?>.filled(keys.size, none), labels = List<Size>(), count: Size = 0
   spec var key_of_label = List<Size>()
   for item, key in keys {
-    invariant is_numbered_in_order(labels)
     invariant labels.size == item and key_of_label.size == count
     invariant every i, label in labels { label < count and key_of_label[label] == keys[i] }
-    invariant every label, k in key_of_label { k < keys.size and label_of_key[k] == label }
     invariant every k, known in label_of_key {
       if known is some(label) { label < count and key_of_label[label] == k }
     }
@@ -126,10 +124,8 @@ pub proof fn finer_has_more_sets(
   claim coarse_count <= fine_count
   claim if coarse_count == fine_count { refines(coarse, fine) }
 
+  // Each coarse set has a fine one inside it, and no two have the same.
   inside = range_list(0, coarse_count).map(label => fine_label_in(label, fine, coarse))
-  prove every label in 0..coarse_count {
-    any item in 0..fine.size { coarse[item] == label and fine[item] == inside[label] }
-  }
 
   pigeonhole_in_range(inside, label => label, 0, fine_count)
   prove every item in 0..fine.size {

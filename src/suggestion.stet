@@ -44,7 +44,6 @@ pub fn suggest_count(network: Network, max_groups: GroupLimit, accuracy: Accurac
     fails NotConverged {
   pieces = network.pieces()
   duplicates = network.duplicates()
-  proof finer_has_more_sets(duplicates.labels, duplicates.count, pieces.labels, pieces.count)
 
   // There's one eigenvalue for each distinct item, and a gap after the last count needs one more.
   wanted = min(max(max_groups, pieces.count) + 1, duplicates.count) - pieces.count

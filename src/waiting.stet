@@ -1,4 +1,4 @@
-// The groups that may yet be split.
+// The groups that may yet be split, with the weakest split ready to take.
 import ./diffusion { Accuracy, NotConverged }
 import ./network { Network }
 import ./partition { is_one_set }
