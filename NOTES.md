@@ -13,7 +13,8 @@
 2. Items with no path of links between them never share a group, if I ask for at least as many
    groups as there are pieces.
 3. No other threshold along a split's pattern gives a weaker boundary than the one I got.
-4. The cost that I'm shown for a split or a boundary is exactly the weight of the links that it cuts.
+4. The splits that I'm shown are the ones that made my groups. The cost that I'm shown for a split or
+   a boundary is exactly the weight of the links that it cuts.
 5. I never get groups or a count from a calculation that didn't converge. I'm told that it didn't.
 6. The same input always gives me the same answer.
 7. Duplicates never get different groups, unless I ask for more groups than there are distinct
@@ -36,5 +37,6 @@
   distinct item has a group. After that it's split by its links, like any other.
 - If a search hasn't settled after 100 rounds, a group of up to 200 distinct items is solved whole in
   the next. A larger one carries on until it runs out of rounds.
+- Of two pieces of the same size, the one with the earlier first item gets a group of its own first.
 - Eigenvalues under 1e-12 count as equal when gaps are measured.
 - No items make 0 groups.

@@ -78,6 +78,7 @@ out, so lower `neighbors` for very small groups, and raise it if a shape falls i
 Items with a distance of 0, or a similarity of 1, are copies of one distinct item.
 - Copies share a group, unless you ask for more groups than there are distinct items. Then you still
   get as many as you asked for, and no group holds two different items.
+- `network.duplicates()` has a set for each distinct item, with its copies.
 - Each copy has its own label and links, and counts in every weight and volume.
 - Patterns and eigenvalues are those of the network with each item's copies merged into one, which
   has all their volume. Only a split that has to divide copies gives them different values.
@@ -106,28 +107,53 @@ bench/main.stet gave these times on four cores, for points in a plane.
 In 16 dimensions each took about three times as long. Memory stayed under 300 MB.
 
 ## What's proved
-These hold for every network and count, whenever `cluster` returns groups.
+The claims are on the functions in spectral.stet, so your own proofs can rely on them. They're about
+the calls that return.
+
+For every network and count, whenever `cluster` returns groups:
+- There are exactly as many as you asked for, numbered in the order of their first items. Each item
+  is in just one, and none is empty.
 - Items with no path of links between them never share a group, if you asked for at least as many
   groups as there are pieces. If you asked for no more than that, no link is cut.
-- Items that linking found to be duplicates share a group, if you asked for no more groups than there
-  are distinct items. Finding them is only tested.
-- Each item is in just one group, and no group is empty.
-- No threshold along a reported split's pattern has a lower conductance than the one reported.
-- A reported split's weight and volumes are exactly what the network's links among its members add
-  up to.
-- A boundary's weight is exactly that of the links between its two groups, and every link between
-  groups is in a boundary.
+- With at least as many groups as pieces, the groups are just what the reported splits make of the
+  pieces. Each split divides one whole group, of those that the earlier splits left.
+- No threshold along a split's pattern has a lower conductance than the one reported. Its weight and
+  volumes are exactly what the network's links among its members add up to.
+- Each pair of linked groups has one boundary, and no other pair has any. Its weight and volumes are
+  exactly what the links add up to, and the weakest boundary is first.
+- Duplicates share a group, if you asked for no more groups than there are distinct items. If you
+  asked for at least that many, no group holds two different items.
 
-It's also proved that `BadGroupCount` comes exactly when the count is impossible.
+`BadGroupCount` comes exactly when the count is impossible.
 
-Convergence is checked on every call: each pattern's residual is computed afresh, and none is used
-unless that's within the tolerance.
+Whenever `suggest_count` returns:
+- The count is at least the number of pieces, and at most the number of distinct items. Only pieces
+  take it over `max_groups`.
+- The gaps are the ratios of the eigenvalues that it reports, and the count is at the last clear one,
+  or else is the number of pieces.
+- Every search for eigenvalues was held to your `accuracy`, and none failed.
+
+Whenever linking returns, if your measure has no side effects:
+- Each copy is the same as its original by your measure, and no two items that aren't copies are the
+  same. So if the measure agrees with itself, the duplicates are exactly the items that it calls the
+  same. That means a distance of 0, or a similarity of 1. That a similarity isn't taken for 1 when
+  it's more than rounding below it is only tested.
+
+The compiler also checks that these calls use no clock, no outside random numbers and no other port,
+apart from what your measure does.
+
+Convergence is checked on every call. It's proved that no pattern is used unless its reported
+residual is within the tolerance, and that the pattern of a group in pieces has the same value at
+both ends of each link, so that its residual really is 0. That any other reported residual is the
+true one is only tested.
 
 The rest is only tested:
-- that there are as many groups as you asked for, and that they're what the splits make of the pieces
-- that no group holds two different items, once there are as many groups as distinct items
-- the eigenvalues, the residuals, and that the patterns are the slowest, against known spectra and a
-  dense solver
-- the choice of neighbors and their weights, and of which pattern and group to split
-- a boundary's volumes, the float that `conductance()` returns, and the suggested count
-- that calls end without a panic, and that the same input gives the same answer
+- the eigenvalues, the residuals, and that the patterns are the slowest. They're compared with a dense
+  solver on drawn networks of up to 60 distinct items, with and without copies, and with known
+  spectra on up to 100,000 items (test/large.sh).
+- the choice of neighbors and their weights, and of the original when a measure disagrees with itself,
+  against a plain model
+- the choice of which pattern and group to split, and of which pieces share a group
+- the float that `conductance()` returns, and that the suggested count suits the data
+- that a valid measure is accepted and a bad one refused, that ordinary networks converge, that calls
+  end without a panic, and that the same input gives the same answer
