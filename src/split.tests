@@ -27,6 +27,15 @@ test "a ladder with faint rungs is split lengthwise, though its slowest pattern 
   expect split.mode.eigenvalue > 1.5 * slowest_modes(ladder, 1, Accuracy {})[0].eigenvalue
 }
 
+test "the fifth slowest pattern is tried too" {
+  rails = chain(List<u32>.filled_by(139, i => if i == 69 { 0 } else { 100 }))
+  rungs = List.filled_by(70, a => Link { a, b: a + 70, weight: 2 })
+  ladder = network_of(140, rails.links + rungs)
+  split = split_of(ladder)
+  expect split.sides()[0] == List<Size>.filled_by(70, item => item)
+  expect split.mode.eigenvalue > 1.1 * slowest_modes(ladder, 4, Accuracy {})[3].eigenvalue
+}
+
 test "a group that's in pieces is split between them, at no cost" {
   split = split_of(chain([0, 5, 5, 0, 5]))
   expect split.sides() == [[0, 1, 2, 3], [4, 5]] and split.cut.weight == 0
