@@ -92,6 +92,14 @@ test "a tree with many leaves can be taken apart" {
   expect cluster(Layout.tree.network(30, edit rng), 30).groups.size == 30
 }
 
+test "two linked hubs with many leaves make a group each" {
+  links =
+    List.filled_by(999, i => Link { a: if i == 0 { 0 } else { (i + 1) % 2 }, b: i + 1, weight: 1 })
+  network = Network.new(1000, links)
+  expect suggest_count(network).count == 2
+  expect cluster(network, 2).labels == List<Size>.filled_by(1000, item => item % 2)
+}
+
 test "each split is the weakest that any group offers" (
   layout: Layout,
   size: LargerCount,
