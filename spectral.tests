@@ -100,6 +100,27 @@ test "two linked hubs with many leaves make a group each" {
   expect cluster(network, 2).labels == List<Size>.filled_by(1000, item => item % 2)
 }
 
+// The groups are too large to be solved whole, which would hide a search that stalls.
+test "clear groups are found in few rounds, however unevenly their links are spread" (seed: Int) {
+  set_time_limit(120s)
+  var rng = random.new(seed), links = List<Link>()
+  (count, size) = (2 + rng.below(3), 450 + rng.below(450))
+  (links_per_item, lopsidedness) = (1 + rng.below(3), 1 << rng.below(7))
+
+  // Items are dealt out to the groups in turn. Each links to earlier ones in its group, and the
+  // higher `lopsidedness` is, the more it favors the first few.
+  for b in 1..count { links.push(Link { a: b - 1, b, weight: 1 }) }
+  for b in count..size {
+    for _ in 0..links_per_item {
+      place = (rng.float().powi(lopsidedness) * F64(b / count)).to_int_clamped(0, b / count - 1)
+      links.push(Link { a: place * count + b % count, b, weight: u32(1000 * (1 + rng.below(100))) })
+    }
+  }
+
+  found = cluster(Network.new(size, links), count, Accuracy { max_rounds: 300 })
+  expect found.labels == List<Size>.filled_by(size, item => item % count)
+}
+
 test "each split is the weakest that any group offers" (
   layout: Layout,
   size: LargerCount,
