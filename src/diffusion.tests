@@ -33,25 +33,48 @@ test "it converges when many eigenvalues are too small to tell apart" {
 }
 
 // Its lowest eigenvalues differ by a few parts in a million.
-test "a large wheel runs out of rounds, and converges when it's given more" {
+test "a large wheel can run out of rounds, and converges when it's given more" {
   set_time_limit(120s)
-  spokes = List.filled_by(3000, b => Link { a: 3000, b, weight: 1 })
-  wheel = network_of(3001, ring(3000).links + spokes)
-  expect slowest_modes(wheel, 1, Accuracy {}) fails NotConverged { rounds: 1000, .. }
+  size = each(3000, 5000)
+  spokes = List.filled_by(size, b => Link { a: size, b, weight: 1 })
+  wheel = network_of(size + 1, ring(size).links + spokes)
+  if size == 5000 {
+    expect slowest_modes(wheel, 1, Accuracy {}) fails NotConverged { rounds: 1000, .. }
+  }
+
   mode = slowest_modes(wheel, 1, Accuracy { max_rounds: 5000 })[0]
-  expect mode.eigenvalue.is_near(1.0 - 2.0 / 3.0 * (tau / 3000.0).cos(), mode.residual)
+  expect mode.eigenvalue.is_near(1.0 - 2.0 / 3.0 * (tau / F64(size)).cos(), mode.residual)
+}
+
+// Item i + 1 hangs from `parents[i]`, by a weight of `bits[i]` ones.
+fn tree_of(parents: [Int], bits: [Int]) -> Network {
+  network_of(parents.size + 1, List.filled_by(parents.size, i => {
+    Link { a: parents[i], b: i + 1, weight: u32.max_value() >> (32 - bits[i]) }
+  }))
+}
+
+fn expect_true_eigenvalues(network: Network, count: Size) {
+  exact = Matrix(network.links, List.filled_by(network.item_count, item => item)).eigenvalues()
+  expect_eigenvalues(network, exact[1..=count])
 }
 
 // Its fourth eigenvalue is 0.99991, and is followed by seven of 1 and one of 1.00009.
-test "a small tree on which the search stalls still converges" {
-  parents = [0, 0, 1, 3, 4, 2, 5, 4, 4, 5, 3, 0, 2, 2, 2, 2]
-  bits = [28, 25, 26, 30, 15, 17, 2, 10, 12, 13, 4, 25, 31, 19, 24, 25]
-  tree = network_of(17, List.filled_by(16, i => {
-    Link { a: parents[i], b: i + 1, weight: u32.max_value() >> (32 - bits[i]) }
-  }))
+test "a small tree with many nearly equal eigenvalues converges" {
+  tree = tree_of(
+    [0, 0, 1, 3, 4, 2, 5, 4, 4, 5, 3, 0, 2, 2, 2, 2],
+    [28, 25, 26, 30, 15, 17, 2, 10, 12, 13, 4, 25, 31, 19, 24, 25],
+  )
 
-  exact = Matrix(tree.links, List.filled_by(17, item => item)).eigenvalues()
-  expect_eigenvalues(tree, exact[1..=5])
+  expect_true_eigenvalues(tree, 5)
+}
+
+test "a small tree on which the search stalls still converges" {
+  tree = tree_of(
+    [0, 1, 1, 0, 1, 1, 0, 0, 4, 2, 0, 0, 0, 0, 3, 0],
+    [21, 26, 30, 5, 4, 31, 19, 27, 16, 2, 2, 5, 28, 2, 30, 31],
+  )
+
+  expect_true_eigenvalues(tree, 5)
   expect slowest_modes(tree, 5, Accuracy { max_rounds: 100 }) fails NotConverged { .. }
 }
 

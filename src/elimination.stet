@@ -12,21 +12,22 @@ data Step { item: Size, pivot: F64, shares: List<Tie> }
 
 pub type Elimination { steps: List<Step> }
 
-// The ties between the items that are left. Each is kept by the end whose turn comes first.
-type Remainder { turns: List<Size>, ties: List<List<Tie>> }
+// An item that's waiting to be removed, and how many neighbors it had when it joined the queue.
+data Turn { neighbor_count: Size, item: Size }
+
+// The items that are left. `ties` has each one's neighbors, with their weights. An item joins
+// `queue` again whenever those change, which leaves its earlier turns out of date.
+type Remainder { ties: List<Map<Size, F64>>, is_removed: List<Bool>, queue: Heap<Turn> }
 
 // A Laplacian has no inverse, so `shift` times each item's volume is added to its diagonal.
 pub fn Elimination.new(network: Network, shift: F64, edit rng: random.Rng) -> Elimination {
-  var order = List<Size>.filled_by(network.item_count, item => item)
-  rng.shuffle(edit order)
-  var remainder = Remainder.new(order)
-  for link in network.links { remainder.tie(link.a, link.b, F64(link.weight)) }
-
+  var remainder = Remainder.new(network)
   var leaks = network.volumes().map(volume => shift * F64(volume)), steps = List<Step>()
-  for item in order {
+  while remainder.next_item() is some(item) {
     ties = remainder.remove(item)
     pivot = leaks[item] + math.sum(ties.map(tie => tie.weight))
     remainder.reconnect(ties, pivot, edit rng)
+    for tie in ties { remainder.enqueue(tie.item) }
     shares = ties.map(tie => Tie { ..tie, weight: tie.weight / pivot })
     for share in shares { leaks[share.item] += share.weight * leaks[item] }
     steps.push(Step { item, pivot, shares })
@@ -49,31 +50,48 @@ pub fn Elimination.solve(self, edit vector: [F64]) {
   }
 }
 
-fn Remainder.new(order: [Size]) -> Remainder {
-  var turns = List<Size>.filled(order.size, 0)
-  for turn, item in order { turns[item] = turn }
-  Remainder { turns, ties: List.filled(order.size, List<Tie>()) }
+fn Remainder.new(network: Network) -> Remainder {
+  var remainder = Remainder {
+    ties: List.filled(network.item_count, Map<Size, F64>()),
+    is_removed: List.filled(network.item_count, false),
+    queue: Heap(),
+  }
+
+  for link in network.links { remainder.tie(link.a, link.b, F64(link.weight)) }
+  for item in 0..network.item_count { remainder.enqueue(item) }
+  remainder
+}
+
+fn Remainder.enqueue(edit self, item: Size) {
+  @queue.push(Turn { neighbor_count: @ties[item].size, item }, is_sooner)
+}
+
+fn is_sooner(a: Turn, b: Turn) -> Bool { (a.neighbor_count, a.item) < (b.neighbor_count, b.item) }
+
+// The item with the fewest neighbors. Removing one with up to two is exact, while removing a hub
+// before its leaves would leave them tied to each other at random, and stall the search.
+fn Remainder.next_item(edit self) -> Size? {
+  while @queue.pop(is_sooner) is some(turn) {
+    if @is_removed[turn.item] or turn.neighbor_count != @ties[turn.item].size { continue }
+    return turn.item
+  }
+
+  none
 }
 
 fn Remainder.tie(edit self, a: Size, b: Size, weight: F64) {
-  (first, second) = if @turns[a] < @turns[b] { (a, b) } else { (b, a) }
-  @ties[first].push(Tie { item: second, weight })
+  @ties[a].get_or_insert(b, 0.0) += weight
+  @ties[b].get_or_insert(a, 0.0) += weight
 }
 
-// Removes the item whose turn it is. Returns one tie for each of its neighbors, lightest first.
+// Removes an item, and returns its ties, lightest first.
 fn Remainder.remove(edit self, item: Size) -> List<Tie> {
-  var ties = replace(edit @ties[item], []), merged = List<Tie>()
-  ties.sort_by_int(tie => tie.item)
-  for tie in ties {
-    if edit merged.last() is some(last) and last.item == tie.item {
-      last.weight += tie.weight
-    } else {
-      merged.push(tie)
-    }
-  }
-
-  merged.sort_by(tie => tie.weight)
-  merged
+  @is_removed[item] = true
+  var ties =
+    replace(edit @ties[item], Map()).map((neighbor, weight) => Tie { item: neighbor, weight })
+  for tie in ties { _ = @ties[tie.item].swap_remove(item) }
+  ties.sort_by(tie => tie.weight)
+  ties
 }
 
 // Exact elimination would tie every pair of a removed item's neighbors. This ties each to just one
