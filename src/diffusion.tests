@@ -58,20 +58,27 @@ fn expect_true_eigenvalues(network: Network, count: Size) {
   expect_eigenvalues(network, exact[1..=count])
 }
 
-// Its fourth eigenvalue is 0.99991, and is followed by seven of 1 and one of 1.00009.
+// The first one's fourth eigenvalue is 0.99991, and is followed by seven of 1 and one of 1.00009.
 test "a small tree with many nearly equal eigenvalues converges" {
-  tree = tree_of(
-    [0, 0, 1, 3, 4, 2, 5, 4, 4, 5, 3, 0, 2, 2, 2, 2],
-    [28, 25, 26, 30, 15, 17, 2, 10, 12, 13, 4, 25, 31, 19, 24, 25],
+  (parents, bits) = each(
+    (
+      [0, 0, 1, 3, 4, 2, 5, 4, 4, 5, 3, 0, 2, 2, 2, 2],
+      [28, 25, 26, 30, 15, 17, 2, 10, 12, 13, 4, 25, 31, 19, 24, 25],
+    ),
+    (
+      [0, 1, 1, 0, 1, 1, 0, 0, 4, 2, 0, 0, 0, 0, 3, 0],
+      [21, 26, 30, 5, 4, 31, 19, 27, 16, 2, 2, 5, 28, 2, 30, 31],
+    ),
   )
 
-  expect_true_eigenvalues(tree, 5)
+  expect_true_eigenvalues(tree_of(parents, bits), 5)
 }
 
+// After 100 rounds its residual is still dozens of times too large, so rounding doesn't decide it.
 test "a small tree on which the search stalls still converges" {
   tree = tree_of(
-    [0, 1, 1, 0, 1, 1, 0, 0, 4, 2, 0, 0, 0, 0, 3, 0],
-    [21, 26, 30, 5, 4, 31, 19, 27, 16, 2, 2, 5, 28, 2, 30, 31],
+    [0, 0, 2, 0, 0, 1, 0, 4, 1, 0, 3, 3, 2, 5, 0, 0, 1, 0, 0],
+    [21, 29, 23, 31, 8, 31, 11, 25, 5, 9, 5, 5, 12, 17, 26, 12, 25, 18, 11],
   )
 
   expect_true_eigenvalues(tree, 5)

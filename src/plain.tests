@@ -32,7 +32,47 @@ pub fn Matrix.new<T: Key + Copy + Owned>(links: [Link], kinds: [T]) -> Matrix {
   Matrix { row_of_item, roots, rows, rounding: max(F64(most_links) * F64.epsilon(), 1e-14) }
 }
 
-pub fn Matrix.eigenvalues(self) -> List<F64> { dense.eigenpairs(@rows).map(pair => pair.value) }
+pub fn Matrix.eigenvalues(self) -> List<F64> { eigenvalues_of(@rows) }
+
+// Those of a symmetric matrix, lowest first, by Jacobi's method. The solver uses another, so that
+// no slip can spoil both.
+pub fn eigenvalues_of(take rows: List<Vector>) -> List<F64> {
+  for _ in 0..60 {
+    var is_diagonal = true
+    for q in 0..rows.size {
+      for p in 0..q {
+        // The test is relative, so that tiny eigenvalues come out as accurately as large ones.
+        if rows[p][q].abs() <= F64.epsilon() * (rows[p][p] * rows[q][q]).abs().sqrt() { continue }
+        is_diagonal = false
+        rotate_away(edit rows, p, q)
+      }
+    }
+
+    if is_diagonal { break }
+  }
+
+  List.filled_by(rows.size, i => rows[i][i]).sorted_by(value => value)
+}
+
+// Turns axes p and q by the angle that makes rows[p][q] zero.
+fn rotate_away(edit rows: [Vector], p: Size, q: Size) {
+  slope = (rows[q][q] - rows[p][p]) / (2.0 * rows[p][q])
+  tangent = 1.0 / (slope + slope.hypot(1.0).copysign(slope))
+  cosine = 1.0 / tangent.hypot(1.0)
+  sine = tangent * cosine
+  rows.edit_two(p, q, (a, b) => {
+    for i in 0..a.size {
+      (a[i], b[i]) = (cosine * a[i] - sine * b[i], sine * a[i] + cosine * b[i])
+    }
+  })
+
+  for edit row in rows {
+    (row[p], row[q]) = (cosine * row[p] - sine * row[q], sine * row[p] + cosine * row[q])
+  }
+
+  rows[p][q] = 0.0
+  rows[q][p] = 0.0
+}
 
 // Works the residual out afresh from the pattern, and expects it to be as reported, and allowed.
 pub fn Matrix.expect_converged(self, mode: Mode, accuracy: Accuracy) {
