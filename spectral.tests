@@ -92,12 +92,21 @@ test "a tree with many leaves can be taken apart" {
   expect cluster(Layout.tree.network(30, edit rng), 30).groups.size == 30
 }
 
+// The even items hang from item 0, and the odd ones from item 1.
+fn two_hubs(size: Size) -> Network {
+  leaves = List.filled_by(size - 2, i => Link { a: i % 2, b: i + 2, weight: 1 })
+  samples.network_of(size, leaves + [Link { a: 0, b: 1, weight: 1 }])
+}
+
 test "two linked hubs with many leaves make a group each" {
-  links =
-    List.filled_by(999, i => Link { a: if i == 0 { 0 } else { (i + 1) % 2 }, b: i + 1, weight: 1 })
-  network = Network.new(1000, links)
-  expect suggest_count(network).count == 2
-  expect cluster(network, 2).labels == List<Size>.filled_by(1000, item => item % 2)
+  expect suggest_count(two_hubs(1000)).count == 2
+  expect cluster(two_hubs(1000), 2).labels == List<Size>.filled_by(1000, item => item % 2)
+}
+
+test "a loose tolerance doesn't pass noise off as a pattern" {
+  (network, accuracy) = (two_hubs(1000), Accuracy { tolerance: 0.1 })
+  expect suggest_count(network, accuracy: accuracy).count == 2
+  expect cluster(network, 2, accuracy).labels == List<Size>.filled_by(1000, item => item % 2)
 }
 
 // The groups are too large to be solved whole, which would hide a search that stalls.
