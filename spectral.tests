@@ -76,6 +76,16 @@ test "with few rounds, I get answers that converged or am told that they didn't"
   }
 }
 
+test "a loose tolerance with few rounds finds the groups, or says that it didn't converge" {
+  accuracy = Accuracy { tolerance: each(0.01, 0.1, 0.999), max_rounds: each(0..=12) }
+  found = cluster(two_hubs(300), 2, accuracy) catch NotConverged(e) {
+    expect e.rounds == accuracy.max_rounds < 10 and e.residual > e.allowed
+    return
+  }
+
+  expect found.labels == List<Size>.filled_by(300, item => item % 2)
+}
+
 test "one piece that doesn't converge is reported, though the others do" {
   // The pieces are pairs, which need no rounds, and a chain of 200, which needs several.
   (before, after) = each((0, 5), (5, 0), (5, 5))
@@ -110,7 +120,7 @@ test "a loose tolerance doesn't pass noise off as a pattern" {
 }
 
 // The groups are too large to be solved whole, which would hide a search that stalls.
-test "clear groups are found in few rounds, however unevenly their links are spread" (seed: Int) {
+test "clear groups are found in few rounds, with any hubs and any tolerance" (seed: Int) {
   set_time_limit(120s)
   var rng = random.new(seed), links = List<Link>()
   (count, size) = (2 + rng.below(3), 450 + rng.below(450))
@@ -126,7 +136,8 @@ test "clear groups are found in few rounds, however unevenly their links are spr
     }
   }
 
-  found = cluster(Network.new(size, links), count, Accuracy { max_rounds: 300 })
+  tolerance = if rng.below(2) == 0 { 1e-6 } else { rng.float() }
+  found = cluster(Network.new(size, links), count, Accuracy { tolerance, max_rounds: 300 })
   expect found.labels == List<Size>.filled_by(size, item => item % count)
 }
 
