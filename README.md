@@ -56,7 +56,9 @@ Results name an item by its position in your list.
 
 The last two fail with `NotConverged` if a pattern doesn't settle, and that says how far off it was.
 To try for longer, pass `accuracy: spectral.Accuracy { max_rounds: 5000 }`. The default is 1000
-rounds, to a `tolerance` of 1e-6. A very loose tolerance can stop before it finds the slowest patterns.
+rounds, to a `tolerance` of 1e-6. A pattern has settled when its residual is at most the tolerance
+times its eigenvalue, plus 1e-12. A looser tolerance only applies once 10 rounds are done, since
+before that it could take noise for a pattern.
 
 ## Reading the results
 - A **cut** has the `weight` of its links, and the `volumes` of its sides, which add up the links of

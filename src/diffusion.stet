@@ -22,6 +22,10 @@ const spare_vectors = 2
 const stalled_rounds = 100
 const max_searched_whole = 200
 
+// Noise hides the slow patterns so well that its residual can meet a loose tolerance. So for this
+// many rounds, which bring those patterns out, the default tolerance has to be met too.
+const strict_rounds = 10
+
 // It's fixed, so that the same input always gives the same answer.
 const seed = 1
 
@@ -47,6 +51,11 @@ pub NotConverged is Shown {
 
 pub fn Accuracy.allowed_residual(self, eigenvalue: F64) -> F64 {
   @tolerance * eigenvalue + resolution
+}
+
+fn Accuracy.allowed_after(self, rounds: Size, eigenvalue: F64) -> F64 {
+  (own, strict) = (@allowed_residual(eigenvalue), Accuracy {}.allowed_residual(eigenvalue))
+  if rounds < strict_rounds and strict < own { strict } else { own }
 }
 
 pub spec fn Mode.has_converged(self, accuracy: Accuracy) -> Bool {
@@ -77,11 +86,12 @@ pub fn slowest_modes(network: Network, count: Size, accuracy: Accuracy) -> List<
   duplicates = network.duplicates()
   laplacian = Laplacian.new(network, duplicates, edit rng)
   var search = Search.start(laplacian, min(count + spare_vectors, duplicates.count - 1), edit rng)
-  while search.estimates[..count].first_where(each => not each.is_settled(accuracy)) is some(late) {
+  while search.estimates[..count].first_where(each => not each.is_settled(accuracy, rounds))
+      is some(late) {
     decreases accuracy.max_rounds - rounds
 
     if rounds >= accuracy.max_rounds {
-      allowed = accuracy.allowed_residual(late.value)
+      allowed = accuracy.allowed_after(rounds, late.value)
       fail NotConverged { item_count: network.item_count, rounds, residual: late.residual, allowed }
     }
 
@@ -89,7 +99,7 @@ pub fn slowest_modes(network: Network, count: Size, accuracy: Accuracy) -> List<
       search = Search.start(laplacian, duplicates.count - 1, edit rng)
     }
 
-    search.improve(laplacian, accuracy)
+    search.improve(laplacian, accuracy, rounds)
     rounds += 1
   }
 
@@ -171,8 +181,8 @@ fn Laplacian.measure(self, direction: [F64]) -> Estimate {
   Estimate { vector, value, error, residual }
 }
 
-fn Estimate.is_settled(self, accuracy: Accuracy) -> Bool {
-  @residual <= accuracy.allowed_residual(@value)
+fn Estimate.is_settled(self, accuracy: Accuracy, rounds: Size) -> Bool {
+  @residual <= accuracy.allowed_after(rounds, @value)
 }
 
 // `moves` are the directions in which the unsettled estimates last changed.
@@ -185,22 +195,25 @@ fn Search.start(laplacian: Laplacian, width: Size, edit rng: random.Rng) -> Sear
 }
 
 // Replaces the estimates with the slowest mixtures of themselves, their corrections and their
-// moves.
-fn Search.improve(edit self, laplacian: Laplacian, accuracy: Accuracy) {
+// moves. `rounds` is how many times that's been done before.
+fn Search.improve(edit self, laplacian: Laplacian, accuracy: Accuracy, rounds: Size) {
   width = @estimates.size
-  corrections = parallel.map(@unsettled(accuracy), i => laplacian.roughly_undo(@estimates[i].error))
+  corrections =
+    parallel.map(@unsettled(accuracy, rounds), i => laplacian.roughly_undo(@estimates[i].error))
   basis = laplacian.extended(@estimates.map(estimate => estimate.vector), corrections + @moves)
   mixtures = dense.eigenpairs(laplacian.within(basis))
   @estimates =
     parallel.filled_by(width, i => laplacian.measure(dense.combine(basis, mixtures[i].vector)))
   if basis.size > width {
     @moves = parallel.map(
-      @unsettled(accuracy),
+      @unsettled(accuracy, rounds + 1),
       i => dense.combine(basis[width..], mixtures[i].vector[width..]),
     )
   }
 }
 
-fn Search.unsettled(self, accuracy: Accuracy) -> List<Int> {
-  List.filled_by(@estimates.size, i => i).filter(i => not @estimates[i].is_settled(accuracy))
+fn Search.unsettled(self, accuracy: Accuracy, rounds: Size) -> List<Int> {
+  List
+    .filled_by(@estimates.size, i => i)
+    .filter(i => not @estimates[i].is_settled(accuracy, rounds))
 }
