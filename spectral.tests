@@ -328,6 +328,29 @@ test "duplicates by similarity share a group" {
   expect cluster(network, 3).labels == runs<Size>([40, 3, 2], [0, 1, 2])
 }
 
+fn dot(a: [F64], b: [F64]) -> F64 {
+  var total = 0.0
+  for i, entry in a { total += entry * b[i] }
+  total
+}
+
+fn unit(vector: [F64]) -> List<F64> {
+  length = dot(vector, vector).sqrt()
+  vector.map(entry => entry / length)
+}
+
+test "copies of long unit vectors are duplicates by their cosine" {
+  var rng = random.new(1)
+  vectors = List.filled_by(60, i => {
+    unit(List.filled_by(768, axis => rng.normal() + if axis % 3 == i % 3 { 1.0 } else { 0.0 }))
+  })
+
+  items = vectors + vectors[..20].flat_map(vector => List.filled(15, vector))
+  network = link_by_similarity(items, (a, b) => dot(a, b))
+  expect suggest_count(network).count == 3
+  expect network.duplicates().count == 60
+}
+
 test "equal rows share a group, up to a group for each distinct row" {
   sizes: List<Size> = [200, 5, 5, 5, 5, 60]
   rows = runs(sizes, [0b0000, 0b0001, 0b0010, 0b0100, 0b1000, 0b1111])
