@@ -351,6 +351,16 @@ test "copies of long unit vectors are duplicates by their cosine" {
   expect network.duplicates().count == 60
 }
 
+// Rounding builds up fastest when the entries are all alike, as they are in counts of words.
+test "a vector of up to 4096 entries is a duplicate of itself by its cosine" (seed: Int) {
+  var rng = random.new(seed)
+  (levels, scale) = (1 << rng.below(20), (20.0 * rng.normal()).exp())
+  vector = List.filled_by(1 + rng.below(4096), _ => scale * F64(1 + rng.below(levels)))
+  length = dot(vector, vector).sqrt()
+  cosine = each(dot(unit(vector), unit(vector)), dot(vector, vector) / (length * length))
+  expect link_by_similarity([1, 2], (_, _) => cosine).duplicates().count == 1
+}
+
 test "equal rows share a group, up to a group for each distinct row" {
   sizes: List<Size> = [200, 5, 5, 5, 5, 60]
   rows = runs(sizes, [0b0000, 0b0001, 0b0010, 0b0100, 0b1000, 0b1111])
