@@ -27,7 +27,7 @@
 - A link weighs 1,000,000,000 × exp(-distance² / the product of its items' spacings), rounded, and
   never less than 1. An item's spacing is the distance that takes in half as many items as it has
   neighbors.
-- A similarity s stands for the distance sqrt(-ln s). One that's over 1 by up to 0.00001 counts as 1.
+- A similarity s stands for the distance sqrt(-ln s).
 - A measure is taken to be symmetric, and is only asked with the earlier item first.
 - A duplicate is linked to the item that it repeats and to that item's nearest neighbors, but takes
   up no place among anyone's neighbors.

@@ -78,6 +78,9 @@ out, so lower `neighbors` for very small groups, and raise it if a shape falls i
 
 ## Duplicates
 Items with a distance of 0, or a similarity of 1, are copies of one distinct item.
+- To allow for rounding, a similarity counts as 1 from 1e-12 under it to 0.00001 over. A cosine of
+  F32 vectors can fall further under, so return 1 yourself when two items are equal. Otherwise an
+  item's copies count as distinct, and can become a group of their own.
 - Copies share a group, unless you ask for more groups than there are distinct items. Then you still
   get as many as you asked for, and no group holds two different items.
 - `network.duplicates()` has a set for each distinct item, with its copies.
@@ -138,8 +141,8 @@ Whenever `suggest_count` returns:
 Whenever linking returns, if your measure has no side effects:
 - Each copy is the same as its original by your measure, and no two items that aren't copies are the
   same. So if the measure agrees with itself, the duplicates are exactly the items that it calls the
-  same. That means a distance of 0, or a similarity of 1. That a similarity isn't taken for 1 when
-  it's more than rounding below it is only tested.
+  same. That means a distance of 0, or a similarity that counts as 1. That one more than 1e-12
+  under 1 doesn't count is only tested.
 
 The compiler also checks that these calls use no clock, no outside random numbers and no other port,
 apart from what your measure does.

@@ -10,6 +10,10 @@ pub const full_weight = 1_000_000_000
 // How far over 1 a similarity may be, since rounding often leaves a cosine there.
 const similarity_slack = 1e-5
 
+// The least similarity that counts as 1. Rounding can't take the cosine of a vector with its copy
+// below this, if it has up to 4096 entries. A wider margin would join items that really differ.
+const least_copy_similarity = 1.0 - 1e-12
+
 pub type NeighborCount = Int where it >= 1
 
 // What the caller's function returned for the items at positions `a` and `b`.
@@ -63,13 +67,11 @@ pub fn link_by_similarity<T: Any, E>(
 
 // The distance d at which exp(-d²) is this similarity.
 fn distance_for(similarity: F64) -> F64 {
-  claim if similarity >= 1.0 - 4.0 * F64.epsilon() { result == 0.0 }
-  tested claim if result == 0.0 { similarity >= 1.0 - 4.0 * F64.epsilon() }
+  claim if similarity >= 1.0 - 1e-12 { result == 0.0 }
+  tested claim if result == 0.0 { similarity >= 1.0 - 1e-12 }
 
   if similarity <= 0.0 { return F64.infinity() }
-
-  // The cosine of a vector with its duplicate can be rounded to just under 1.
-  if similarity >= 1.0 - 4.0 * F64.epsilon() { return 0.0 }
+  if similarity >= least_copy_similarity { return 0.0 }
   (-similarity.ln()).sqrt()
 }
 

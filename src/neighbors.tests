@@ -70,8 +70,8 @@ test "a similarity that was rounded away from 1 counts as 1" {
 }
 
 test "a similarity that's further under 1 than rounding leaves it isn't a duplicate's" {
-  expect link_by_similarity([1, 2], (_, _) => 1.0 - 4.0 * F64.epsilon(), 3).distinct_count() == 1
-  expect link_by_similarity([1, 2], (_, _) => 1.0 - 4.5 * F64.epsilon(), 3).distinct_count() == 2
+  expect link_by_similarity([1, 2], (_, _) => 1.0 - 1e-12, 3).distinct_count() == 1
+  expect link_by_similarity([1, 2], (_, _) => 1.0 - 1.001e-12, 3).distinct_count() == 2
 }
 
 test "a similarity may be over 1 by 0.00001, and no more" {
