@@ -85,6 +85,11 @@ test "a small tree on which the search stalls still converges" {
   expect slowest_modes(tree, 5, Accuracy { max_rounds: 100 }) fails NotConverged { .. }
 }
 
+test "a triangle whose faster pattern is the search's random start gets its slower one" {
+  links = chain([3_187_507, 3_344_422]).links + [Link { a: 0, b: 2, weight: 3_257_392 }]
+  expect_true_eigenvalues(network_of(3, links), 1)
+}
+
 test "running out of rounds is a failure" {
   max_rounds = each(0, 1)
   _ = slowest_modes(ring(200), 1, Accuracy { max_rounds }) catch e {
