@@ -1,7 +1,9 @@
 import math { pi, tau }
 import ./network { Link }
 import ./plain { Matrix, is_accurate }
-import ./samples { RawLink, SmallCount, chain, clique, network_of, ring, small_network }
+import ./samples {
+  LargerCount, Layout, RawLink, SmallCount, chain, clique, network_of, ring, small_network,
+}
 
 fn expect_eigenvalues(network: Network, expected: [F64]) {
   for i, mode in slowest_modes(network, expected.size, Accuracy {}) {
@@ -88,6 +90,30 @@ test "a small tree on which the search stalls still converges" {
 test "a triangle whose faster pattern is the search's random start gets its slower one" {
   links = chain([3_187_507, 3_344_422]).links + [Link { a: 0, b: 2, weight: 3_257_392 }]
   expect_true_eigenvalues(network_of(3, links), 1)
+}
+
+// The search can stop at any round, and then returns its first estimates.
+test "a search's estimates are always slowest first, and true if they span everything" (
+  layout: Layout,
+  size: LargerCount,
+  seed: Int,
+) {
+  set_time_limit(120s)
+  var rng = random.new(seed)
+  network = layout.network(size, edit rng)
+  if network.pieces().count > 1 { return }
+  laplacian = Laplacian.new(network, network.duplicates(), edit rng)
+  var search = Search.start(laplacian, 2 + rng.below(6), edit rng)
+  for rounds in 0..3 {
+    values = search.estimates.map(estimate => estimate.value)
+    for i in 1..values.size { expect values[i - 1] <= values[i] + resolution }
+    search.improve(laplacian, Accuracy {}, rounds)
+  }
+
+  exact = Matrix(network.links, List.filled_by(size, item => item)).eigenvalues()
+  for i, estimate in Search.start(laplacian, size - 1, edit rng).estimates {
+    expect is_accurate(estimate.value, exact[i + 1])
+  }
 }
 
 test "running out of rounds is a failure" {
