@@ -97,9 +97,10 @@ pub fn slowest_modes(network: Network, count: Size, accuracy: Accuracy) -> List<
 
     if rounds == stalled_rounds and duplicates.count <= max_searched_whole {
       search = Search.start(laplacian, duplicates.count - 1, edit rng)
+    } else {
+      search.improve(laplacian, accuracy, rounds)
     }
 
-    search.improve(laplacian, accuracy, rounds)
     rounds += 1
   }
 
@@ -188,9 +189,12 @@ fn Estimate.is_settled(self, accuracy: Accuracy, rounds: Size) -> Bool {
 // `moves` are the directions in which the unsettled estimates last changed.
 type Search { estimates: List<Estimate>, moves: List<Vector> }
 
+// It starts with the slowest mixtures of some noise, so that the estimates are always in order.
 fn Search.start(laplacian: Laplacian, width: Size, edit rng: random.Rng) -> Search {
   noise = List.filled_by(width, _ => List.filled_by(laplacian.roots.size, _ => rng.float() - 0.5))
-  estimates = laplacian.extended([], noise).map(vector => laplacian.measure(vector))
+  basis = laplacian.extended([], noise)
+  mixtures = dense.eigenpairs(laplacian.within(basis))
+  estimates = parallel.map(mixtures, each => laplacian.measure(dense.combine(basis, each.vector)))
   Search { estimates, moves: [] }
 }
 
