@@ -92,6 +92,13 @@ test "a triangle whose faster pattern is the search's random start gets its slow
   expect_true_eigenvalues(network_of(3, links), 1)
 }
 
+// They're 0.9999965 and 1, so a mixture of their patterns has a small residual.
+test "a tiny network's nearly equal eigenvalues are told apart" {
+  raw: List<RawLink> = [(4, 1, 1), (0, 3, 1), (3, 1, 95_781), (0, 1, 1)]
+  network = network_of(5, small_network(5, raw).links + chain([1, 1, 1, 2]).links)
+  expect_true_eigenvalues(network, 1)
+}
+
 // The search can stop at any round, and then returns its first estimates.
 test "a search's estimates are always slowest first, and true if they span everything" (
   layout: Layout,
