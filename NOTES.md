@@ -35,6 +35,8 @@
 - The next split is always the weakest that any group offers. If a cut has left a group in pieces,
   splitting between those costs nothing. A group of one item's copies offers no split until each
   distinct item has a group. After that it's split by its links, like any other.
+- A group of up to 16 distinct items is solved whole, and needs no rounds. So is one with no more
+  than about two for each pattern that's wanted.
 - If a search hasn't settled after 100 rounds, a group of up to 200 distinct items is solved whole in
   the next. A larger one carries on until it runs out of rounds.
 - Of two pieces of the same size, the one with the earlier first item gets a group of its own first.

@@ -16,6 +16,9 @@ pub const resolution = 1e-12
 // Searching for more vectors than are wanted keeps a close next eigenvalue from slowing the last.
 const spare_vectors = 2
 
+// A network this small is as quick to solve whole, and then no near tie can hide a slower pattern.
+const max_started_whole = 16
+
 // A search stalls if more eigenvalues lie close together than it has vectors, as they do around an
 // item with many leaves. So after this many rounds, a small network is searched whole, which takes
 // one round, and time that grows with the cube of its size.
@@ -85,7 +88,7 @@ pub fn slowest_modes(network: Network, count: Size, accuracy: Accuracy) -> List<
   var rng = random.new(seed), rounds: Size = 0
   duplicates = network.duplicates()
   laplacian = Laplacian.new(network, duplicates, edit rng)
-  var search = Search.start(laplacian, min(count + spare_vectors, duplicates.count - 1), edit rng)
+  var search = Search.start(laplacian, first_width(count, duplicates.count), edit rng)
   while search.estimates[..count].first_where(each => not each.is_settled(accuracy, rounds))
       is some(late) {
     decreases accuracy.max_rounds - rounds
@@ -109,6 +112,15 @@ pub fn slowest_modes(network: Network, count: Size, accuracy: Accuracy) -> List<
     eigenvalue: estimate.value,
     residual: estimate.residual,
   })
+}
+
+// How many vectors a search starts with. A round doubles them, so if that would span every pattern,
+// it starts with them all.
+fn first_width(count: Size, distinct_count: Size) -> Size {
+  require distinct_count >= 1
+
+  (width, all) = (count + spare_vectors, distinct_count - 1)
+  if distinct_count <= max_started_whole or all <= 2 * width { all } else { width }
 }
 
 // The normalized Laplacian. The vectors that it works on are patterns that have been multiplied by
