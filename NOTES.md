@@ -7,6 +7,21 @@
   along a ring or a chain, so gaps are measured as ratios.
 - Should a few values with many copies each be suggested as a group each? No gap can follow the last
   distinct item's eigenvalue, so for now they aren't, unless they're unlinked.
+- Should a cosine of F32 vectors find its own duplicates? Rounding can leave it 1e-7 under 1, so for
+  now it doesn't. Three groups of 200 unit vectors, with 15 copies each of 20 of them, came out as
+  868, 16 and 16. Asking the measure about an item with itself would tell copies apart exactly, but
+  it's promised to be asked only about two different items.
+- Should a few strays get a group? For now two that lie together do, or one that's listed twice, since
+  their boundary is the weakest. Two touching blobs of 300 and such a pair make groups of 600 and 2.
+  A least size for a group would stop that.
+- Should the suggestion say when `max_groups` hid the count? Twelve faintly linked clumps get a count
+  of 1, for want of a gap, and only their tiny eigenvalues show otherwise.
+- Should an item that a cut leaves with no link in its group get a group of its own? For now it does,
+  at the next split. That was only seen in networks with no real groups.
+- Should `cluster` use the patterns that converged when a faster one didn't? For now it fails. Two
+  linked wheels of 4000 items do so, though the pattern between them is plain.
+- Should splits that tie be the most even one? For now they may shave off one item each, so 1000
+  groups of 20,000 copies take 14 s, and that grows with the product of the two.
 
 ## Rules that always hold
 1. I get exactly as many groups as I asked for. None is empty, and each item is in just one.

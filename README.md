@@ -58,7 +58,8 @@ The last two fail with `NotConverged` if a pattern doesn't settle, and that says
 To try for longer, pass `accuracy: spectral.Accuracy { max_rounds: 5000 }`. The default is 1000
 rounds, to a `tolerance` of 1e-6. A pattern has settled when its residual is at most the tolerance
 times its eigenvalue, plus 1e-12. A looser tolerance only applies once 10 rounds are done, since
-before that it could take noise for a pattern.
+before that it could take noise for a pattern. Try one, such as 0.001, if many eigenvalues nearly tie,
+as they do when one item is linked to all of a long ring.
 
 ## Reading the results
 - A **cut** has the `weight` of its links, and the `volumes` of its sides, which add up the links of
@@ -72,9 +73,13 @@ before that it could take noise for a pattern.
 - The **suggested count** is at the last gap where one eigenvalue is at least 5 times the one before.
   With no such gap, it's the number of pieces.
 
-The count is a hint. Groups that touch or are thinly sampled are often counted as one, and weakly
-linked groups beyond `max_groups` aren't seen. A group needs more than `neighbors / 2` items to stand
-out, so lower `neighbors` for very small groups, and raise it if a shape falls into pieces.
+The count is a hint. Groups that touch or are thinly sampled are often counted as one, and random
+points along one line as several. If there are more weakly linked groups than `max_groups`, the count
+can be as low as 1, so raise it when all the eigenvalues are tiny.
+
+A group that's near others needs more than `neighbors / 2` items to stand out, so lower `neighbors`
+for very small groups, and raise it if a shape falls into pieces. But two strays that lie together,
+far from the rest, do make a group, and use up one of those that you asked for.
 
 ## Duplicates
 Items with a distance of 0, or a similarity of 1, are copies of one distinct item.
@@ -84,7 +89,8 @@ Items with a distance of 0, or a similarity of 1, are copies of one distinct ite
 - Copies share a group, unless you ask for more groups than there are distinct items. Then you still
   get as many as you asked for, and no group holds two different items.
 - `network.duplicates()` has a set for each distinct item, with its copies.
-- Each copy has its own label and links, and counts in every weight and volume.
+- Each copy has its own label and links, and counts in every weight and volume. It's linked to its
+  original's neighbors, even one that your measure says the copy mustn't be linked to.
 - Patterns and eigenvalues are those of the network with each item's copies merged into one, which
   has all their volume. Only a split that has to divide copies gives them different values.
 - If your measure disagrees with itself, the order of the list decides. An item is a copy of the
@@ -109,7 +115,9 @@ bench/main.stet gave these times on four cores, for points in a plane.
 | 10,000 | 0.4 s | 0.4 s | up to 0.4 s |
 | 100,000 | 40 s | 5 to 8 s | up to 7 s |
 
-In 16 dimensions each took about three times as long. Memory stayed under 300 MB.
+In 16 dimensions each took about three times as long. Memory stayed under 400 MB.
+
+Suggesting takes longer with a high `max_groups`. For 2000 points, 100 took 1 s and 250 took 9 s.
 
 ## What's proved
 The claims are on the functions in spectral.stet, so your own proofs can rely on them. They're about
@@ -155,10 +163,12 @@ true one is only tested.
 The rest is only tested:
 - the eigenvalues, the residuals, and that the patterns are the slowest. They're compared with a dense
   solver on drawn networks of up to 60 distinct items, with and without copies, and with known
-  spectra on up to 100,000 items (test/large.sh).
-- the choice of neighbors and their weights, and of the original when a measure disagrees with itself,
-  against a plain model
+  spectra on up to 100,000 items (test/large.sh). Eigenvalues that differ by only a few times the
+  tolerance can be taken for each other.
+- which items get linked, and by what weights, and which is the original when a measure disagrees with
+  itself. They're compared with a plain model.
 - the choice of which pattern and group to split, and of which pieces share a group
 - the float that `conductance()` returns, and that the suggested count suits the data
 - that a valid measure is accepted and a bad one refused, that ordinary networks converge, that calls
   end without a panic, and that the same input gives the same answer
+- that a high `max_groups`, `count` or `neighbors` takes seconds for 2000 points (test/arguments.sh)
