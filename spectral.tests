@@ -361,6 +361,41 @@ test "a vector of up to 4096 entries is a duplicate of itself by its cosine" (se
   expect link_by_similarity([1, 2], (_, _) => cosine).duplicates().count == 1
 }
 
+fn dot32(a: [F32], b: [F32]) -> F32 {
+  var total: F32 = 0.0
+  for i, entry in a { total += entry * b[i] }
+  total
+}
+
+fn unit32(vector: [F64]) -> List<F32> { unit(vector).map(entry => F32(entry)) }
+
+test "equal 32-bit vectors share a group, though their dot product is under 1" {
+  h = F32(0.5).sqrt()
+  items: List<List<F32>> = [[h, h], [1.0, 0.0], [h, h], [0.0, 1.0], [h, h]]
+  network = link_by_similarity(items, (a, b) => dot32(a, b))
+  expect dot32(items[0], items[0]) < 1.0
+  expect network.duplicates().count == 3
+  expect cluster(network, 3).groups == [[0, 2, 4], [1], [3]]
+}
+
+test "repeated 32-bit vectors are grouped as if their dot product were 1" {
+  var rng = random.new(1)
+  vectors = List.filled_by(240, i => {
+    unit32(List.filled_by(32, axis => rng.normal() + if axis % 3 == i % 3 { 2.0 } else { 0.0 }))
+  })
+
+  var items = vectors + vectors[..20].flat_map(vector => List.filled(15, vector))
+  rng.shuffle(edit items)
+  network = link_by_similarity(items, (a, b) => dot32(a, b))
+  exact = link_by_similarity(items, (a, b) => if a == b { 1.0 } else { dot32(a, b) })
+  expect network.duplicates().count == 240 and network.links == exact.links
+  expect suggest_count(network) == suggest_count(exact) and suggest_count(network).count == 3
+
+  found = cluster(network, 3)
+  expect found == cluster(exact, 3)
+  expect found.groups.map(group => group.size).sorted() == [170, 185, 185]
+}
+
 test "equal rows share a group, up to a group for each distinct row" {
   sizes: List<Size> = [200, 5, 5, 5, 5, 60]
   rows = runs(sizes, [0b0000, 0b0001, 0b0010, 0b0100, 0b1000, 0b1111])
