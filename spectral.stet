@@ -75,10 +75,17 @@ pub fn link_by_similarity<T: Any, E>(
   neighbors: NeighborCount = default_neighbors,
 ) -> Network fails BadSimilarity | E uses nothing {
   claim if succeeds { result.item_count == items.size }
+
+  // Two items are the same if their similarity counts as 1, or is near that and just what each gets
+  // with itself.
   claim if succeeds {
-    result.has_copies_by(
-      (a, b) => similarity(items[a], items[b]) returns value and linking.counts_as_one(value)
-    )
+    result.has_copies_by((a, b) => {
+      similarity(items[a], items[b]) returns value
+        and (linking.counts_as_one(value)
+          or (0.99999 <= value < 1.0
+            and (similarity(items[a], items[a]) returns first and first == value)
+            and (similarity(items[b], items[b]) returns second and second == value)))
+    })
   }
 
   linking.link_by_similarity(items, similarity, neighbors)

@@ -396,6 +396,30 @@ test "repeated 32-bit vectors are grouped as if their dot product were 1" {
   expect found.groups.map(group => group.size).sorted() == [170, 185, 185]
 }
 
+test "equal vectors share a group, however their 32-bit cosine is rounded" (
+  distinct: SmallCount,
+  is_normalized_first: Bool,
+  seed: Int,
+) {
+  var rng = random.new(seed)
+  size = 8 + rng.below(400)
+  vectors = List.filled_by(distinct, _ => {
+    vector = List.filled_by(size, _ => rng.normal())
+    if is_normalized_first { unit32(vector) } else { vector.map(entry => F32(entry)) }
+  })
+
+  var items = vectors.flat_map(vector => List.filled(1 + rng.below(4), vector))
+  rng.shuffle(edit items)
+  network = link_by_similarity(items, (a, b) => {
+    if is_normalized_first { return dot32(a, b) }
+    dot32(a, b) / (dot32(a, a).sqrt() * dot32(b, b).sqrt())
+  })
+
+  copies = network.duplicates().labels
+  expect decides(items, copies) and decides(copies, items)
+  expect decides(items, cluster(network, 1 + rng.below(distinct)).labels)
+}
+
 test "equal rows share a group, up to a group for each distinct row" {
   sizes: List<Size> = [200, 5, 5, 5, 5, 60]
   rows = runs(sizes, [0b0000, 0b0001, 0b0010, 0b0100, 0b1000, 0b1111])

@@ -176,6 +176,68 @@ test "links, weights and copies are those that the rules give" (limit: SmallCoun
   expect network.duplicates().labels == Partition.by_key(measure.originals()).labels
 }
 
+// The similarities of up to 12 items, on both sides of each edge. They needn't agree with each
+// other, and an item's with itself needn't be in range.
+data Similarities { size: Size, values: List<F64> }
+
+fn Similarities.drawn(size: SmallCount, edit rng: random.Rng) -> Similarities {
+  apart: List<F64> = [-0.5, 0.3, 0.9, 0.99998, F64(0.99999).nextafter(0.0)]
+  nearly_one = [0.99999, 0.999999, F64(0.999999).nextafter(1.0), 1.0 - 1.001e-12]
+  in_range = apart + nearly_one + [1.0 - 1e-12, 1.0, 1.00001]
+  anything = in_range + [0.0, 7.0, F64.nan()]
+
+  // One value is drawn far more often than the rest, so that pairs often match their items.
+  usual = in_range[rng.below(in_range.size)]
+  values = List.filled_by(size * size, at => {
+    choices = if at / size == at % size { anything } else { in_range }
+    if rng.below(2) == 0 { usual } else { choices[rng.below(choices.size)] }
+  })
+
+  Similarities { size, values }
+}
+
+fn Similarities.between(self, a: Size, b: Size) -> F64 { @values[min(a, b) * @size + max(a, b)] }
+
+fn Similarities.is_nearly_one(self, a: Size, b: Size) -> Bool {
+  a != b and 0.99999 <= @between(a, b) < 1.0 - 1e-12
+}
+
+// Follows the rules in README.md and NOTES.md.
+fn Similarities.plain_distance(self, a: Size, b: Size) -> F64 {
+  value = @between(a, b)
+  if value >= 1.0 - 1e-12 { return 0.0 }
+  if value >= 0.99999 and value == @between(a, a) and value == @between(b, b) { return 0.0 }
+  if value > 0.0 { (-value.ln()).sqrt() } else { F64.infinity() }
+}
+
+test "similarities give the links and copies that the rules do, and are only asked for as promised" (
+  size: SmallCount,
+  limit: SmallCount,
+  seed: Int,
+) {
+  var rng = random.new(seed), asked = Set<(Size, Size)>()
+  measure = Similarities.drawn(size, edit rng)
+  items = List<Size>.filled_by(size, item => item)
+  network = link_by_similarity(items, (a, b) => {
+    if a == b {
+      expect asked.any(((x, y)) => (x == a or y == a) and measure.is_nearly_one(x, y))
+    } else {
+      expect a < b and not asked.has((a, b))
+      asked.add((a, b))
+    }
+
+    measure.between(a, b)
+  }, limit)
+
+  plain = Table {
+    size,
+    distances: items.flat_map(a => items.map(b => measure.plain_distance(a, b))),
+  }
+
+  expect network.duplicates().labels == Partition.by_key(plain.originals()).labels
+  expect network.links == plain.plain_links(limit)
+}
+
 test "distances needn't obey any geometry" (distances: [F64; 36]) {
   network = link_by_distance([0, 1, 2, 3, 4, 5], (a, b) => {
     distance = distances[6 * a + b].abs()
