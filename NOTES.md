@@ -7,10 +7,6 @@
   along a ring or a chain, so gaps are measured as ratios.
 - Should a few values with many copies each be suggested as a group each? No gap can follow the last
   distinct item's eigenvalue, so for now they aren't, unless they're unlinked.
-- Should a cosine of F32 vectors find its own duplicates? Rounding can leave it 1e-7 under 1, so for
-  now it doesn't. Three groups of 200 unit vectors, with 15 copies each of 20 of them, came out as
-  868, 16 and 16. Asking the measure about an item with itself would tell copies apart exactly, but
-  it's promised to be asked only about two different items.
 - Should a few strays get a group? For now two that lie together do, or one that's listed twice, since
   their boundary is the weakest. Two touching blobs of 300 and such a pair make groups of 600 and 2.
   A least size for a group would stop that.
@@ -35,6 +31,10 @@
 7. Duplicates never get different groups, unless I ask for more groups than there are distinct
    items. Then no group holds two different items.
 8. The suggested count is never more than the number of distinct items.
+9. If my measure agrees with itself, equal items whose similarity is within 0.00001 of 1 share a
+   group, unless I ask for more groups than there are distinct items.
+10. If no pair's similarity is from 0.99999 up to what counts as 1, no item is measured with itself,
+    and the pairs' similarities alone decide my network.
 
 ## Other rules
 - Two items are linked if either is among the other's nearest. Of two that are equally near, the
@@ -43,7 +43,9 @@
   never less than 1. An item's spacing is the distance that takes in half as many items as it has
   neighbors.
 - A similarity s stands for the distance sqrt(-ln s).
-- A measure is taken to be symmetric, and is only asked with the earlier item first.
+- A measure is taken to be symmetric. A distance is never asked about an item with itself.
+- Of a pair that may be the same, the earlier item is measured with itself first, and the later only
+  if that matched.
 - A duplicate is linked to the item that it repeats and to that item's nearest neighbors, but takes
   up no place among anyone's neighbors.
 - `Network.new` leaves out links that have no weight or join an item to itself. Repeated links add up.

@@ -49,7 +49,7 @@ Results name an item by its position in your list.
 | Call | What it does |
 |-|-|
 | `link_by_distance(items, distance, neighbors: 10)` | Makes a `Network`. A distance is 0 for duplicates, and infinity for items that mustn't be linked. A negative one or a NaN fails with `BadDistance`. |
-| `link_by_similarity(items, similarity, neighbors: 10)` | The same for a similarity, such as a cosine. It's 1 for duplicates, and 0 or less for items that mustn't be linked. More than 1 or a NaN fails with `BadSimilarity`. For a score with no limit, pass `score / (1.0 + score)`. |
+| `link_by_similarity(items, similarity, neighbors: 10)` | The same for a similarity, such as a cosine. It's 1 for duplicates, and 0 or less for items that mustn't be linked. More than 1 or a NaN for two different items fails with `BadSimilarity`. It may be asked about an item with itself (see Duplicates). For a score with no limit, pass `score / (1.0 + score)`. |
 | `Network.new(item_count, links)` | Takes your own `Link { a, b, weight }`s, whose weights are whole numbers and aren't rescaled. It can fail with `UnknownItem`. |
 | `suggest_count(network, max_groups: 10)` | Returns a `count` and its `reason`, with the `eigenvalues`, the `gaps` between them and the `piece_count`. |
 | `cluster(network, count)` | Returns each item's group in `labels`, each group's items in `groups`, the `splits` that made them and the `boundaries` between them. It fails with `BadGroupCount` if the items can't make that many groups. |
@@ -83,9 +83,14 @@ far from the rest, do make a group, and use up one of those that you asked for.
 
 ## Duplicates
 Items with a distance of 0, or a similarity of 1, are copies of one distinct item.
-- To allow for rounding, a similarity counts as 1 from 1e-12 under it to 0.00001 over. A cosine of
-  F32 vectors can fall further under, so return 1 yourself when two items are equal. Otherwise an
-  item's copies count as distinct, and can become a group of their own.
+- To allow for rounding, a similarity counts as 1 from 1e-12 under it to 0.00001 over.
+- A cosine of F32 vectors can fall further under. So two items are also the same if their similarity
+  is at least 0.99999, and is exactly what each gets with itself. Vectors that only nearly match may
+  stay distinct, and many of those can become a group of their own.
+- An item is only measured with itself when it's in a pair whose similarity is at least 0.99999 and
+  doesn't count as 1, and then at most once for each such pair. Any other answer than the pair's,
+  even a NaN or one over 1, just means that they aren't the same. If your measure fails, so does
+  linking. Two different items are measured at most once, with the earlier first.
 - Copies share a group, unless you ask for more groups than there are distinct items. Then you still
   get as many as you asked for, and no group holds two different items.
 - `network.duplicates()` has a set for each distinct item, with its copies.
@@ -116,6 +121,9 @@ bench/main.stet gave these times on four cores, for points in a plane.
 | 100,000 | 40 s | 5 to 8 s | up to 7 s |
 
 In 16 dimensions each took about three times as long. Memory stayed under 400 MB.
+
+Measuring items with themselves costs little, unless most pairs have a similarity of 0.99999 or more.
+Then linking calls your measure two or three times as often.
 
 Suggesting takes longer with a high `max_groups`. For 2000 points, 100 took 1 s and 250 took 9 s.
 
@@ -149,8 +157,9 @@ Whenever `suggest_count` returns:
 Whenever linking returns, if your measure has no side effects:
 - Each copy is the same as its original by your measure, and no two items that aren't copies are the
   same. So if the measure agrees with itself, the duplicates are exactly the items that it calls the
-  same. That means a distance of 0, or a similarity that counts as 1. That one more than 1e-12
-  under 1 doesn't count is only tested.
+  same. That means a distance of 0, a similarity that counts as 1, or one of at least 0.99999 that's
+  exactly what each of the two gets with itself. That one more than 1e-12 under 1 doesn't count as 1
+  is only tested.
 
 The compiler also checks that these calls use no clock, no outside random numbers and no other port,
 apart from what your measure does.
@@ -167,6 +176,7 @@ The rest is only tested:
   tolerance can be taken for each other.
 - which items get linked, and by what weights, and which is the original when a measure disagrees with
   itself. They're compared with a plain model.
+- which pairs your measure is asked about, and when it's asked about an item with itself
 - the choice of which pattern and group to split, and of which pieces share a group
 - the float that `conductance()` returns, and that the suggested count suits the data
 - that a valid measure is accepted and a bad one refused, that ordinary networks converge, that calls

@@ -68,24 +68,16 @@ pub fn link_by_distance<T: Any, E>(
 }
 
 // The same for a similarity, which is 1 for duplicates, and 0 or less for items that mustn't be
-// linked.
+// linked. Two items whose similarity is from 0.99999 up to what counts as 1 may also be measured
+// with themselves, and are duplicates if each gets exactly what the pair did.
 pub fn link_by_similarity<T: Any, E>(
   items: [T],
   similarity: fn(T, T) -> F64 fails E,
   neighbors: NeighborCount = default_neighbors,
 ) -> Network fails BadSimilarity | E uses nothing {
   claim if succeeds { result.item_count == items.size }
-
-  // Two items are the same if their similarity counts as 1, or is near that and just what each gets
-  // with itself.
   claim if succeeds {
-    result.has_copies_by((a, b) => {
-      similarity(items[a], items[b]) returns value
-        and (linking.counts_as_one(value)
-          or (0.99999 <= value < 1.0
-            and (similarity(items[a], items[a]) returns first and first == value)
-            and (similarity(items[b], items[b]) returns second and second == value)))
-    })
+    result.has_copies_by((a, b) => linking.are_same_by(similarity, items[a], items[b]))
   }
 
   linking.link_by_similarity(items, similarity, neighbors)

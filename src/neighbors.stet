@@ -14,6 +14,10 @@ const similarity_slack = 1e-5
 // below this, if it has up to 4096 entries. A wider margin would join items that really differ.
 const least_copy_similarity = 1.0 - 1e-12
 
+// From here up, a similarity may be a copy's that was rounded as an F32. It is if each item gets
+// just the same with itself, since equal items are rounded alike.
+const least_rounded_similarity = 0.99999
+
 pub type NeighborCount = Int where it >= 1
 
 // What the caller's function returned for the items at positions `a` and `b`.
@@ -61,7 +65,13 @@ pub fn link_by_similarity<T: Any, E>(
   link_nearest(items.size, limit, (a, b) => {
     value = similarity(items[a], items[b])
     if value.is_nan() or value > 1.0 + similarity_slack { fail BadSimilarity { a, b, value } }
-    distance_for(value)
+
+    distance = distance_for(value)
+    is_rounded_copy = distance != 0.0
+      and value >= least_rounded_similarity
+      and similarity(items[a], items[a]) == value
+      and similarity(items[b], items[b]) == value
+    if is_rounded_copy { 0.0 } else { distance }
   })
 }
 
@@ -75,7 +85,17 @@ fn distance_for(similarity: F64) -> F64 {
   (-similarity.ln()).sqrt()
 }
 
-pub spec fn counts_as_one(similarity: F64) -> Bool {
+// Two items are the same if their similarity counts as 1, or is near that and just what each gets
+// with itself.
+pub spec fn are_same_by<T: Any, E>(similarity: fn(T, T) -> F64 fails E, a: T, b: T) -> Bool {
+  similarity(a, b) returns value
+    and (counts_as_one(value)
+      or (0.99999 <= value < 1.0
+        and (similarity(a, a) returns first and first == value)
+        and (similarity(b, b) returns second and second == value)))
+}
+
+spec fn counts_as_one(similarity: F64) -> Bool {
   similarity <= 1.0 + similarity_slack and distance_for(similarity) == 0.0
 }
 

@@ -69,9 +69,31 @@ test "a similarity that was rounded away from 1 counts as 1" {
   expect link_by_similarity([1, 2], (_, _) => similarity, 3).links[0].weight == full_weight
 }
 
-test "a similarity that's further under 1 than rounding leaves it isn't a duplicate's" {
-  expect link_by_similarity([1, 2], (_, _) => 1.0 - 1e-12, 3).distinct_count() == 1
-  expect link_by_similarity([1, 2], (_, _) => 1.0 - 1.001e-12, 3).distinct_count() == 2
+// Links two items by their similarity, and those that each has with itself.
+fn link_pair(similarity: F64, own: [F64; 2]) -> Network {
+  link_by_similarity([0, 1], (a, b) => if a == b { own[a] } else { similarity }, 3)
+}
+
+test "a similarity that's further under 1 than rounding leaves it doesn't count as 1" {
+  expect link_pair(1.0 - 1e-12, [1.0, 1.0]).distinct_count() == 1
+  expect link_pair(1.0 - 1.001e-12, [1.0, 1.0]).distinct_count() == 2
+}
+
+test "items are only measured with themselves from 0.99999 up to what counts as 1" {
+  (similarity, distinct, calls) = each((0.99999, 1, 3), (0.99998, 2, 1), (1.0, 1, 1))
+  var asked = 0
+  network = link_by_similarity([1, 2], (_, _) => {
+    asked += 1
+    similarity
+  }, 3)
+
+  expect network.distinct_count() == distinct and asked == calls
+}
+
+test "items stay distinct if either gets anything else with itself" {
+  nan = F64.nan()
+  own = each([1.0, 1.0], [0.0, 0.0], [nan, nan], [7.0, 7.0], [0.999999, 1.0], [1.0, 0.999999])
+  expect link_pair(0.999999, own).distinct_count() == 2
 }
 
 test "a similarity may be over 1 by 0.00001, and no more" {
@@ -90,6 +112,19 @@ data Unmeasurable {}
 fn unmeasurable(_a: Int, _b: Int) -> F64 { fail Unmeasurable {} }
 
 expect link_by_distance([1, 2], unmeasurable, 3) fails Unmeasurable {}
+
+// Links three items by a measure that fails if it's given one item twice.
+fn link_different(highest: F64) -> Network {
+  link_by_similarity([0, 1, 2], (a, b) => {
+    if a == b { fail Unmeasurable {} }
+    [0.5, 0.9, highest][a + b - 1]
+  }, 3)
+}
+
+test "a measure's failure for an item with itself is passed on, if it has to be asked" {
+  expect pairs(link_different(0.9999)) == [(0, 1), (0, 2), (1, 2)]
+  expect link_different(0.999999) fails Unmeasurable {}
+}
 
 test "the links are those that sorting each item's distances gives" (spots: [u8], extra: u8) {
   places = Set.of(spots).keys().map(spot => F64(spot))
