@@ -1,4 +1,5 @@
-import ./samples { RawLink, SmallCount, chain, clique, ring, small_network }
+import ./network { Link }
+import ./samples { RawLink, SmallCount, chain, clique, network_of, ring, small_network }
 
 fn suggest(network: Network, max_groups: GroupLimit = 10) -> Suggestion {
   suggest_count(network, max_groups, Accuracy {})
@@ -30,6 +31,27 @@ test "max_groups is considered, and only pieces go over it" {
   expect suggest(chain([90, 1, 90, 1, 90]), 3).count == 3
   expect suggest(chain([90, 1, 90, 1, 90]), 2).count == 1
   expect suggest(chain([90, 0, 90, 0, 90]), 2).count == 3
+}
+
+// Twelve clumps of five, each joined to the next by a link of this weight.
+fn twelve_clumps(between: u32) -> Network {
+  var links = List<Link>()
+  for b in 1..60 {
+    if b % 5 == 0 { links.push(Link { a: b - 1, b, weight: between }) }
+    for a in b - b % 5..b { links.push(Link { a, b, weight: 1000 }) }
+  }
+
+  network_of(60, links)
+}
+
+test "the text says where the search for a gap stopped" {
+  expect "{suggest(twelve_clumps(1))}"
+    == "1 group: the links form 1 piece, and no clear gap follows "
+      + "(counts over 10 weren't considered)"
+  expect "{suggest(twelve_clumps(1), 20)}"
+    == "12 groups: eigenvalue 13 is 6358.9 times eigenvalue 12 (counts over 20 weren't considered)"
+  expect "{suggest(twelve_clumps(1), 59)}"
+    == "12 groups: eigenvalue 13 is 6358.9 times eigenvalue 12"
 }
 
 expect suggest(clique(0)).count == 0
