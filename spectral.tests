@@ -549,6 +549,28 @@ fn expect_copies_kept<T: Key + Copy + Owned>(network: Network, items: [T], count
   expect_true_spectra(network, items, found)
 }
 
+test "a suggestion tells of its limit just when a higher one would consider more" (
+  size: SmallCount,
+  links: [RawLink],
+  spots: [Spot],
+  neighbors: SmallCount,
+) {
+  set_time_limit(120s)
+  with_copies = link_by_distance(spots.first_items(20), (a, b) => a.distance(b), neighbors)
+  for network in [small_network(size, links), with_copies] {
+    unlimited = suggest_count(network, network.item_count + 1)
+    for max_groups in 1..=network.item_count + 1 {
+      found = suggest_count(network, max_groups)
+      highest = found.gaps.last()?.count else found.piece_count
+      if unlimited.gaps.size > found.gaps.size {
+        expect "{found}".ends_with(" (counts over {highest} weren't considered)")
+      } else {
+        expect not "{found}".contains("considered")
+      }
+    }
+  }
+}
+
 // Whether items that are equal in the first list are always equal in the second.
 fn decides<A: Equal, B: Equal>(first: [A], second: [B]) -> Bool {
   every b in 0..first.size {
