@@ -10,8 +10,6 @@
 - Should a few strays get a group? For now two that lie together do, or one that's listed twice, since
   their boundary is the weakest. Two touching blobs of 300 and such a pair make groups of 600 and 2.
   A least size for a group would stop that.
-- Should the suggestion say when `max_groups` hid the count? Twelve faintly linked clumps get a count
-  of 1, for want of a gap, and only their tiny eigenvalues show otherwise.
 - Should an item that a cut leaves with no link in its group get a group of its own? For now it does,
   at the next split. That was only seen in networks with no real groups.
 - Should `cluster` use the patterns that converged when a faster one didn't? For now it fails. Two
@@ -35,6 +33,8 @@
    group, unless I ask for more groups than there are distinct items.
 10. If no pair's similarity is from 0.99999 up to what counts as 1, no item is measured with itself,
     and the pairs' similarities alone decide my network.
+11. A suggestion says that higher counts weren't considered exactly when some higher limit would
+    consider more.
 
 ## Other rules
 - Two items are linked if either is among the other's nearest. Of two that are equally near, the
@@ -58,4 +58,6 @@
   the next. A larger one carries on until it runs out of rounds.
 - Of two pieces of the same size, the one with the earlier first item gets a group of its own first.
 - Eigenvalues under 1e-12 count as equal when gaps are measured.
+- The limit in a suggestion's text is written with commas, as in 1,200, like its counts of groups
+  and pieces.
 - No items make 0 groups.

@@ -35,7 +35,7 @@ fn main() {
 }
 ```
 ```text
-2 groups: eigenvalue 3 is 18.0 times eigenvalue 2
+2 groups: eigenvalue 3 is 18.0 times eigenvalue 2 (counts over 10 weren't considered)
 sizes [80, 60]
 (0, 1): conductance 0.0005
 ```
@@ -51,7 +51,7 @@ Results name an item by its position in your list.
 | `link_by_distance(items, distance, neighbors: 10)` | Makes a `Network`. A distance is 0 for duplicates, and infinity for items that mustn't be linked. A negative one or a NaN fails with `BadDistance`. |
 | `link_by_similarity(items, similarity, neighbors: 10)` | The same for a similarity, such as a cosine. It's 1 for duplicates, and 0 or less for items that mustn't be linked. More than 1 or a NaN for two different items fails with `BadSimilarity`. It may be asked about an item with itself (see Duplicates). For a score with no limit, pass `score / (1.0 + score)`. |
 | `Network.new(item_count, links)` | Takes your own `Link { a, b, weight }`s, whose weights are whole numbers and aren't rescaled. It can fail with `UnknownItem`. |
-| `suggest_count(network, max_groups: 10)` | Returns a `count` and its `reason`, with the `eigenvalues`, the `gaps` between them and the `piece_count`. |
+| `suggest_count(network, max_groups: 10)` | Returns a `count` and its `reason`, with the `eigenvalues`, the `gaps` between them and the `piece_count`. `stopped_at` is the highest count that it considered, or none if a higher `max_groups` would consider no more. |
 | `cluster(network, count)` | Returns each item's group in `labels`, each group's items in `groups`, the `splits` that made them and the `boundaries` between them. It fails with `BadGroupCount` if the items can't make that many groups. |
 
 The last two fail with `NotConverged` if a pattern doesn't settle, and that says how far off it was.
@@ -72,6 +72,9 @@ as they do when one item is linked to all of a long ring.
   pieces, the largest get one each and the rest share one.
 - The **suggested count** is at the last gap where one eigenvalue is at least 5 times the one before.
   With no such gap, it's the number of pieces.
+- The suggestion's **limit** N is the larger of `max_groups` and the number of pieces. If there are
+  more than N + 1 distinct items, `stopped_at` is N, and its text ends with "(counts over N weren't
+  considered)". There may or may not be a clear gap further on.
 
 The count is a hint. Groups that touch or are thinly sampled are often counted as one, and random
 points along one line as several. If there are more weakly linked groups than `max_groups`, the count
@@ -152,6 +155,8 @@ Whenever `suggest_count` returns:
   take it over `max_groups`.
 - The gaps are the ratios of the eigenvalues that it reports, and the count is at the last clear one,
   or else is the number of pieces.
+- `stopped_at` is the limit N if there are more than N + 1 distinct items, and otherwise none. No gap
+  that's reported lies beyond it.
 - Every search for eigenvalues was held to your `accuracy`, and none failed.
 
 Whenever linking returns, if your measure has no side effects:
@@ -178,6 +183,7 @@ The rest is only tested:
   itself. They're compared with a plain model.
 - which pairs your measure is asked about, and when it's asked about an item with itself
 - the choice of which pattern and group to split, and of which pieces share a group
+- the suggestion's text, and that `stopped_at` is set just when a higher limit really gives more gaps
 - the float that `conductance()` returns, and that the suggested count suits the data
 - that a valid measure is accepted and a bad one refused, that ordinary networks converge, that calls
   end without a panic, and that the same input gives the same answer

@@ -84,7 +84,8 @@ pub fn link_by_similarity<T: Any, E>(
 }
 
 // Suggests how many groups to ask for, with the evidence. It considers counts up to `max_groups`,
-// but never suggests fewer than the network has pieces, or more than it has distinct items.
+// but never suggests fewer than the network has pieces, or more than it has distinct items. If a
+// higher limit would consider more counts, its `stopped_at` and its text say so.
 pub fn suggest_count(
   network: Network,
   max_groups: GroupLimit = 10,
@@ -101,6 +102,16 @@ pub fn suggest_count(
   }
 
   claim if succeeds { result.count <= network.duplicates().count }
+
+  // It names its limit just when the distinct items leave room for a gap beyond that.
+  claim if succeeds {
+    limit = max(max_groups, result.piece_count)
+    result.stopped_at == if network.duplicates().count > limit + 1 { limit } else { none }
+  }
+
+  claim if succeeds and result.stopped_at is some(limit) {
+    every gap in result.gaps { gap.count <= limit }
+  }
 
   // Every search is held to the caller's accuracy, and one that falls short is never passed over.
   claim before diffusion.slowest_modes(_, _, asked) { identical(asked, accuracy) }

@@ -484,6 +484,12 @@ test "a few values are only counted as a group each if they aren't linked" {
   expect found.count == 2 and found.eigenvalues.size == 3
 }
 
+test "copies leave no more counts to consider" {
+  found = suggest_count(link_numbers(List.filled_by(33, item => F64(item / 3))))
+  expect found.eigenvalues.size == 11
+  expect found.stopped_at is none and not "{found}".contains("considered")
+}
+
 test "a network from my own links has no duplicates" {
   links = link_numbers(runs([9, 1], [0.0, 100.0])).links
   expect suggest_count(Network.new(10, links)).eigenvalues.size == 10
@@ -563,9 +569,10 @@ test "a suggestion tells of its limit just when a higher one would consider more
       found = suggest_count(network, max_groups)
       highest = found.gaps.last()?.count else found.piece_count
       if unlimited.gaps.size > found.gaps.size {
+        expect found.stopped_at == highest
         expect "{found}".ends_with(" (counts over {highest} weren't considered)")
       } else {
-        expect not "{found}".contains("considered")
+        expect found.stopped_at is none and not "{found}".contains("considered")
       }
     }
   }

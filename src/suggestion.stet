@@ -24,18 +24,22 @@ pub data Suggestion {
   count: Size,
   reason: Reason,
   piece_count: Size,
-  eigenvalues: List<F64>,  // The lowest, in rising order, starting with a 0 for each piece.
-  gaps: List<Gap>,         // One for each count over `piece_count` that was considered.
+  eigenvalues: List<F64>,    // The lowest, in rising order, starting with a 0 for each piece.
+  gaps: List<Gap>,           // One for each count over `piece_count` that was considered.
+  stopped_at: Size? = none,  // The highest count considered, if a higher limit would consider more.
 }
 
 pub Suggestion is Shown {
   fn text(self) -> Text {
-    "{@count.with_noun("group", "groups")}: " + match @reason {
+    finding = "{@count.with_noun("group", "groups")}: " + match @reason {
       :clear_gap(gap) =>
         "eigenvalue {gap.count + 1} is {gap.ratio.to_fixed(1)} times eigenvalue {gap.count}"
       :pieces =>
         "the links form {@piece_count.with_noun("piece", "pieces")}, and no clear gap follows"
     }
+
+    limit = @stopped_at else return finding
+    "{finding} (counts over {limit.with_commas()} weren't considered)"
   }
 }
 
@@ -46,7 +50,8 @@ pub fn suggest_count(network: Network, max_groups: GroupLimit, accuracy: Accurac
   duplicates = network.duplicates()
 
   // There's one eigenvalue for each distinct item, and a gap after the last count needs one more.
-  wanted = min(max(max_groups, pieces.count) + 1, duplicates.count) - pieces.count
+  limit = max(max_groups, pieces.count)
+  wanted = min(limit + 1, duplicates.count) - pieces.count
 
   // A network's spectrum is its pieces' spectra together, and any one piece may have all the
   // lowest.
@@ -58,7 +63,8 @@ pub fn suggest_count(network: Network, max_groups: GroupLimit, accuracy: Accurac
     above_zero += modes.map(mode => mode.eigenvalue)
   }
 
-  read_spectrum(pieces.count, above_zero.sorted_by(value => value).first_items(wanted))
+  found = read_spectrum(pieces.count, above_zero.sorted_by(value => value).first_items(wanted))
+  Suggestion { ..found, stopped_at: if duplicates.count > limit + 1 { limit } else { none } }
 }
 
 // It takes the last clear gap and not the widest, so that one very remote group can't hide the

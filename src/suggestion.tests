@@ -19,7 +19,8 @@ test "eigenvalues that rounding hides show no gap" {
 
 test "an even shape is one group" {
   network = each(ring(100), chain(List.filled(99, u32(1))), clique(20), clique(1))
-  expect "{suggest(network)}" == "1 group: the links form 1 piece, and no clear gap follows"
+  ending = if network.item_count > 1 { " (counts over 10 weren't considered)" } else { "" }
+  expect "{suggest(network)}" == "1 group: the links form 1 piece, and no clear gap follows{ending}"
 }
 
 test "weak links and missing ones both count" {
@@ -52,6 +53,27 @@ test "the text says where the search for a gap stopped" {
     == "12 groups: eigenvalue 13 is 6358.9 times eigenvalue 12 (counts over 20 weren't considered)"
   expect "{suggest(twelve_clumps(1), 59)}"
     == "12 groups: eigenvalue 13 is 6358.9 times eigenvalue 12"
+}
+
+test "pieces raise the limit that's named, and leave none if each is one item" {
+  expect "{suggest(twelve_clumps(0))}"
+    == "12 groups: the links form 12 pieces, and no clear gap follows "
+      + "(counts over 12 weren't considered)"
+  expect "{suggest(network_of(30, []))}"
+    == "30 groups: the links form 30 pieces, and no clear gap follows"
+}
+
+test "a limit isn't named until there's a gap beyond it" {
+  text = "1 group: the links form 1 piece, and no clear gap follows"
+  expect "{suggest(chain(List.filled(10, u32(1))))}" == text
+  expect "{suggest(chain(List.filled(11, u32(1))))}" == "{text} (counts over 10 weren't considered)"
+}
+
+test "a large limit is written like the other counts" {
+  links = [Link { a: 0, b: 1, weight: 1 }, Link { a: 1, b: 2, weight: 1 }]
+  expect "{suggest(network_of(1202, links))}"
+    == "1,200 groups: the links form 1,200 pieces, and no clear gap follows "
+      + "(counts over 1,200 weren't considered)"
 }
 
 expect suggest(clique(0)).count == 0
