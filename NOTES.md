@@ -1,21 +1,7 @@
 # Notes
 
 ## Open questions
-- SPEC.md doesn't say what makes a threshold "best". The least link weight alone would shave off
-  single items, so it's the least conductance: the weight cut, over the link weight of the lighter side.
-- SPEC.md doesn't say which gap suggests the count. Differences between eigenvalues keep growing
-  along a ring or a chain, so gaps are measured as ratios.
-- Should a few values with many copies each be suggested as a group each? No gap can follow the last
-  distinct item's eigenvalue, so for now they aren't, unless they're unlinked.
-- Should a few strays get a group? For now two that lie together do, or one that's listed twice, since
-  their boundary is the weakest. Two touching blobs of 300 and such a pair make groups of 600 and 2.
-  A least size for a group would stop that.
-- Should an item that a cut leaves with no link in its group get a group of its own? For now it does,
-  at the next split. That was only seen in networks with no real groups.
-- Should `cluster` use the patterns that converged when a faster one didn't? For now it fails. Two
-  linked wheels of 4000 items do so, though the pattern between them is plain.
-- Should splits that tie be the most even one? For now they may shave off one item each, so 1000
-  groups of 20,000 copies take 14 s, and that grows with the product of the two.
+None.
 
 ## Rules that always hold
 1. I get exactly as many groups as I asked for. None is empty, and each item is in just one.
@@ -52,6 +38,10 @@
 - The next split is always the weakest that any group offers. If a cut has left a group in pieces,
   splitting between those costs nothing. A group of one item's copies offers no split until each
   distinct item has a group. After that it's split by its links, like any other.
+- A group has no least size. A stray that's listed twice may get one, and so may an item that a cut
+  leaves with no link in its group.
+- Of splits that tie, the one that's taken needn't be the most even.
+- `cluster` fails if any pattern that it wants doesn't converge, even if slower ones did.
 - A group of up to 16 distinct items is solved whole, and needs no rounds. So is one with no more
   than about two for each pattern that's wanted.
 - If a search hasn't settled after 100 rounds, a group of up to 200 distinct items is solved whole in

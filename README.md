@@ -129,6 +129,7 @@ Measuring items with themselves costs little, unless most pairs have a similarit
 Then linking calls your measure two or three times as often.
 
 Suggesting takes longer with a high `max_groups`. For 2000 points, 100 took 1 s and 250 took 9 s.
+Dividing copies can shave off one at a time, so 1000 groups of 20,000 copies took 14 s.
 
 ## What's proved
 The claims are on the functions in spectral.stet, so your own proofs can rely on them. They're about
