@@ -21,6 +21,13 @@ None.
     and the pairs' similarities alone decide my network.
 11. A suggestion says that higher counts weren't considered exactly when some higher limit would
     consider more.
+12. When I set strays aside, every kept item passes both tests, and no strays could be put back,
+    alone or together, so that they pass too.
+13. Each item is then either a stray or in just one group, and duplicates are all kept or all set
+    aside.
+14. No stray is in a split, and none of its links counts in any cost.
+15. The count and groups of what's kept are just those of a network of only the kept items, so rules
+    1 to 9 and 11 hold for that network. Each item is still named by its position in my whole list.
 
 ## Other rules
 - Two items are linked if either is among the other's nearest. Of two that are equally near, the
@@ -38,8 +45,8 @@ None.
 - The next split is always the weakest that any group offers. If a cut has left a group in pieces,
   splitting between those costs nothing. A group of one item's copies offers no split until each
   distinct item has a group. After that it's split by its links, like any other.
-- A group has no least size. A stray that's listed twice may get one, and so may an item that a cut
-  leaves with no link in its group.
+- A group has no least size, even after strays are set aside. A remote item that's listed twice may
+  get one, and so may an item that a cut leaves with no link in its group.
 - Of splits that tie, the one that's taken needn't be the most even.
 - `cluster` fails if any pattern that it wants doesn't converge, even if slower ones did.
 - A group of up to 16 distinct items is solved whole, and needs no rounds. So is one with no more
@@ -51,3 +58,6 @@ None.
 - The limit in a suggestion's text is written with commas, as in 1,200, like its counts of groups
   and pieces.
 - No items make 0 groups.
+- If both settings for strays are bad, the percentage is the one that's reported.
+- The median link takes in each copy's links separately, and those between copies.
+- A least size of more than the number of items is allowed, and makes them all strays.
