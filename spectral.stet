@@ -15,6 +15,7 @@ import ./src/neighbors as linking
 import ./src/network as networks
 import ./src/partition { are_sets_of, is_numbered_in_order, refines }
 import ./src/split
+import ./src/strays
 import ./src/suggestion
 
 pub type Link = networks.Link
@@ -33,11 +34,13 @@ pub type Cut = cut.Cut
 pub type Suggestion = suggestion.Suggestion
 pub type Reason = suggestion.Reason
 pub type Gap = suggestion.Gap
+pub type Sifted = strays.Sifted
 
 pub type UnknownItem = networks.UnknownItem
 pub type BadDistance = linking.BadDistance
 pub type BadSimilarity = linking.BadSimilarity
 pub type BadGroupCount = grouping.BadGroupCount
+pub type BadStraySetting = strays.BadStraySetting
 pub type NotConverged = diffusion.NotConverged
 
 // The weight that `link_by_distance` and `link_by_similarity` give to a link between duplicates.
@@ -173,4 +176,14 @@ pub fn cluster(network: Network, count: Int, accuracy: Accuracy = Accuracy {}) -
     == not (1 <= count <= network.item_count or count == network.item_count)
 
   grouping.cluster(network, count, accuracy)
+}
+
+// Sets aside the items that belong to no group. It keeps the largest set of items in which each
+// passes two tests, counting only the links between kept items:
+// 1. Together with its copies, its links weigh at least `percentage` of the median item's.
+// 2. Links that aren't faint connect it to at least `least_size` items, counting itself and copies.
+// A link is faint if it weighs less than a hundredth of the median link.
+pub fn set_aside_strays(network: Network, percentage: Int = 40, least_size: Int = 5) -> Sifted
+    fails BadStraySetting uses nothing {
+  strays.set_aside_strays(network, percentage, least_size)
 }

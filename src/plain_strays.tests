@@ -1,0 +1,60 @@
+// A slow and obvious way to find strays, from a table of all pairs, for tests to compare with.
+import ./network { Link }
+
+pub type PlainRules {
+  weights: List<List<Int>>,
+  kinds: List<Size>,  // Copies are items of the same kind.
+  pub readonly bar: Int,
+  median_link: Int,
+  least_size: Int,
+}
+
+pub fn PlainRules.new(
+  links: [Link],
+  kinds: [Size],
+  percentage: Int,
+  least_size: Int,
+) -> PlainRules {
+  var weights = List.filled(kinds.size, List.filled(kinds.size, 0))
+  for link in links {
+    weights[link.a][link.b] += link.weight
+    weights[link.b][link.a] += link.weight
+  }
+
+  var pairs = List<Int>()
+  for a, row in weights { pairs += row[..a] }
+  bar = (percentage * median_above_zero(weights.map(row => row.sum())) + 99) / 100
+  PlainRules { weights, kinds, bar, median_link: median_above_zero(pairs), least_size }
+}
+
+fn median_above_zero(values: [Int]) -> Int {
+  rising = values.filter(value => value > 0).sorted()
+  rising.first_where(value => 2 * rising.count(other => other <= value) >= rising.size) else 0
+}
+
+// Whether an item passes both tests, among the kept items.
+pub fn PlainRules.passes(self, item: Size, kept: [Size]) -> Bool {
+  copies = kept.filter(other => @kinds[other] == @kinds[item])
+  if copies.size < @kinds.count(kind => kind == @kinds[item]) { return false }
+  if copies.sum(a => kept.sum(b => @weights[a][b])) < @bar { return false }
+
+  var reached: List<Size> = [item], at = 0
+  while at < reached.size < @least_size {
+    for other in kept {
+      weight = @weights[reached[at]][other]
+      if weight > 0 and 100 * weight >= @median_link { reached.push_unique(other) }
+    }
+
+    at += 1
+  }
+
+  reached.size >= @least_size
+}
+
+// Drops one failing item at a time.
+pub fn PlainRules.strays(self) -> List<Size> {
+  items = List<Size>.filled_by(@kinds.size, item => item)
+  var kept = copy items
+  while kept.find_where(item => not @passes(item, kept)) is some(at) { kept.remove(at) }
+  items.filter(item => not kept.has(item))
+}
