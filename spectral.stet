@@ -35,6 +35,7 @@ pub type Suggestion = suggestion.Suggestion
 pub type Reason = suggestion.Reason
 pub type Gap = suggestion.Gap
 pub type Sifted = strays.Sifted
+pub type KeptClustering = strays.KeptClustering
 
 pub type UnknownItem = networks.UnknownItem
 pub type BadDistance = linking.BadDistance
@@ -186,4 +187,20 @@ pub fn cluster(network: Network, count: Int, accuracy: Accuracy = Accuracy {}) -
 pub fn set_aside_strays(network: Network, percentage: Int = 40, least_size: Int = 5) -> Sifted
     fails BadStraySetting uses nothing {
   strays.set_aside_strays(network, percentage, least_size)
+}
+
+// What `suggest_count` gives for a network of only the kept items.
+pub fn suggest_kept_count(
+  sifted: Sifted,
+  max_groups: GroupLimit = 10,
+  accuracy: Accuracy = Accuracy {},
+) -> Suggestion fails NotConverged uses nothing {
+  suggest_count(strays.kept_network(sifted), max_groups, accuracy)
+}
+
+// What `cluster` gives for a network of only the kept items, but with each item named by its
+// position in the whole list. A stray's label is none.
+pub fn cluster_kept(sifted: Sifted, count: Int, accuracy: Accuracy = Accuracy {}) -> KeptClustering
+    fails BadGroupCount | NotConverged uses nothing {
+  strays.in_whole_list(sifted, cluster(strays.kept_network(sifted), count, accuracy))
 }

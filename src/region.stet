@@ -58,6 +58,25 @@ pub fn Region.divide(self, partition: Partition) -> List<Region> {
   List.filled_by(sets.size, label => @narrowed(sets[label], links[label], duplicate_links[label]))
 }
 
+// The region of some of this one's items, which are in rising order.
+pub fn Region.only(self, items: [Size]) -> Region {
+  var places = List<Size?>.filled(@members.size, none)
+  for place, item in items { places[item] = place }
+  @narrowed(items, moved(@network.links, places), moved(@network.duplicate_links, places))
+}
+
+// The links whose ends both have a place, with their ends renumbered to those places.
+fn moved(all_links: [Link], places: [Size?]) -> List<Link> {
+  var links = List<Link>()
+  for link in all_links {
+    if places[link.a] is some(a) and places[link.b] is some(b) {
+      links.push(Link { a, b, weight: link.weight })
+    }
+  }
+
+  links
+}
+
 // The links within each set, with their ends renumbered to their places in it.
 fn links_by_set(all_links: [Link], labels: [Size], sets: [List<Size>]) -> List<List<Link>> {
   proved require all_links.all(link => link.is_within(labels.size))

@@ -1,7 +1,7 @@
 // Setting strays aside, as a program that imports the package sees it.
 import math { tau }
 import random
-import spectral { Link, Network, set_aside_strays }
+import spectral { Accuracy, Cut, Link, Network, cluster_kept, set_aside_strays, suggest_kept_count }
 import ../src/plain_strays { PlainRules }
 import ../src/samples { LargerCount, Layout, RawLink, SmallCount, chain, ring, small_network }
 
@@ -37,7 +37,12 @@ fn rings_after_three_strays() -> Network {
 test "a few remote points are strays, though they lie together" {
   network = rings_after_three_strays()
   expect spectral.cluster(network, 2).groups.map(group => group.size) == [3, 140]
-  expect set_aside_strays(network).strays == [0, 1, 2]
+
+  sifted = set_aside_strays(network)
+  expect sifted.strays == [0, 1, 2]
+  expect "{suggest_kept_count(sifted)}"
+    == "2 groups: eigenvalue 3 is 18.0 times eigenvalue 2 (counts over 10 weren't considered)"
+  expect cluster_kept(sifted, 2).groups == [range(3, 82), range(83, 142)]
 }
 
 // Item 5 joins two clumps, and item 11 has no links.
@@ -48,6 +53,37 @@ fn bridged_clumps(more: [Link]) -> Network {
 test "an item with weak links is a stray, and so is one with none" {
   sifted = set_aside_strays(bridged_clumps([]))
   expect sifted.bar == 160 and sifted.strays == [5, 11]
+}
+
+test "the kept items are counted and grouped by their own positions" {
+  sifted = set_aside_strays(bridged_clumps([]))
+  expect "{suggest_kept_count(sifted)}"
+    == "2 groups: the links form 2 pieces, and no clear gap follows"
+
+  found = cluster_kept(sifted, 2)
+  expect found.groups == [range(0, 4), range(6, 10)]
+  expect found.splits == [] and found.boundaries == []
+  expect found.labels == [0, 0, 0, 0, 0, none, 1, 1, 1, 1, 1, none]
+  expect refusal(sifted, 11) == "can't divide 10 items into 11 groups"
+}
+
+fn refusal(sifted: spectral.Sifted, count: Int) -> Text? {
+  _ = cluster_kept(sifted, count) catch e { return "{e}" }
+  none
+}
+
+test "a stray is in no split, and its links are in no cost" {
+  sifted = set_aside_strays(bridged_clumps([link(3, 7, 7)]))
+  found = cluster_kept(sifted, 2)
+  expect sifted.strays == [5, 11] and found.groups == [range(0, 4), range(6, 10)]
+
+  cut = Cut { weight: 7, volumes: (2007, 2007) }
+  expect found.splits.map(made => made.cut) == [cut]
+  expect found.boundaries.map(border => border.cut) == [cut]
+
+  made = found.splits[0]
+  expect made.members == range(0, 4) + range(6, 10)
+  expect [made.low_side(), made.high_side()].sorted() == found.groups
 }
 
 test "losing one item can make a stray of another" {
@@ -79,6 +115,7 @@ test "copies each count toward the least size, and add up their strengths" {
   network = twenty_numbers_then_copies(5)
   sifted = set_aside_strays(network)
   expect sifted.strays == [] and network.volumes()[24] < sifted.bar
+  expect cluster_kept(sifted, 21).groups == range(0, 19).map(i => range(i, i)) + [range(20, 24)]
 }
 
 test "with no links the bar is 0, and only a least size of 1 keeps anything" {
@@ -89,6 +126,32 @@ test "with no links the bar is 0, and only a least size of 1 keeps anything" {
 }
 
 expect set_aside_strays(ring(6), least_size: each(7, Int.max_value())).strays == range(0, 5)
+
+test "keeping none is like having no items" {
+  network = chain(List<u32>.filled(199, 1))
+  (half, more) = (set_aside_strays(network, 50), set_aside_strays(network, 51))
+  expect half.bar == 1 and half.strays == []
+  expect more.bar == 2 and more.strays == range(0, 199)
+  expect "{suggest_kept_count(more)}"
+    == "0 groups: the links form 0 pieces, and no clear gap follows"
+  expect cluster_kept(more, 0).groups == []
+  expect cluster_kept(more, 0).labels == List<Size?>.filled(200, none)
+  expect refusal(more, 1) == "can't divide 0 items into 1 group"
+}
+
+test "a pattern over the kept items that doesn't converge is reported" {
+  (sifted, accuracy) = (set_aside_strays(ring(200), 0, 1), Accuracy { max_rounds: 2 })
+  expect cluster_kept(sifted, 2, accuracy) fails spectral.NotConverged {
+    item_count: 200,
+    rounds: 2,
+    ..,
+  }
+
+  expect suggest_kept_count(sifted, accuracy: accuracy) fails spectral.NotConverged {
+    rounds: 2,
+    ..,
+  }
+}
 
 test "a setting that's out of range is refused" {
   expect set_aside_strays(ring(6), 101) fails :percentage(101)
@@ -144,5 +207,67 @@ test "the strays are those of a plain model" (layout: Layout, size: LargerCount,
     rules = PlainRules(network.links, network.duplicates().labels, percentage, least_size)
     sifted = set_aside_strays(network, percentage, least_size)
     expect sifted.bar == rules.bar and sifted.strays == rules.strays()
+  }
+}
+
+test "with the loosest settings, the answers are the whole network's" (
+  size: SmallCount,
+  links: [RawLink],
+  numbers: [SmallCount],
+  count: SmallCount,
+) {
+  set_time_limit(120s)
+  linked = spectral.link_by_distance(numbers.first_items(20), (a, b) => F64((a - b).abs()), 3)
+  for network in [small_network(size, links), linked] {
+    sifted = set_aside_strays(network, 0, 1)
+    expect sifted.strays == []
+    expect suggest_kept_count(sifted, count) == spectral.suggest_count(network, count)
+
+    wanted = min(count, network.item_count)
+    (found, whole) = (cluster_kept(sifted, wanted), spectral.cluster(network, wanted))
+    expect found.labels == whole.labels.map(label => some(label)) and found.groups == whole.groups
+    expect found.splits == whole.splits and found.boundaries == whole.boundaries
+  }
+}
+
+test "the answers are those of a network that's made of only the kept items" (
+  layout: Layout,
+  size: LargerCount,
+  seed: Int,
+) {
+  set_time_limit(120s)
+  var rng = random.new(seed)
+  network = layout.network(size, edit rng)
+  sifted = set_aside_strays(network, rng.below(60), 1 + rng.below(5))
+  kept = range(0, size - 1).filter(item => not sifted.strays.has(item))
+  smaller = Network.new(kept.size, network.links.filter_map(each => {
+    Link { ..each, a: try kept.find(each.a), b: try kept.find(each.b) }
+  }))
+
+  expect suggest_kept_count(sifted, 4) == spectral.suggest_count(smaller, 4)
+
+  count = min(1 + rng.below(6), kept.size)
+  (found, plain) = (cluster_kept(sifted, count), spectral.cluster(smaller, count))
+  expect found.labels == range(0, size - 1).map(item => kept.find(item).map(at => plain.labels[at]))
+  expect found.groups == plain.groups.map(group => group.map(at => kept[at]))
+  expect found.boundaries == plain.boundaries
+  expect found.splits == plain.splits.map(made => spectral.Split {
+    ..made,
+    members: made.members.map(at => kept[at]),
+  })
+}
+
+test "kept copies are still copies" (size: SmallCount, seed: Int) {
+  set_time_limit(120s)
+  var rng = random.new(seed)
+  points = noisy_points(12 + size, edit rng)
+  sifted = set_aside_strays(link_points(points, 1 + rng.below(10)), rng.below(80))
+  kept = range(0, points.size - 1).filter(item => not sifted.strays.has(item))
+  distinct = Set.of(kept.map(item => points.find(points[item]) else panic("a point was lost"))).size
+  expect suggest_kept_count(sifted, 100).eigenvalues.size == distinct
+
+  labels = cluster_kept(sifted, distinct).labels
+  for a, point in points {
+    for b in kept { expect (labels[a] == labels[b]) == (point == points[b]) }
   }
 }
