@@ -1,5 +1,6 @@
 // Sets aside the items that belong to no group, and groups the rest.
 import ./boundary { Boundary }
+import ./cascade { kept_after_losing }
 import ./criteria { Criteria, Percentage }
 import ./grouping { Clustering }
 import ./network { Network }
@@ -50,12 +51,13 @@ pub fn set_aside_strays(network: Network, percentage: Int, least_size: Int) -> S
 }
 
 // Whether each kind is kept. One that fails would still fail among fewer, so none has to come back.
+// The cascade should leave none failing, but the answer rests on the plain test that follows it.
 fn largest_passing(criteria: Criteria) -> List<Bool> {
   var is_kept = List.filled(criteria.kinds.count, true)
   loop {
     failing = criteria.failing_among(is_kept)
     if failing.is_empty() { return is_kept }
-    for kind in failing { is_kept[kind] = false }
+    is_kept = kept_after_losing(criteria, is_kept, failing)
   }
 }
 
