@@ -186,6 +186,19 @@ pub fn cluster(network: Network, count: Int, accuracy: Accuracy = Accuracy {}) -
 // A link is faint if it weighs less than a hundredth of the median link.
 pub fn set_aside_strays(network: Network, percentage: Int = 40, least_size: Int = 5) -> Sifted
     fails BadStraySetting uses nothing {
+  claim fails == not (0 <= percentage <= 100 and least_size >= 1)
+  claim if succeeds { result.is_from(network) }
+
+  // Duplicates are all kept, or all set aside.
+  claim if succeeds {
+    kinds = network.duplicates().labels
+    every a in result.strays {
+      every b, kind in kinds {
+        if kind == kinds[a] { result.strays.has(b) }
+      }
+    }
+  }
+
   strays.set_aside_strays(network, percentage, least_size)
 }
 
@@ -195,6 +208,11 @@ pub fn suggest_kept_count(
   max_groups: GroupLimit = 10,
   accuracy: Accuracy = Accuracy {},
 ) -> Suggestion fails NotConverged uses nothing {
+  claim if succeeds {
+    suggest_count(strays.kept_network(sifted), max_groups, accuracy) returns plain
+      and identical(result, plain)
+  }
+
   suggest_count(strays.kept_network(sifted), max_groups, accuracy)
 }
 
@@ -202,5 +220,36 @@ pub fn suggest_kept_count(
 // position in the whole list. A stray's label is none.
 pub fn cluster_kept(sifted: Sifted, count: Int, accuracy: Accuracy = Accuracy {}) -> KeptClustering
     fails BadGroupCount | NotConverged uses nothing {
-  strays.in_whole_list(sifted, cluster(strays.kept_network(sifted), count, accuracy))
+  claim if succeeds {
+    cluster(strays.kept_network(sifted), count, accuracy) returns plain
+      and result.renames(plain, sifted)
+  }
+
+  // Each item is either a stray or in just one group, and no group is empty.
+  claim if succeeds {
+    result.labels.size == sifted.item_count and result.holds_each_once(sifted.strays)
+  }
+
+  claim if succeeds {
+    result.groups.size == count and result.groups.all(group => group.size > 0)
+  }
+
+  // No stray is in a split, whose cost is that of the whole network's links among its members.
+  claim if succeeds {
+    every split in result.splits { split.members.all(item => not sifted.strays.has(item)) }
+  }
+
+  claim every whole: Network {
+    if succeeds and sifted.is_from(whole) {
+      every split in result.splits { split.is_sound(whole, accuracy) }
+    }
+  }
+
+  spec kept_count = sifted.item_count - sifted.strays.size
+  claim (fails BadGroupCount) == not (1 <= count <= kept_count or count == kept_count)
+
+  found = cluster(strays.kept_network(sifted), count, accuracy)
+  renamed = strays.in_whole_list(sifted, found)
+  proof strays.renamed_splits_are_sound(renamed, found, sifted, accuracy)
+  renamed
 }

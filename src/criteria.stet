@@ -19,6 +19,8 @@ pub type Criteria {
 }
 
 pub fn Criteria.new(network: Network, percentage: Percentage, least_size: Int) -> Criteria {
+  claim identical(result.kinds, network.duplicates())
+
   median_strength = lower_median(network.volumes().filter(volume => volume > 0))
   bar = median_strength.mul_div(percentage, 100, :ceiling) else panic("a share exceeds its whole")
 

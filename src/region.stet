@@ -58,17 +58,48 @@ pub fn Region.divide(self, partition: Partition) -> List<Region> {
   List.filled_by(sets.size, label => @narrowed(sets[label], links[label], duplicate_links[label]))
 }
 
-// The region of some of this one's items, which are in rising order.
+// The region of some of this one's items.
 pub fn Region.only(self, items: [Size]) -> Region {
-  var places = List<Size?>.filled(@members.size, none)
-  for place, item in items { places[item] = place }
-  @narrowed(items, moved(@network.links, places), moved(@network.duplicate_links, places))
+  proved require is_rising(items) and items.all(item => item < @members.size)
+
+  claim result.members == items.map(item => @members[item])
+  claim every whole: Network {
+    if @is_part_of(whole) { result.is_part_of(whole) }
+  }
+
+  claim every whole: Network {
+    if @has_all_copies(whole) and is_closed(items, @network.duplicate_links) {
+      result.has_all_copies(whole)
+    }
+  }
+
+  links = links_within(@network.links, items, @members.size)
+  @narrowed(items, links, links_within(@network.duplicate_links, items, @members.size))
 }
 
-// The links whose ends both have a place, with their ends renumbered to those places.
-fn moved(all_links: [Link], places: [Size?]) -> List<Link> {
+// The links among some items, with their ends renumbered to their places among those.
+fn links_within(all_links: [Link], items: [Size], item_count: Size) -> List<Link> {
+  proved require is_rising(items)
+
+  claim result == links_among(all_links, items)
+
+  var places = List<Size?>.filled(item_count, none)
+  for place, item in items {
+    invariant every other, known in places {
+      if known is some(at) {
+        at < place and items[at] == other
+      } else {
+        not items[..place].has(other)
+      }
+    }
+
+    places[item] = place
+  }
+
   var links = List<Link>()
-  for link in all_links {
+  for at, link in all_links {
+    invariant links == links_among(all_links[..at], items)
+
     if places[link.a] is some(a) and places[link.b] is some(b) {
       links.push(Link { a, b, weight: link.weight })
     }

@@ -28,7 +28,7 @@ proof fn place_after_narrowing(outer: [Size], places: [Size], inner: [Size], ite
   claim place_of(inner, item) == place_of(places, place_of(outer, item))
 }
 
-proof fn narrowing_twice(links: [Link], outer: [Size], places: [Size], inner: [Size]) {
+pub proof fn narrowing_twice(links: [Link], outer: [Size], places: [Size], inner: [Size]) {
   require is_rising(outer), inner.size == places.size
   require every i, place in places { place < outer.size and inner[i] == outer[place] }
 

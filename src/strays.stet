@@ -2,17 +2,24 @@
 import ./boundary { Boundary }
 import ./cascade { kept_after_losing }
 import ./criteria { Criteria, Percentage }
+import ./diffusion { Accuracy }
 import ./grouping { Clustering }
 import ./network { Network }
-import ./region { Region }
+import ./partition { are_sets_of, is_rising }
+import ./region { Region, is_closed, narrowing_twice }
 import ./split { Split }
 
 // A network whose strays have been set aside.
 pub type Sifted {
+  pub readonly item_count: Size,  // With the strays.
   pub readonly strays: List<Size>,  // In rising order.
   pub readonly bar: Int,  // The strength that a kept item reaches, together with its copies.
   kept: Region,
 }
+  claim is_rising(@strays) and is_rising(@kept.members)
+  claim (@strays + @kept.members).all(item => item < @item_count)
+  claim every item in 0..@item_count { @strays.has(item) != @kept.members.has(item) }
+  claim @strays.size + @kept.members.size == @item_count
 
 // A `Clustering` of the kept items, which names each by its position in the whole list.
 pub data KeptClustering {
@@ -42,12 +49,35 @@ pub fn set_aside_strays(network: Network, percentage: Int, least_size: Int) -> S
 
   criteria = Criteria.new(network, share, least_size)
   is_kept = largest_passing(criteria)
-  items = List<Size>.filled_by(network.item_count, item => item)
-  Sifted {
-    strays: items.filter(item => not is_kept[criteria.kinds.labels[item]]),
-    bar: criteria.bar,
-    kept: Region.whole(network).only(items.filter(item => is_kept[criteria.kinds.labels[item]])),
+  sift(network, criteria.kinds.labels, is_kept, criteria.bar)
+}
+
+fn sift(network: Network, kinds: [Size], is_kept: [Bool], bar: Int) -> Sifted {
+  proved require network.keeps_duplicates(kinds)
+
+  claim result.is_from(network) and result.bar == bar
+  claim every item, kind in kinds {
+    kind < is_kept.size and result.strays.has(item) != is_kept[kind]
   }
+
+  var kept = List<Size>(), strays = List<Size>()
+  for item, kind in kinds {
+    invariant kept.size + strays.size == item and is_rising(kept) and is_rising(strays)
+    invariant every done in kept { done < item and is_kept[kinds[done]] }
+    invariant every done in strays { done < item and not is_kept[kinds[done]] }
+    invariant every done in 0..item {
+      kinds[done] < is_kept.size
+        and if is_kept[kinds[done]] { kept.has(done) } else { strays.has(done) }
+    }
+
+    if is_kept[kind] { kept.push(item) } else { strays.push(item) }
+  }
+
+  whole = Region.whole(network)
+  prove is_closed(kept, whole.network.duplicate_links)
+  region = whole.only(kept)
+  prove region.members == kept
+  Sifted { item_count: network.item_count, strays, bar, kept: region }
 }
 
 // Whether each kind is kept. One that fails would still fail among fewer, so none has to come back.
@@ -66,16 +96,101 @@ pub fn kept_network(sifted: Sifted) -> read Network { sifted.kept.network }
 
 // Takes a clustering of the kept network, and gives its items their positions in the whole list.
 pub fn in_whole_list(sifted: Sifted, found: Clustering) -> KeptClustering {
+  claim result.renames(found, sifted)
+  claim if found.labels.size == sifted.kept.members.size
+      and are_sets_of(found.groups, found.labels) {
+    result.holds_each_once(sifted.strays)
+  }
+
   members = sifted.kept.members
-  var labels = List<Size?>.filled(members.size + sifted.strays.size, none)
-  for place, item in members { labels[item] = found.labels[place] }
+  var labels = List<Size?>.filled(sifted.item_count, none)
+  for place, item in members {
+    invariant every at in 0..place {
+      at < found.labels.size and labels[members[at]] == found.labels[at]
+    }
+
+    invariant every stray in sifted.strays { labels[stray] is none }
+
+    labels[item] = found.labels[place]
+  }
 
   KeptClustering {
     labels,
-    groups: found.groups.map(group => group.map(place => members[place])),
-    splits: found.splits.map(split => {
-      Split { ..split, members: split.members.map(place => members[place]) }
+    groups: found.groups.map(group => positions(group, members)),
+    splits: found.splits.map(split => Split {
+      ..split,
+      members: positions(split.members, members),
     }),
     boundaries: found.boundaries,
+  }
+}
+
+fn positions(places: [Size], members: [Size]) -> List<Size> {
+  claim are_positions(result, places, members)
+
+  places.map(place => members[place])
+}
+
+// Whether the kept network has just this one's links among the kept items, and the same copies.
+pub spec fn Sifted.is_from(self, network: Network) -> Bool {
+  @item_count == network.item_count and @kept.is_part_of(network) and @kept.has_all_copies(network)
+}
+
+// Whether it only differs from a clustering of the kept network in how it names the items.
+pub spec fn KeptClustering.renames(self, found: Clustering, sifted: Sifted) -> Bool {
+  members = sifted.kept.members
+  @labels.size == sifted.item_count
+    and (every stray in sifted.strays { @labels[stray] is none })
+    and (every place, item in members {
+      place < found.labels.size and @labels[item] == found.labels[place]
+    })
+    and @groups.size == found.groups.size
+    and (every label, group in @groups { are_positions(group, found.groups[label], members) })
+    and @splits.size == found.splits.size
+    and (every at, split in @splits {
+      are_positions(split.members, found.splits[at].members, members)
+        and identical(Split { ..split, members: found.splits[at].members }, found.splits[at])
+    })
+    and @boundaries == found.boundaries
+}
+
+// Whether each stray is in no group, and each other item is in just the one that its label names.
+pub spec fn KeptClustering.holds_each_once(self, strays: [Size]) -> Bool {
+  (every item, label in @labels { (label is none) == strays.any(stray => stray == item) })
+    and (every item, label in @labels {
+      if label is some(own) { own < @groups.size and @groups[own].has(item) }
+    })
+    and every label, group in @groups {
+      is_rising(group) and every item in group { item < @labels.size and @labels[item] == label }
+    }
+}
+
+spec fn are_positions(items: [Size], places: [Size], members: [Size]) -> Bool {
+  items.size == places.size
+    and every i, place in places { place < members.size and items[i] == members[place] }
+}
+
+// The links among a split's members are the same in the kept network as in the whole one.
+pub proof fn renamed_splits_are_sound(
+  renamed: KeptClustering,
+  found: Clustering,
+  sifted: Sifted,
+  accuracy: Accuracy,
+) {
+  require renamed.renames(found, sifted)
+  require every split in found.splits { split.is_sound(sifted.kept.network, accuracy) }
+
+  claim every whole: Network {
+    if sifted.is_from(whole) {
+      every split in renamed.splits { split.is_sound(whole, accuracy) }
+    }
+  }
+
+  prove every whole: Network {
+    every at, split in renamed.splits {
+      if sifted.is_from(whole) { split.is_sound(whole, accuracy) }
+    }
+  } by {
+    narrowing_twice(whole.links, sifted.kept.members, found.splits[at].members, split.members)
   }
 }
