@@ -189,6 +189,9 @@ pub fn set_aside_strays(network: Network, percentage: Int = 40, least_size: Int 
   claim fails == not (0 <= percentage <= 100 and least_size >= 1)
   claim if succeeds { result.is_from(network) }
 
+  // Every kept item passes both tests, and no strays could be put back so that they pass too.
+  claim if succeeds { result.is_largest_in(network, percentage, least_size) }
+
   // Duplicates are all kept, or all set aside.
   claim if succeeds {
     kinds = network.duplicates().labels

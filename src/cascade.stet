@@ -5,7 +5,11 @@
 // has to be searched, and proving that to be large could take many steps after every loss. So a
 // search has a budget, which doubles each time that it runs out, and the lowest budgets go first.
 // Long searches then wait until short ones find nothing, and are made together.
-import ./criteria { Criteria }
+part cascade_proofs
+
+import ./criteria {
+  Criteria, Tie, items_on, strength_of, too_small_is_ruled_out, too_weak_is_ruled_out,
+}
 
 // How many links a suspect's first search may look at.
 const first_budget = 16
@@ -13,12 +17,10 @@ const first_budget = 16
 // A tie, as it's seen from one of its ends.
 data Arc { to: Size, weight: u32, is_faint: Bool }
 
-type Cascade {
-  is_kept: List<Bool>,
-  strengths: List<Int>,
-  sizes: List<Int>,  // How many items each kind has.
-  arcs: List<List<Arc>>,
-}
+type Remaining { is_kept: List<Bool>, strengths: List<Int> }
+
+// Each kind's arcs, and how many items it has.
+type Adjacency { arcs: List<List<Arc>>, sizes: List<Int> }
 
 // Searches are numbered from 1, and those of one batch have the same budget.
 type Searches {
@@ -26,6 +28,7 @@ type Searches {
   count: Size = 0,
   before_batch: Size = 0,
 }
+  claim every latest in @latest_to_reach { latest <= @count }
 
 type Finding =
   | too_small(List<Size>)  // These kinds are a whole piece.
@@ -35,53 +38,104 @@ type Finding =
 
 // Removes the failing kinds, and every kind that comes to fail without them.
 pub fn kept_after_losing(criteria: Criteria, is_kept: [Bool], failing: [Size]) -> List<Bool> {
-  var cascade = Cascade.new(criteria, is_kept)
+  proved require criteria.justifies(is_kept) and every kind in failing { criteria.rules_out(kind) }
+
+  claim criteria.justifies(result)
+
+  adjacency = Adjacency.new(criteria)
+  var remaining = Remaining { is_kept, strengths: criteria.strengths_among(is_kept) }
   var searches = Searches { latest_to_reach: List.filled(is_kept.size, 0) }
 
   // The suspects at each level have twice the budget of those before.
   var suspects = List.filled(1, List<Size>())
-  cascade.remove_all(failing, edit suspects[0])
+  remaining.remove_all(failing, adjacency, criteria, edit suspects[0])
   while suspects.find_where(waiting => not waiting.is_empty()) is some(level) {
+    invariant remaining.is_sound(criteria) and searches.latest_to_reach.size == is_kept.size
+
     if level + 1 == suspects.size { suspects.push([]) }
     searches.before_batch = searches.count
     for kind in replace(edit suspects[level], []) {
-      if not cascade.is_kept[kind] { continue }
-      if cascade.strengths[kind] < criteria.bar {
-        cascade.remove(kind, edit suspects[0])
+      invariant remaining.is_sound(criteria) and searches.latest_to_reach.size == is_kept.size
+
+      if not remaining.is_kept[kind] { continue }
+      if remaining.strengths[kind] < criteria.bar {
+        proof too_weak_is_ruled_out(criteria, remaining.is_kept, kind)
+        remaining.remove_all([kind], adjacency, criteria, edit suspects[0])
         continue
       }
 
-      match cascade.search(kind, criteria.least_size, first_budget << level, edit searches) {
-        :too_small(piece) => cascade.remove_all(piece, edit suspects[0])
+      match searches.search(kind, first_budget << level, remaining.is_kept, adjacency, criteria) {
+        :too_small(piece) => remaining.remove_all(piece, adjacency, criteria, edit suspects[0])
         :over_budget => suspects[level + 1].push(kind)
         :large_enough | :already_searched => {}
       }
     }
   }
 
-  cascade.is_kept
+  remaining.is_kept
 }
 
-fn Cascade.new(criteria: Criteria, is_kept: [Bool]) -> Cascade {
-  var sizes = List.filled(is_kept.size, 0), arcs = List.filled(is_kept.size, List<Arc>())
-  for kind in criteria.kinds.labels { sizes[kind] += 1 }
-  for tie in criteria.ties {
+fn Adjacency.new(criteria: Criteria) -> Adjacency {
+  claim result.is_of(criteria)
+
+  var sizes = List.filled(criteria.kinds.count, 0)
+  for item, kind in criteria.kinds.labels {
+    invariant are_sizes_of(sizes, criteria.kinds.labels[..item])
+
+    sizes[kind] += 1
+  }
+
+  var arcs = List.filled(criteria.kinds.count, List<Arc>())
+  for at, tie in criteria.ties {
+    invariant every kind, own in arcs { own == arcs_of(kind, criteria.ties[..at]) }
+
     arcs[tie.a].push(Arc { to: tie.b, weight: tie.weight, is_faint: tie.is_faint })
     arcs[tie.b].push(Arc { to: tie.a, weight: tie.weight, is_faint: tie.is_faint })
   }
 
-  Cascade { is_kept, strengths: criteria.strengths_among(is_kept), sizes, arcs }
+  Adjacency { arcs, sizes }
 }
 
-fn Cascade.remove_all(edit self, kinds: [Size], edit suspects: List<Size>) {
+fn Remaining.remove_all(
+  edit self,
+  kinds: [Size],
+  adjacency: Adjacency,
+  criteria: Criteria,
+  edit suspects: List<Size>,
+) {
+  proved require adjacency.is_of(criteria) and @is_sound(criteria)
+  proved require every kind in kinds { criteria.rules_out(kind) }
+
+  claim @is_sound(criteria)
+
   for kind in kinds {
-    if @is_kept[kind] { @remove(kind, edit suspects) }
+    invariant @is_sound(criteria)
+
+    if not @is_kept[kind] { continue }
+    spec before = @is_kept
+    @remove(kind, adjacency.arcs[kind], edit suspects)
+    prove every other in 0..@is_kept.size {
+      if @is_kept[other] {
+        @strengths[other] == strength_of(other, criteria.ties, @is_kept)
+      }
+    } by {
+      a_loss_takes_its_arcs(criteria.ties, before, @is_kept, kind, other)
+    }
   }
 }
 
-fn Cascade.remove(edit self, kind: Size, edit suspects: List<Size>) {
+fn Remaining.remove(edit self, kind: Size, arcs: [Arc], edit suspects: List<Size>) {
+  claim @is_kept == (old @is_kept).with_item_at(kind, false)
+  claim @strengths.size == (old @strengths).size and every other, strength in @strengths {
+    strength == (old @strengths)[other] - weight_to(other, arcs)
+  }
+
   @is_kept[kind] = false
-  for arc in @arcs[kind] {
+  for at, arc in arcs {
+    invariant every other, strength in @strengths {
+      strength == (old @strengths)[other] - weight_to(other, arcs[..at])
+    }
+
     @strengths[arc.to] -= arc.weight
     if @is_kept[arc.to] { suspects.push(arc.to) }
   }
@@ -89,31 +143,65 @@ fn Cascade.remove(edit self, kind: Size, edit suspects: List<Size>) {
 
 // Searches outward along the links that aren't faint. Every link that it looks at takes one from
 // the budget, since an item may have very many that lead to strays.
-fn Cascade.search(
-  self,
+fn Searches.search(
+  edit self,
   start: Size,
-  least_size: Int,
   budget: Int,
-  edit searches: Searches,
+  is_kept: [Bool],
+  adjacency: Adjacency,
+  criteria: Criteria,
 ) -> Finding {
-  if searches.latest_to_reach[start] > searches.before_batch { return :already_searched }
-  searches.count += 1
-  searches.latest_to_reach[start] = searches.count
+  proved require adjacency.is_of(criteria) and criteria.justifies(is_kept)
+  proved require @latest_to_reach.size == is_kept.size
 
-  var piece: List<Size> = [start], size = @sizes[start], at = 0, steps = 0
-  while size < least_size {
-    if at == piece.size { return :too_small(piece) }
-    for arc in @arcs[piece[at]] {
+  claim @latest_to_reach.size == is_kept.size
+  claim if result is :too_small(piece) {
+    every kind in piece { criteria.rules_out(kind) }
+  }
+
+  if @latest_to_reach[start] > @before_batch { return :already_searched }
+  @count += 1
+  @latest_to_reach[start] = @count
+
+  var piece: List<Size> = [start], size = adjacency.sizes[start], at = 0, steps = 0
+  proof reaching_adds_its_items(
+    old @latest_to_reach,
+    @latest_to_reach,
+    @count,
+    start,
+    criteria.kinds.labels,
+  )
+  while size < criteria.least_size {
+    invariant 0 <= at <= piece.size and @latest_to_reach.size == is_kept.size
+    invariant @has_reached(piece)
+      and size == items_on(@count, @latest_to_reach, criteria.kinds.labels)
+    invariant every done in 0..at { @has_followed(adjacency.arcs[piece[done]], is_kept) }
+
+    if at == piece.size {
+      proof a_small_piece_is_ruled_out(self, piece, is_kept, adjacency, criteria)
+      return :too_small(piece)
+    }
+
+    from = piece[at]
+    for next, arc in adjacency.arcs[from] {
+      invariant at < piece.size and piece[at] == from and @latest_to_reach.size == is_kept.size
+      invariant @has_reached(piece)
+        and size == items_on(@count, @latest_to_reach, criteria.kinds.labels)
+      invariant every done in 0..at { @has_followed(adjacency.arcs[piece[done]], is_kept) }
+      invariant @has_followed(adjacency.arcs[from][..next], is_kept)
+
       if steps == budget { return :over_budget }
       steps += 1
-      latest = searches.latest_to_reach[arc.to]
-      if arc.is_faint or not @is_kept[arc.to] or latest == searches.count { continue }
-      if latest > searches.before_batch { return :already_searched }
+      latest = @latest_to_reach[arc.to]
+      if arc.is_faint or not is_kept[arc.to] or latest == @count { continue }
+      if latest > @before_batch { return :already_searched }
 
-      searches.latest_to_reach[arc.to] = searches.count
+      spec before = @latest_to_reach
+      @latest_to_reach[arc.to] = @count
+      proof reaching_adds_its_items(before, @latest_to_reach, @count, arc.to, criteria.kinds.labels)
       piece.push(arc.to)
-      size += @sizes[arc.to]
-      if size >= least_size { return :large_enough }
+      size += adjacency.sizes[arc.to]
+      if size >= criteria.least_size { return :large_enough }
     }
 
     at += 1

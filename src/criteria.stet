@@ -1,6 +1,8 @@
 // The two tests that an item has to pass to be kept, as they're worked out from a whole network.
+part criteria_proofs
+
 import ./network { Link, Network }
-import ./partition { Partition }
+import ./partition { Partition, refines }
 
 // A link is faint if this many of it weigh less than the median link.
 const faint_ratio = 100
@@ -17,9 +19,14 @@ pub type Criteria {
   pub readonly bar: Int,
   pub readonly least_size: Int,
 }
+  claim every tie in @ties { tie.a < @kinds.count and tie.b < @kinds.count }
 
 pub fn Criteria.new(network: Network, percentage: Percentage, least_size: Int) -> Criteria {
-  claim identical(result.kinds, network.duplicates())
+  claim identical(result.kinds, network.duplicates()) and result.least_size == least_size
+  claim result.ties.size == network.links.size and every at, link in network.links {
+    (tie, kinds) = (result.ties[at], result.kinds.labels)
+    tie.a == kinds[link.a] and tie.b == kinds[link.b] and tie.weight == link.weight
+  }
 
   median_strength = lower_median(network.volumes().filter(volume => volume > 0))
   bar = median_strength.mul_div(percentage, 100, :ceiling) else panic("a share exceeds its whole")
@@ -62,20 +69,49 @@ test lower_median {
 
 // The kept kinds that fail a test, counting only the links between kept kinds.
 pub fn Criteria.failing_among(self, is_kept: [Bool]) -> List<Size> {
+  proved require @justifies(is_kept)
+
+  claim if result.is_empty() { @are_met_by(is_kept) }
+  claim every kind in result { @rules_out(kind) }
+
   strengths = @strengths_among(is_kept)
   pieces = @firm_pieces_among(is_kept)
-  var piece_sizes = List.filled(pieces.count, 0)
-  for kind in @kinds.labels { piece_sizes[pieces.labels[kind]] += 1 }
+  sizes = @sizes_by(pieces.labels, pieces.count)
+  var failing = List<Size>()
+  for kind in 0..@kinds.count {
+    invariant every done in failing { @rules_out(done) }
+    invariant if failing.is_empty() {
+      every done in 0..kind {
+        if is_kept[done] { @passes(done, is_kept) }
+      }
+    }
 
-  List<Size>.filled_by(@kinds.count, kind => kind).filter(kind => {
-    is_kept[kind] and (strengths[kind] < @bar or piece_sizes[pieces.labels[kind]] < @least_size)
-  })
+    if not is_kept[kind] { continue }
+    if strengths[kind] < @bar {
+      proof too_weak_is_ruled_out(self, is_kept, kind)
+      failing.push(kind)
+    } else if sizes[pieces.labels[kind]] < @least_size {
+      proof too_small_is_ruled_out(self, is_kept, pieces.labels, kind)
+      failing.push(kind)
+    } else {
+      proof finest_sides_are_smallest(self, is_kept, pieces.labels, kind)
+    }
+  }
+
+  failing
 }
 
 // The total strength of each kind's items.
 pub fn Criteria.strengths_among(self, is_kept: [Bool]) -> List<Int> {
+  claim result.size == @kinds.count
+  claim every kind, strength in result { strength == strength_of(kind, @ties, is_kept) }
+
   var strengths = List.filled(@kinds.count, 0)
-  for tie in @ties {
+  for at, tie in @ties {
+    invariant every kind, strength in strengths {
+      strength == strength_of(kind, @ties[..at], is_kept)
+    }
+
     if is_kept[tie.a] and is_kept[tie.b] {
       strengths[tie.a] += tie.weight
       strengths[tie.b] += tie.weight
@@ -87,9 +123,99 @@ pub fn Criteria.strengths_among(self, is_kept: [Bool]) -> List<Int> {
 
 // The sets of kinds that are connected by links that aren't faint.
 fn Criteria.firm_pieces_among(self, is_kept: [Bool]) -> Partition {
-  links = @ties
-    .filter(tie => is_kept[tie.a] and is_kept[tie.b] and not tie.is_faint)
-    .map(tie => Link { a: tie.a, b: tie.b, weight: 1 })
+  claim @is_uncut_by(result.labels, is_kept)
+  claim every sides: List<Size> {
+    if @is_uncut_by(sides, is_kept) { refines(result.labels, sides) }
+  }
+
+  var links = List<Link>()
+  for at, tie in @ties {
+    invariant every done in @ties[..at] {
+      if done.is_between(is_kept) and not done.is_faint {
+        links.has(Link { a: done.a, b: done.b, weight: 1 })
+      }
+    }
+
+    invariant every sides: List<Size> {
+      if @is_uncut_by(sides, is_kept) {
+        every link in links { sides.get(link.a) == sides.get(link.b) }
+      }
+    }
+
+    if is_kept[tie.a] and is_kept[tie.b] and not tie.is_faint {
+      links.push(Link { a: tie.a, b: tie.b, weight: 1 })
+    }
+  }
+
   network = Network.new(@kinds.count, links) catch _ { panic("a tie's end isn't a kind") }
   network.pieces()
+}
+
+// How many items are on each side, given the side of each kind.
+fn Criteria.sizes_by(self, sides: [Size], side_count: Size) -> List<Int> {
+  claim result.size == side_count
+  claim every side, size in result { size == items_on(side, sides, @kinds.labels) }
+
+  var sizes = List.filled(side_count, 0)
+  for item, kind in @kinds.labels {
+    invariant every side, size in sizes { size == items_on(side, sides, @kinds.labels[..item]) }
+
+    sizes[sides[kind]] += 1
+  }
+
+  sizes
+}
+
+// Whether every kept kind passes both tests.
+pub spec fn Criteria.are_met_by(self, is_kept: [Bool]) -> Bool {
+  is_kept.size == @kinds.count and every kind in 0..@kinds.count {
+    if is_kept[kind] { @passes(kind, is_kept) }
+  }
+}
+
+// A kind is connected to enough items if its side has that many, however the kinds are divided
+// without cutting a link that isn't faint.
+spec fn Criteria.passes(self, kind: Int, is_kept: [Bool]) -> Bool {
+  strength_of(kind, @ties, is_kept) >= @bar and every sides: List<Size> {
+    if @is_uncut_by(sides, is_kept) and sides.get(kind) is some(side) {
+      items_on(side, sides, @kinds.labels) >= @least_size
+    }
+  }
+}
+
+// Whether the kind is in no set that meets the criteria.
+pub spec fn Criteria.rules_out(self, kind: Int) -> Bool {
+  opaque
+  0 <= kind < @kinds.count and every others: List<Bool> {
+    if @are_met_by(others) { not others[kind] }
+  }
+}
+
+// Whether every kind that's left out is in no set that meets the criteria.
+pub spec fn Criteria.justifies(self, is_kept: [Bool]) -> Bool {
+  is_kept.size == @kinds.count
+    and every kind in 0..@kinds.count { is_kept[kind] or @rules_out(kind) }
+}
+
+pub spec fn Criteria.is_uncut_by(self, sides: [Size], is_kept: [Bool]) -> Bool {
+  sides.size == @kinds.count and every tie in @ties {
+    if tie.is_between(is_kept) and not tie.is_faint { sides.get(tie.a) == sides.get(tie.b) }
+  }
+}
+
+pub spec fn strength_of(kind: Int, ties: [Tie], is_kept: [Bool]) -> Int {
+  ties.sum(tie => tie.share_of(kind, is_kept))
+}
+
+pub spec fn Tie.share_of(self, kind: Int, is_kept: [Bool]) -> Int {
+  weight = if @is_between(is_kept) { Int(@weight) } else { 0 }
+  (if @a == kind { weight } else { 0 }) + if @b == kind { weight } else { 0 }
+}
+
+pub spec fn Tie.is_between(self, is_kept: [Bool]) -> Bool {
+  is_kept.get(@a) == true and is_kept.get(@b) == true
+}
+
+pub spec fn items_on(side: Int, sides: [Size], kinds: [Size]) -> Int {
+  kinds.count(kind => sides.get(kind) is some(own) and own == side)
 }

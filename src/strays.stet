@@ -83,8 +83,12 @@ fn sift(network: Network, kinds: [Size], is_kept: [Bool], bar: Int) -> Sifted {
 // Whether each kind is kept. One that fails would still fail among fewer, so none has to come back.
 // The cascade should leave none failing, but the answer rests on the plain test that follows it.
 fn largest_passing(criteria: Criteria) -> List<Bool> {
+  claim criteria.are_met_by(result) and criteria.justifies(result)
+
   var is_kept = List.filled(criteria.kinds.count, true)
   loop {
+    invariant criteria.justifies(is_kept)
+
     failing = criteria.failing_among(is_kept)
     if failing.is_empty() { return is_kept }
     is_kept = kept_after_losing(criteria, is_kept, failing)
@@ -134,6 +138,27 @@ fn positions(places: [Size], members: [Size]) -> List<Size> {
 // Whether the kept network has just this one's links among the kept items, and the same copies.
 pub spec fn Sifted.is_from(self, network: Network) -> Bool {
   @item_count == network.item_count and @kept.is_part_of(network) and @kept.has_all_copies(network)
+}
+
+// Whether the kept items pass both tests, and no stray is in any set of items that does.
+pub spec fn Sifted.is_largest_in(self, network: Network, percentage: Int, least_size: Int) -> Bool {
+  0 <= percentage <= 100
+    and 1 <= least_size <= Int.max_value()
+    and if Criteria.new(network, percentage, least_size) returns criteria {
+      @is_largest_by(criteria)
+    }
+}
+
+spec fn Sifted.is_largest_by(self, criteria: Criteria) -> Bool {
+  @bar == criteria.bar and any is_kept: List<Bool> {
+    criteria.are_met_by(is_kept) and every item, kind in criteria.kinds.labels {
+      if is_kept[kind] {
+        not @strays.has(item)
+      } else {
+        @strays.has(item) and criteria.rules_out(kind)
+      }
+    }
+  }
 }
 
 // Whether it only differs from a clustering of the kept network in how it names the items.
