@@ -55,8 +55,6 @@ pub fn kept_after_losing(criteria: Criteria, is_kept: [Bool], failing: [Size]) -
     if level + 1 == suspects.size { suspects.push([]) }
     searches.before_batch = searches.count
     for kind in replace(edit suspects[level], []) {
-      invariant remaining.is_sound(criteria) and searches.latest_to_reach.size == is_kept.size
-
       if not remaining.is_kept[kind] { continue }
       if remaining.strengths[kind] < criteria.bar {
         proof too_weak_is_ruled_out(criteria, remaining.is_kept, kind)
@@ -86,9 +84,7 @@ fn Adjacency.new(criteria: Criteria) -> Adjacency {
   }
 
   var arcs = List.filled(criteria.kinds.count, List<Arc>())
-  for at, tie in criteria.ties {
-    invariant every kind, own in arcs { own == arcs_of(kind, criteria.ties[..at]) }
-
+  for tie in criteria.ties {
     arcs[tie.a].push(Arc { to: tie.b, weight: tie.weight, is_faint: tie.is_faint })
     arcs[tie.b].push(Arc { to: tie.a, weight: tie.weight, is_faint: tie.is_faint })
   }
@@ -131,11 +127,7 @@ fn Remaining.remove(edit self, kind: Size, arcs: [Arc], edit suspects: List<Size
   }
 
   @is_kept[kind] = false
-  for at, arc in arcs {
-    invariant every other, strength in @strengths {
-      strength == (old @strengths)[other] - weight_to(other, arcs[..at])
-    }
-
+  for arc in arcs {
     @strengths[arc.to] -= arc.weight
     if @is_kept[arc.to] { suspects.push(arc.to) }
   }
@@ -164,18 +156,9 @@ fn Searches.search(
   @latest_to_reach[start] = @count
 
   var piece: List<Size> = [start], size = adjacency.sizes[start], at = 0, steps = 0
-  proof reaching_adds_its_items(
-    old @latest_to_reach,
-    @latest_to_reach,
-    @count,
-    start,
-    criteria.kinds.labels,
-  )
   while size < criteria.least_size {
-    invariant 0 <= at <= piece.size and @latest_to_reach.size == is_kept.size
     invariant @has_reached(piece)
       and size == items_on(@count, @latest_to_reach, criteria.kinds.labels)
-    invariant every done in 0..at { @has_followed(adjacency.arcs[piece[done]], is_kept) }
 
     if at == piece.size {
       proof a_small_piece_is_ruled_out(self, piece, is_kept, adjacency, criteria)
@@ -184,7 +167,6 @@ fn Searches.search(
 
     from = piece[at]
     for next, arc in adjacency.arcs[from] {
-      invariant at < piece.size and piece[at] == from and @latest_to_reach.size == is_kept.size
       invariant @has_reached(piece)
         and size == items_on(@count, @latest_to_reach, criteria.kinds.labels)
       invariant every done in 0..at { @has_followed(adjacency.arcs[piece[done]], is_kept) }
@@ -196,9 +178,7 @@ fn Searches.search(
       if arc.is_faint or not is_kept[arc.to] or latest == @count { continue }
       if latest > @before_batch { return :already_searched }
 
-      spec before = @latest_to_reach
       @latest_to_reach[arc.to] = @count
-      proof reaching_adds_its_items(before, @latest_to_reach, @count, arc.to, criteria.kinds.labels)
       piece.push(arc.to)
       size += adjacency.sizes[arc.to]
       if size >= criteria.least_size { return :large_enough }

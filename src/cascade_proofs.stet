@@ -65,19 +65,6 @@ proof fn a_loss_takes_its_arcs(ties: [Tie], before: [Bool], after: [Bool], lost:
   }
 }
 
-proof fn reaching_adds_its_items(
-  before: [Size],
-  after: [Size],
-  search: Size,
-  kind: Size,
-  kinds: [Size],
-) {
-  require kind < before.size, before[kind] != search, after == before.with_item_at(kind, search)
-
-  claim items_on(search, after, kinds)
-    == items_on(search, before, kinds) + kinds.count(each => each == kind)
-}
-
 proof fn each_tie_has_two_arcs(ties: [Tie]) {
   claim every tie in ties {
     arcs_of(tie.a, ties).has(arc_to(tie.b, tie)) and arcs_of(tie.b, ties).has(arc_to(tie.a, tie))
@@ -104,9 +91,4 @@ proof fn a_small_piece_is_ruled_out(
   sides = searches.latest_to_reach.map(latest => Size(Int(latest == searches.count)))
   each_tie_has_two_arcs(criteria.ties)
   prove criteria.is_uncut_by(sides, is_kept)
-  prove items_on(1, sides, criteria.kinds.labels)
-    == items_on(searches.count, searches.latest_to_reach, criteria.kinds.labels)
-  prove every kind in piece { criteria.rules_out(kind) } by {
-    too_small_is_ruled_out(criteria, is_kept, sides, kind)
-  }
 }

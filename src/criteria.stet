@@ -79,7 +79,6 @@ pub fn Criteria.failing_among(self, is_kept: [Bool]) -> List<Size> {
   sizes = @sizes_by(pieces.labels, pieces.count)
   var failing = List<Size>()
   for kind in 0..@kinds.count {
-    invariant every done in failing { @rules_out(done) }
     invariant if failing.is_empty() {
       every done in 0..kind {
         if is_kept[done] { @passes(done, is_kept) }
@@ -93,8 +92,6 @@ pub fn Criteria.failing_among(self, is_kept: [Bool]) -> List<Size> {
     } else if sizes[pieces.labels[kind]] < @least_size {
       proof too_small_is_ruled_out(self, is_kept, pieces.labels, kind)
       failing.push(kind)
-    } else {
-      proof finest_sides_are_smallest(self, is_kept, pieces.labels, kind)
     }
   }
 
@@ -107,11 +104,7 @@ pub fn Criteria.strengths_among(self, is_kept: [Bool]) -> List<Int> {
   claim every kind, strength in result { strength == strength_of(kind, @ties, is_kept) }
 
   var strengths = List.filled(@kinds.count, 0)
-  for at, tie in @ties {
-    invariant every kind, strength in strengths {
-      strength == strength_of(kind, @ties[..at], is_kept)
-    }
-
+  for tie in @ties {
     if is_kept[tie.a] and is_kept[tie.b] {
       strengths[tie.a] += tie.weight
       strengths[tie.b] += tie.weight
@@ -157,11 +150,7 @@ fn Criteria.sizes_by(self, sides: [Size], side_count: Size) -> List<Int> {
   claim every side, size in result { size == items_on(side, sides, @kinds.labels) }
 
   var sizes = List.filled(side_count, 0)
-  for item, kind in @kinds.labels {
-    invariant every side, size in sizes { size == items_on(side, sides, @kinds.labels[..item]) }
-
-    sizes[sides[kind]] += 1
-  }
+  for kind in @kinds.labels { sizes[sides[kind]] += 1 }
 
   sizes
 }

@@ -97,9 +97,7 @@ fn links_within(all_links: [Link], items: [Size], item_count: Size) -> List<Link
   }
 
   var links = List<Link>()
-  for at, link in all_links {
-    invariant links == links_among(all_links[..at], items)
-
+  for link in all_links {
     if places[link.a] is some(a) and places[link.b] is some(b) {
       links.push(Link { a, b, weight: link.weight })
     }

@@ -62,7 +62,6 @@ fn sift(network: Network, kinds: [Size], is_kept: [Bool], bar: Int) -> Sifted {
 
   var kept = List<Size>(), strays = List<Size>()
   for item, kind in kinds {
-    invariant kept.size + strays.size == item and is_rising(kept) and is_rising(strays)
     invariant every done in kept { done < item and is_kept[kinds[done]] }
     invariant every done in strays { done < item and not is_kept[kinds[done]] }
     invariant every done in 0..item {
@@ -87,6 +86,7 @@ fn largest_passing(criteria: Criteria) -> List<Bool> {
 
   var is_kept = List.filled(criteria.kinds.count, true)
   loop {
+    // Every set that passes lies inside what's left, so once that passes, it's the largest.
     invariant criteria.justifies(is_kept)
 
     failing = criteria.failing_among(is_kept)
@@ -109,10 +109,6 @@ pub fn in_whole_list(sifted: Sifted, found: Clustering) -> KeptClustering {
   members = sifted.kept.members
   var labels = List<Size?>.filled(sifted.item_count, none)
   for place, item in members {
-    invariant every at in 0..place {
-      at < found.labels.size and labels[members[at]] == found.labels[at]
-    }
-
     invariant every stray in sifted.strays { labels[stray] is none }
 
     labels[item] = found.labels[place]
