@@ -53,8 +53,11 @@ Results name an item by its position in your list.
 | `Network.new(item_count, links)` | Takes your own `Link { a, b, weight }`s, whose weights are whole numbers and aren't rescaled. It can fail with `UnknownItem`. |
 | `suggest_count(network, max_groups: 10)` | Returns a `count` and its `reason`, with the `eigenvalues`, the `gaps` between them and the `piece_count`. `stopped_at` is the highest count that it considered, or none if a higher `max_groups` would consider no more. |
 | `cluster(network, count)` | Returns each item's group in `labels`, each group's items in `groups`, the `splits` that made them and the `boundaries` between them. It fails with `BadGroupCount` if the items can't make that many groups. |
+| `set_aside_strays(network, percentage: 40, least_size: 5)` | Returns a `Sifted`, with the `strays` in rising order and the `bar` (see Strays). It fails with `BadStraySetting` unless the percentage is from 0 to 100 and the least size is 1 or more. |
+| `suggest_kept_count(sifted, max_groups: 10)` | `suggest_count` for the kept items. |
+| `cluster_kept(sifted, count)` | `cluster` for the kept items. `labels` has an entry for every item in your list, which is none for a stray. |
 
-The last two fail with `NotConverged` if a pattern doesn't settle, and that says how far off it was.
+Counting and clustering fail with `NotConverged` if a pattern doesn't settle, and that says how far off it was.
 To try for longer, pass `accuracy: spectral.Accuracy { max_rounds: 5000 }`. The default is 1000
 rounds, to a `tolerance` of 1e-6. A pattern has settled when its residual is at most the tolerance
 times its eigenvalue, plus 1e-12. A looser tolerance only applies once 10 rounds are done, since
@@ -81,8 +84,69 @@ points along one line as several. If there are more weakly linked groups than `m
 can be as low as 1, so raise it when all the eigenvalues are tiny.
 
 A group that's near others needs more than `neighbors / 2` items to stand out, so lower `neighbors`
-for very small groups, and raise it if a shape falls into pieces. But two strays that lie together,
-far from the rest, do make a group, and use up one of those that you asked for.
+for very small groups, and raise it if a shape falls into pieces. But two items that lie together,
+far from the rest, do make a group, and use up one of those that you asked for, unless you set them
+aside.
+
+## Strays
+Items that belong to no group can spoil the count and the groups, so set them aside first. This uses
+`ring` from above.
+
+```stet
+fn main() {
+  far = [Point { x: 50.0, y: 0.0 }, Point { x: 50.0, y: 0.1 }, Point { x: 50.1, y: 0.0 }]
+  points = far + ring(1.0, 80) + ring(2.0, 60)
+  network = spectral.link_by_distance(points, (a, b) => (a.x - b.x).hypot(a.y - b.y))
+
+  sifted = spectral.set_aside_strays(network)
+  Console.print("strays {sifted.strays}")
+
+  found = spectral.cluster_kept(sifted, spectral.suggest_kept_count(sifted).count)
+  Console.print("sizes {found.groups.map(group => group.size)}")
+  for item in [0, 3, 142] {
+    match found.labels[item] {
+      some(group) => Console.print("item {item} is in group {group}")
+      none => Console.print("item {item} is a stray")
+    }
+  }
+}
+```
+```text
+strays [0, 1, 2]
+sizes [80, 60]
+item 0 is a stray
+item 3 is in group 0
+item 142 is in group 1
+```
+
+The **kept** items are the largest set in which each passes two tests, counting only links between
+kept items. So losing one item can make a stray of another, and all of them may go.
+1. Its **strength**, the total weight of its links, reaches the bar. An item and its copies pass or
+   fail together, by the sum of their strengths, so a link between two of them counts at both ends.
+2. Links that aren't faint connect it, by some path, to at least `least_size` items, counting itself
+   and every copy.
+
+The **bar** is `percentage` of the median strength, rounded up. That median takes in each copy
+separately, and leaves out items with no links. A link is **faint** if it weighs less than a hundredth
+of the median link, where repeated links between two items count as one, with their total weight. Both
+are worked out once, from the whole network. The median of an even number of values is the lower of
+the middle two, and of none is 0.
+
+The count and the groups are just those of a network of only the kept items, with the links between
+them at their old weights, faint ones too. Nothing is measured again, and copies are still copies. So
+you can't ask for more groups than there are kept items, and keeping none is like having no items.
+Groups and splits still name each item by its position in your whole list. A percentage of 0 with a
+least size of 1 keeps everything.
+
+It has limits:
+- **Clean data can lose a few items,** such as those at the thin edge of a group. A lower percentage
+  keeps more.
+- **A thin shape can break where they go,** and then counts as several pieces. It can even unravel:
+  a chain of equal links is kept whole at 50 percent, and is all strays at 51.
+- **Dense scatter can stay,** since its items hold each other up, and so can scatter that lies close
+  to a group. In ten draws of two spirals of 500 points in all, with 50 more scattered over them, the
+  defaults set aside 14 to 22 of the 50. Asking for 2 groups then parted the spirals in eight draws,
+  but the suggested count was 2 in only two. With 250 scattered points, none came out right.
 
 ## Duplicates
 Items with a distance of 0, or a similarity of 1, are copies of one distinct item.
@@ -128,6 +192,10 @@ In 16 dimensions each took about three times as long. Memory stayed under 400 MB
 Measuring items with themselves costs little, unless most pairs have a similarity of 0.99999 or more.
 Then linking calls your measure two or three times as often.
 
+Setting strays aside usually takes much less time than a suggestion. A chain of 200,000 items that go
+one after another took 0.1 s, where a suggestion for it took 4 s. Networks with 2 million links took
+0.4 to 1.4 s.
+
 Suggesting takes longer with a high `max_groups`. For 2000 points, 100 took 1 s and 250 took 9 s.
 Dividing copies can shave off one at a time, so 1000 groups of 20,000 copies took 14 s.
 
@@ -167,6 +235,26 @@ Whenever linking returns, if your measure has no side effects:
   exactly what each of the two gets with itself. That one more than 1e-12 under 1 doesn't count as 1
   is only tested.
 
+Whenever `set_aside_strays` returns:
+- Every kept item passes both tests, and no stray is in any set of items that passes, so none could be
+  put back, alone or with others. That's for the bar that it reports and the links that it takes to be
+  faint. Working those out from the medians is only tested.
+- The strays are in rising order, and duplicates are all kept or all set aside.
+- The kept items' network has exactly your network's links among them, and the same copies.
+
+`BadStraySetting` comes exactly when a setting is out of range.
+
+Whenever `suggest_kept_count` or `cluster_kept` returns:
+- Its answer is that of `suggest_count` or `cluster` for the kept items' network, with each item named
+  by its position in your list. So all of the above holds for that network, and no stray's link counts
+  in a boundary.
+- Each item is either a stray, with no label, or in just one group. There are exactly as many groups
+  as you asked for, and none is empty.
+- No stray is in a split, and a split's weight and volumes are exactly what your network's links among
+  its members add up to.
+
+`BadGroupCount` comes from `cluster_kept` exactly when the kept items can't make that many groups.
+
 The compiler also checks that these calls use no clock, no outside random numbers and no other port,
 apart from what your measure does.
 
@@ -183,9 +271,12 @@ The rest is only tested:
 - which items get linked, and by what weights, and which is the original when a measure disagrees with
   itself. They're compared with a plain model.
 - which pairs your measure is asked about, and when it's asked about an item with itself
+- the bar, and which links are faint. The bar and the strays are compared with a plain model.
 - the choice of which pattern and group to split, and of which pieces share a group
 - the suggestion's text, and that `stopped_at` is set just when a higher limit really gives more gaps
 - the float that `conductance()` returns, and that the suggested count suits the data
 - that a valid measure is accepted and a bad one refused, that ordinary networks converge, that calls
   end without a panic, and that the same input gives the same answer
 - that a high `max_groups`, `count` or `neighbors` takes seconds for 2000 points (test/arguments.sh)
+- that setting strays aside is quick when 200,000 go one after another, even if the two tests take
+  turns or the least size is large (test/strays.sh)
