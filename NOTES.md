@@ -1,7 +1,13 @@
 # Notes
 
 ## Open questions
-None.
+Placing each stray by its own links would break rule 7 in two cases, so there the rule wins. Is that
+what you want?
+- A stray and its copies can have different links, and so be closest to different groups. They're
+  placed as one, by the total of all their links to each group's kept items.
+- If I ask for more groups than there are distinct kept items, copies are divided, and no group may
+  hold two different items. A stray differs from every kept item, so none is placed then. Strays don't
+  count as distinct items here, as in rule 15.
 
 ## Rules that always hold
 1. I get exactly as many groups as I asked for. None is empty, and each item is in just one.
@@ -23,11 +29,16 @@ None.
     consider more.
 12. When I set strays aside, every kept item passes both tests, and no strays could be put back,
     alone or together, so that they pass too.
-13. Each item is then either a stray or in just one group, and duplicates are all kept or all set
-    aside.
+13. Each kept item is then in just one group. A stray is in none, unless I ask for strays to be
+    placed. Duplicates are all kept or all set aside.
 14. No stray is in a split, and none of its links counts in any cost.
 15. The count and groups of what's kept are just those of a network of only the kept items, so rules
     1 to 9 and 11 hold for that network. Each item is still named by its position in my whole list.
+16. Placing strays never changes a kept item's group, a split or a boundary. Those are still the kept
+    items', so rules 4 and 14 leave out the links of a stray that's placed.
+17. No item is in two groups, and a stray never joins a group that no path of links connects it to.
+18. Rule 7 holds for the groups with their placed strays, counting the distinct items that are kept.
+    A stray and its copies all join one group, or all have none.
 
 ## Other rules
 - Two items are linked if either is among the other's nearest. Of two that are equally near, the
