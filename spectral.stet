@@ -14,6 +14,7 @@ import ./src/grouping { are_made_by, each_divides_a_group }
 import ./src/neighbors as linking
 import ./src/network as networks
 import ./src/partition { are_sets_of, is_numbered_in_order, refines }
+import ./src/placing
 import ./src/split
 import ./src/strays
 import ./src/suggestion
@@ -255,4 +256,15 @@ pub fn cluster_kept(sifted: Sifted, count: Int, accuracy: Accuracy = Accuracy {}
   renamed = strays.in_whole_list(sifted, found)
   proof strays.renamed_splits_are_sound(renamed, found, sifted, accuracy)
   renamed
+}
+
+// What `cluster_kept` gives, but then each stray joins the group whose kept items it's most
+// strongly linked to, however faintly, or the lowest of several that tie. One with no link to a
+// kept item still has no label. The splits and boundaries are those of the kept items.
+pub fn cluster_and_place(
+  sifted: Sifted,
+  count: Int,
+  accuracy: Accuracy = Accuracy {},
+) -> KeptClustering fails BadGroupCount | NotConverged uses nothing {
+  placing.place_strays(sifted, cluster_kept(sifted, count, accuracy))
 }

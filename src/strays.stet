@@ -15,6 +15,7 @@ pub type Sifted {
   pub readonly strays: List<Size>,  // In rising order.
   pub readonly bar: Int,  // The strength that a kept item reaches, together with its copies.
   kept: Region,
+  whole: Network,  // It has the strays' links, for placing them.
 }
   claim is_rising(@strays) and is_rising(@kept.members)
   claim (@strays + @kept.members).all(item => item < @item_count)
@@ -23,7 +24,7 @@ pub type Sifted {
 
 // A `Clustering` of the kept items, which names each by its position in the whole list.
 pub data KeptClustering {
-  labels: List<Size?>,  // Each item's group, or none for a stray.
+  labels: List<Size?>,  // Each item's group, or none for a stray that hasn't been placed.
   groups: List<List<Size>>,
   splits: List<Split>,
   boundaries: List<Boundary>,
@@ -76,7 +77,7 @@ fn sift(network: Network, kinds: [Size], is_kept: [Bool], bar: Int) -> Sifted {
   prove is_closed(kept, whole.network.duplicate_links)
   region = whole.only(kept)
   prove region.members == kept
-  Sifted { item_count: network.item_count, strays, bar, kept: region }
+  Sifted { item_count: network.item_count, strays, bar, kept: region, whole: whole.network }
 }
 
 // Whether each kind is kept. One that fails would still fail among fewer, so none has to come back.
@@ -97,6 +98,8 @@ fn largest_passing(criteria: Criteria) -> List<Bool> {
 
 // It numbers the kept items from 0. This isn't a method, so that callers never meet those numbers.
 pub fn kept_network(sifted: Sifted) -> read Network { sifted.kept.network }
+
+pub fn whole_network(sifted: Sifted) -> read Network { sifted.whole }
 
 // Takes a clustering of the kept network, and gives its items their positions in the whole list.
 pub fn in_whole_list(sifted: Sifted, found: Clustering) -> KeptClustering {

@@ -1,38 +1,9 @@
 // Setting strays aside, as a program that imports the package sees it.
-import math { tau }
 import random
 import spectral { Accuracy, Cut, Link, Network, cluster_kept, set_aside_strays, suggest_kept_count }
+import ./helpers { clump, link, link_points, noisy_points, range, rings_after_three_strays }
 import ../src/plain_strays { PlainRules }
 import ../src/samples { LargerCount, Layout, RawLink, SmallCount, chain, ring, small_network }
-
-// A link between each pair of the items from `first` to `last`.
-fn clump(first: Int, last: Int, weight: u32) -> List<Link> {
-  var links = List<Link>()
-  for b in first..=last {
-    for a in first..b { links.push(Link { a, b, weight }) }
-  }
-
-  links
-}
-
-fn link(a: Int, b: Int, weight: u32) -> Link { Link { a, b, weight } }
-
-fn range(first: Size, last: Size) -> List<Size> { List.filled_by(last + 1 - first, i => first + i) }
-
-fn circle(radius: F64, size: Size) -> List<(F64, F64)> {
-  List.filled_by(size, i => {
-    angle = tau * F64(i) / F64(size)
-    (radius * angle.cos(), radius * angle.sin())
-  })
-}
-
-fn link_points(points: [(F64, F64)], neighbors: spectral.NeighborCount = 10) -> Network {
-  spectral.link_by_distance(points, (a, b) => (a.0 - b.0).hypot(a.1 - b.1), neighbors)
-}
-
-fn rings_after_three_strays() -> Network {
-  link_points([(50.0, 0.0), (50.0, 0.1), (50.1, 0.0)][..] + circle(1.0, 80) + circle(2.0, 60))
-}
 
 test "a few remote points are strays, though they lie together" {
   network = rings_after_three_strays()
@@ -184,18 +155,6 @@ test "no set of items passes unless they're all kept" (
       expect some_items.any(item => not rules.passes(item, some_items))
     }
   }
-}
-
-// Clumps of points, with scatter around them and some copies.
-fn noisy_points(size: LargerCount, edit rng: random.Rng) -> List<(F64, F64)> {
-  places = List.filled_by(size, i => {
-    spread = if rng.below(5) == 0 { 40.0 } else { 1.0 }
-    (30.0 * F64(i % 4) + spread * rng.normal(), spread * rng.normal())
-  })
-
-  var points = places + List.filled_by(rng.below(size), _ => places[rng.below(1 + rng.below(size))])
-  rng.shuffle(edit points)
-  points
 }
 
 test "the strays are those of a plain model" (layout: Layout, size: LargerCount, seed: Int) {

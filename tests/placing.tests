@@ -1,0 +1,91 @@
+// Placing strays, as a program that imports the package sees it.
+import spectral {
+  Accuracy, Cut, Link, Network, Sifted, cluster_and_place, cluster_kept, set_aside_strays,
+}
+import ./helpers { clump, link, range, rings_after_three_strays }
+import ../src/samples { ring }
+
+// Items 5 and 11 are in neither clump.
+fn two_clumps(more: [Link]) -> Network {
+  Network.new(12, clump(0, 4, 100) + clump(6, 10, 100) + more)
+}
+
+fn sifted_clumps(more: [Link]) -> Sifted {
+  sifted = set_aside_strays(two_clumps(more))
+  expect sifted.strays == [5, 11]
+  sifted
+}
+
+fn bridge() -> List<Link> { [link(4, 5, 30), link(5, 6, 40)] }
+
+test "a stray joins the group that it's most strongly linked to" {
+  sifted = sifted_clumps(bridge())
+  found = cluster_and_place(sifted, 2)
+  expect found.groups == [range(0, 4), range(5, 10)]
+  expect found.splits == [] and found.boundaries == []
+  expect found.labels == [0, 0, 0, 0, 0, 1, 1, 1, 1, 1, 1, none]
+  expect cluster_and_place(sifted, 1).groups == [range(0, 10)]
+  expect cluster_kept(sifted, 2).labels[5] is none
+}
+
+test "of groups that tie, a stray joins the lowest" {
+  links = [link(5, 6, 30), link(4, 5, 30)]
+  expect cluster_and_place(sifted_clumps(links), 2).labels[5] == 0
+  expect cluster_and_place(sifted_clumps(links.reversed()), 2).labels[5] == 0
+}
+
+test "a stray's links to a group add up, even repeated ones" {
+  sifted = sifted_clumps([link(5, each(3, 4), 25), link(5, 4, 25), link(5, 6, 40)])
+  expect cluster_and_place(sifted, 2).labels[5] == 0
+}
+
+test "placing one stray doesn't help to place another, but a faint link does" {
+  links = bridge() + [link(5, 11, 50)]
+  labels = cluster_and_place(sifted_clumps(links), 2).labels
+  expect labels[5] == 1 and labels[11] is none
+  expect cluster_and_place(sifted_clumps(links + [link(0, 11, 1)]), 2).groups
+    == [range(0, 4) + [11], range(5, 10)]
+}
+
+test "groups keep their numbers, and the costs are still the kept items'" {
+  links = clump(1, 5, 100) + clump(6, 10, 100) + [link(3, 7, 7), link(0, 1, 20), link(0, 6, 30)]
+  sifted = set_aside_strays(Network.new(11, links))
+  found = cluster_and_place(sifted, 2)
+  expect sifted.strays == [0] and found.groups == [range(1, 5), range(0, 0) + range(6, 10)]
+
+  cut = Cut { weight: 7, volumes: (2007, 2007) }
+  expect found.splits.map(made => made.members) == [range(1, 10)]
+  expect found.splits.map(made => made.cut) == [cut]
+  expect found.boundaries.map(border => border.cut) == [cut]
+}
+
+test "remote strays are placed too" {
+  sifted = set_aside_strays(rings_after_three_strays())
+  expect sifted.strays == [0, 1, 2]
+  expect cluster_and_place(sifted, 2).groups == [range(3, 82), range(0, 2) + range(83, 142)]
+}
+
+fn refusal(sifted: Sifted, count: Int) -> Text? {
+  _ = cluster_and_place(sifted, count) catch e { return "{e}" }
+  none
+}
+
+test "grouping fails as it does without placing" {
+  expect refusal(sifted_clumps(bridge()), 11) == "can't divide 10 items into 11 groups"
+  expect cluster_and_place(set_aside_strays(ring(200), 0, 1), 2, Accuracy {
+    max_rounds: 2,
+  }) fails spectral.NotConverged { item_count: 200, rounds: 2, .. }
+}
+
+test "if nothing is kept, no item has a group" {
+  found = cluster_and_place(set_aside_strays(two_clumps(bridge()), least_size: 6), 0)
+  expect found.groups == [] and found.labels == List<Size?>.filled(12, none)
+}
+
+test "with no strays, placing changes nothing" {
+  sifted = set_aside_strays(two_clumps(bridge()), 0, 1)
+  found = cluster_and_place(sifted, 3)
+  expect sifted.strays == [] and found.groups == [range(0, 4), range(5, 10), range(11, 11)]
+  expect found.splits.size == 1 and found.boundaries.size == 1
+  expect found == cluster_kept(sifted, 3)
+}
