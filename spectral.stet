@@ -261,6 +261,8 @@ pub fn cluster_kept(sifted: Sifted, count: Int, accuracy: Accuracy = Accuracy {}
 // What `cluster_kept` gives, but then each stray joins the group whose kept items it's most
 // strongly linked to, however faintly, or the lowest of several that tie. One with no link to a
 // kept item still has no label. The splits and boundaries are those of the kept items.
+//
+// A stray and its copies are placed as one, by all their links.
 pub fn cluster_and_place(
   sifted: Sifted,
   count: Int,

@@ -89,3 +89,22 @@ test "with no strays, placing changes nothing" {
   expect found.splits.size == 1 and found.boundaries.size == 1
   expect found == cluster_kept(sifted, 3)
 }
+
+fn sifted_numbers(numbers: [Int]) -> Sifted {
+  network = spectral.link_by_distance(numbers, (a, b) => F64((a - b).abs()), neighbors: 2)
+  set_aside_strays(network, least_size: 4)
+}
+
+test "a stray's copy joins its group, even with no link of its own to a kept item" {
+  // 24 has the first 15 as a neighbor. The second is only linked to strays.
+  sifted = sifted_numbers([8, 14, 15, 24, 28, 33, 38, 15])
+  expect sifted.strays == [0, 1, 2, 7]
+  expect cluster_and_place(sifted, 2).groups == [[2, 3, 4, 7], [5, 6]]
+}
+
+test "a stray's copy joins its group, even if its own links lead to another" {
+  // Both 38s are linked faintly to 30, and only the first is linked to 49.
+  sifted = sifted_numbers([8, 18, 28, 30, 37, 38, 49, 66, 82, 99, 38])
+  expect sifted.strays == [4, 5, 10]
+  expect cluster_and_place(sifted, 2).groups == [range(0, 3), range(4, 10)]
+}
