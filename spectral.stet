@@ -262,7 +262,8 @@ pub fn cluster_kept(sifted: Sifted, count: Int, accuracy: Accuracy = Accuracy {}
 // strongly linked to, however faintly, or the lowest of several that tie. One with no link to a
 // kept item still has no label. The splits and boundaries are those of the kept items.
 //
-// A stray and its copies are placed as one, by all their links.
+// A stray and its copies are placed as one, by all their links. If `count` is more than the number
+// of distinct kept items, no group may hold two different items, so no stray is placed.
 pub fn cluster_and_place(
   sifted: Sifted,
   count: Int,

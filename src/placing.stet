@@ -1,13 +1,16 @@
 // Puts strays in the groups that they're most strongly linked to.
 import ./network { Link }
 import ./partition { Partition }
-import ./strays { KeptClustering, Sifted, whole_network }
+import ./strays { KeptClustering, Sifted, kept_network, whole_network }
 
 // The total weight of the links from a stray and its copies to one group's kept items.
 data Pull { group: Size, weight: Int }
 
 // Adds the strays to a clustering of the kept items.
 pub fn place_strays(sifted: Sifted, take kept: KeptClustering) -> KeptClustering {
+  // Once copies are divided, no group may hold two different items, as it would with a stray.
+  if kept.groups.size > kept_network(sifted).distinct_count() { return kept }
+
   // An item and its copies are one kind. Their links can differ, but their group mustn't.
   kinds = whole_network(sifted).duplicates()
   strongest = strongest_pulls(whole_network(sifted).links, kinds, kept.labels)

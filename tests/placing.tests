@@ -108,3 +108,12 @@ test "a stray's copy joins its group, even if its own links lead to another" {
   expect sifted.strays == [4, 5, 10]
   expect cluster_and_place(sifted, 2).groups == [range(0, 3), range(4, 10)]
 }
+
+test "no stray is placed once copies are divided, since no group may hold two different items" {
+  sifted = sifted_numbers([1, 1, 1, 2, 3, 4, 50, 90])
+  expect sifted.strays == [6, 7]
+  expect cluster_and_place(sifted, 4).groups == [[0, 1, 2], [3], [4], [5, 6, 7]]
+
+  count = each(5, 6)
+  expect cluster_and_place(sifted, count) == cluster_kept(sifted, count)
+}
