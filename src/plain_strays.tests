@@ -1,4 +1,5 @@
-// A slow and obvious way to find strays, from a table of all pairs, for tests to compare with.
+// A slow and obvious way to find and place strays, from a table of all pairs, for tests to compare
+// with.
 import ./network { Link }
 
 pub type PlainRules {
@@ -57,4 +58,20 @@ pub fn PlainRules.strays(self) -> List<Size> {
   var kept = copy items
   while kept.find_where(item => not @passes(item, kept)) is some(at) { kept.remove(at) }
   items.filter(item => not kept.has(item))
+}
+
+// The group that a stray joins. Its copies' links only count if they wouldn't all choose the same.
+pub fn PlainRules.group_for(self, stray: Size, groups: [List<Size>]) -> Size? {
+  distinct_kept = Set.of(groups.flat_map(group => group.map(item => @kinds[item]))).size
+  if groups.size > distinct_kept { return none }
+
+  copies =
+    List<Size>.filled_by(@kinds.size, item => item).filter(item => @kinds[item] == @kinds[stray])
+  own = @closest([stray], groups)
+  if copies.all(other => @closest([other], groups) == own) { own } else { @closest(copies, groups) }
+}
+
+fn PlainRules.closest(self, items: [Size], groups: [List<Size>]) -> Size? {
+  totals = groups.map(group => items.sum(a => group.sum(b => @weights[a][b])))
+  totals.find_where(total => total > 0 and totals.all(other => other <= total))
 }

@@ -1,9 +1,11 @@
 // Placing strays, as a program that imports the package sees it.
+import random
 import spectral {
   Accuracy, Cut, Link, Network, Sifted, cluster_and_place, cluster_kept, set_aside_strays,
 }
-import ./helpers { clump, link, range, rings_after_three_strays }
-import ../src/samples { ring }
+import ./helpers { clump, link, link_points, noisy_points, range, rings_after_three_strays }
+import ../src/plain_strays { PlainRules }
+import ../src/samples { LargerCount, Layout, SmallCount, ring }
 
 // Items 5 and 11 are in neither clump.
 fn two_clumps(more: [Link]) -> Network {
@@ -116,4 +118,51 @@ test "no stray is placed once copies are divided, since no group may hold two di
 
   count = each(5, 6)
   expect cluster_and_place(sifted, count) == cluster_kept(sifted, count)
+}
+
+test "strays are placed as by a plain model, and nothing else changes" (
+  layout: Layout,
+  size: LargerCount,
+  seed: Int,
+) {
+  set_time_limit(120s)
+  var rng = random.new(seed)
+  linked = link_points(noisy_points(size, edit rng), neighbors: 1 + rng.below(10))
+  for network in [layout.network(size, edit rng), linked] {
+    (percentage, least_size) = (rng.below(90), 1 + rng.below(8))
+    rules = PlainRules(network.links, network.duplicates().labels, percentage, least_size)
+    sifted = set_aside_strays(network, percentage, least_size)
+    count = min(1 + rng.below(6), network.item_count - sifted.strays.size)
+    (found, kept) = (cluster_and_place(sifted, count), cluster_kept(sifted, count))
+
+    items = range(0, network.item_count - 1)
+    labels = items.map(item => kept.labels[item] else rules.group_for(item, kept.groups))
+    groups = List.filled_by(count, group => items.filter(item => labels[item] == group))
+    expect found == spectral.KeptClustering { ..kept, labels, groups }
+  }
+}
+
+test "placing never parts duplicates, or mixes items once they're parted" (
+  size: SmallCount,
+  seed: Int,
+) {
+  set_time_limit(120s)
+  var rng = random.new(seed)
+  values = List.filled_by(6 + size, _ => rng.below(100))
+  numbers = values + List.filled_by(size, _ => values[rng.below(values.size)])
+  sifted = sifted_numbers(numbers)
+  kept = range(0, numbers.size - 1).filter(item => not sifted.strays.has(item))
+  distinct = Set.of(kept.map(item => numbers[item])).size
+  for count in 1..=kept.size {
+    labels = cluster_and_place(sifted, count).labels
+    for a, number in numbers {
+      for b in 0..a {
+        if count <= distinct {
+          expect number != numbers[b] or labels[a] == labels[b]
+        } else {
+          expect number == numbers[b] or labels[a] != labels[b] or labels[a] is none
+        }
+      }
+    }
+  }
 }
