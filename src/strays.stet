@@ -5,7 +5,7 @@ import ./criteria { Criteria, Percentage }
 import ./diffusion { Accuracy }
 import ./grouping { Clustering }
 import ./network { Network }
-import ./partition { are_sets_of, is_rising }
+import ./partition { Partition, are_sets_of, is_rising }
 import ./region { Region, is_closed, narrowing_twice }
 import ./split { Split }
 
@@ -15,7 +15,8 @@ pub type Sifted {
   pub readonly strays: List<Size>,  // In rising order.
   pub readonly bar: Int,  // The strength that a kept item reaches, together with its copies.
   kept: Region,
-  whole: Network,  // It has the strays' links, for placing them.
+  internal readonly whole: Network,    // It has the strays' links, for placing them.
+  internal readonly kinds: Partition,  // The whole network's duplicates.
 }
   claim is_rising(@strays) and is_rising(@kept.members)
   claim (@strays + @kept.members).all(item => item < @item_count)
@@ -50,17 +51,18 @@ pub fn set_aside_strays(network: Network, percentage: Int, least_size: Int) -> S
 
   criteria = Criteria.new(network, share, least_size)
   is_kept = largest_passing(criteria)
-  sift(network, criteria.kinds.labels, is_kept, criteria.bar)
+  sift(network, criteria.kinds, is_kept, criteria.bar)
 }
 
-fn sift(network: Network, kinds: [Size], is_kept: [Bool], bar: Int) -> Sifted {
-  proved require network.keeps_duplicates(kinds)
+fn sift(network: Network, duplicates: Partition, is_kept: [Bool], bar: Int) -> Sifted {
+  proved require network.keeps_duplicates(duplicates.labels)
 
   claim result.is_from(network) and result.bar == bar
-  claim every item, kind in kinds {
+  claim every item, kind in duplicates.labels {
     kind < is_kept.size and result.strays.has(item) != is_kept[kind]
   }
 
+  kinds = duplicates.labels
   var kept = List<Size>(), strays = List<Size>()
   for item, kind in kinds {
     invariant every done in kept { done < item and is_kept[kinds[done]] }
@@ -77,7 +79,14 @@ fn sift(network: Network, kinds: [Size], is_kept: [Bool], bar: Int) -> Sifted {
   prove is_closed(kept, whole.network.duplicate_links)
   region = whole.only(kept)
   prove region.members == kept
-  Sifted { item_count: network.item_count, strays, bar, kept: region, whole: whole.network }
+  Sifted {
+    item_count: network.item_count,
+    strays,
+    bar,
+    kept: region,
+    whole: whole.network,
+    kinds: duplicates,
+  }
 }
 
 // Whether each kind is kept. One that fails would still fail among fewer, so none has to come back.
@@ -98,8 +107,6 @@ fn largest_passing(criteria: Criteria) -> List<Bool> {
 
 // It numbers the kept items from 0. This isn't a method, so that callers never meet those numbers.
 pub fn kept_network(sifted: Sifted) -> read Network { sifted.kept.network }
-
-pub fn whole_network(sifted: Sifted) -> read Network { sifted.whole }
 
 // Takes a clustering of the kept network, and gives its items their positions in the whole list.
 pub fn in_whole_list(sifted: Sifted, found: Clustering) -> KeptClustering {
