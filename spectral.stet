@@ -14,7 +14,7 @@ import ./src/grouping { are_made_by, each_divides_a_group }
 import ./src/neighbors as linking
 import ./src/network as networks
 import ./src/partition { are_sets_of, is_numbered_in_order, refines }
-import ./src/placing
+import ./src/placing { are_groups_by, are_placed, only_adds_to }
 import ./src/split
 import ./src/strays
 import ./src/suggestion
@@ -188,7 +188,7 @@ pub fn cluster(network: Network, count: Int, accuracy: Accuracy = Accuracy {}) -
 pub fn set_aside_strays(network: Network, percentage: Int = 40, least_size: Int = 5) -> Sifted
     fails BadStraySetting uses nothing {
   claim fails == not (0 <= percentage <= 100 and least_size >= 1)
-  claim if succeeds { result.is_from(network) }
+  claim if succeeds { result.is_from(network) and result.remembers(network) }
 
   // Every kept item passes both tests, and no strays could be put back so that they pass too.
   claim if succeeds { result.is_largest_in(network, percentage, least_size) }
@@ -269,5 +269,51 @@ pub fn cluster_and_place(
   count: Int,
   accuracy: Accuracy = Accuracy {},
 ) -> KeptClustering fails BadGroupCount | NotConverged uses nothing {
+  // No kept item's group changes, nor a split or a boundary. No item is in two groups.
+  claim if succeeds {
+    cluster_kept(sifted, count, accuracy) returns kept and only_adds_to(result, kept)
+  }
+
+  claim if succeeds { are_groups_by(result.groups, result.labels) }
+
+  // Each stray joins the group that it's closest to, unless copies had to be divided.
+  spec divides_copies = count > strays.kept_network(sifted).duplicates().count
+  claim every whole: Network {
+    if succeeds and sifted.remembers(whole) and not divides_copies {
+      cluster_kept(sifted, count, accuracy) returns kept
+        and are_placed(result.labels, kept, whole.links, whole.duplicates().labels)
+    }
+  }
+
+  claim if succeeds and divides_copies {
+    every stray in sifted.strays { result.labels[stray] is none }
+  }
+
+  // A stray never joins a group that no path of links connects it to, and never leaves its copies.
+  claim every whole: Network {
+    if succeeds and sifted.remembers(whole) and whole.pieces() returns pieces {
+      every stray in sifted.strays {
+        if result.labels[stray] is some(group) {
+          any item in result.groups[group] {
+            not sifted.strays.has(item) and pieces.labels[item] == pieces.labels[stray]
+          }
+        }
+      }
+    }
+  }
+
+  claim every whole: Network {
+    if succeeds and sifted.remembers(whole) {
+      kinds = whole.duplicates().labels
+      every a in sifted.strays {
+        every b in sifted.strays {
+          if kinds[a] == kinds[b] { result.labels[a] == result.labels[b] }
+        }
+      }
+    }
+  }
+
+  claim fails == (cluster_kept failed _)
+
   placing.place_strays(sifted, cluster_kept(sifted, count, accuracy))
 }

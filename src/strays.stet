@@ -5,7 +5,7 @@ import ./criteria { Criteria, Percentage }
 import ./diffusion { Accuracy }
 import ./grouping { Clustering }
 import ./network { Network }
-import ./partition { Partition, are_sets_of, is_rising }
+import ./partition { Partition, are_sets_of, is_rising, refines }
 import ./region { Region, is_closed, narrowing_twice }
 import ./split { Split }
 
@@ -22,6 +22,10 @@ pub type Sifted {
   claim (@strays + @kept.members).all(item => item < @item_count)
   claim every item in 0..@item_count { @strays.has(item) != @kept.members.has(item) }
   claim @strays.size + @kept.members.size == @item_count
+  claim @whole.item_count == @item_count and @kinds.labels.size == @item_count
+  claim every sides: List<Size> {
+    if @whole.keeps_duplicates(sides) { refines(@kinds.labels, sides) }
+  }
 
 // A `Clustering` of the kept items, which names each by its position in the whole list.
 pub data KeptClustering {
@@ -56,8 +60,12 @@ pub fn set_aside_strays(network: Network, percentage: Int, least_size: Int) -> S
 
 fn sift(network: Network, duplicates: Partition, is_kept: [Bool], bar: Int) -> Sifted {
   proved require network.keeps_duplicates(duplicates.labels)
+  proved require every sides: List<Size> {
+    if network.keeps_duplicates(sides) { refines(duplicates.labels, sides) }
+  }
 
   claim result.is_from(network) and result.bar == bar
+  claim identical(result.whole, network) and identical(result.kinds, duplicates)
   claim every item, kind in duplicates.labels {
     kind < is_kept.size and result.strays.has(item) != is_kept[kind]
   }
@@ -144,6 +152,11 @@ fn positions(places: [Size], members: [Size]) -> List<Size> {
 // Whether the kept network has just this one's links among the kept items, and the same copies.
 pub spec fn Sifted.is_from(self, network: Network) -> Bool {
   @item_count == network.item_count and @kept.is_part_of(network) and @kept.has_all_copies(network)
+}
+
+// Whether it has all of this network's links and duplicates, for placing its strays.
+pub spec fn Sifted.remembers(self, network: Network) -> Bool {
+  identical(@whole, network) and identical(@kinds, network.duplicates())
 }
 
 // Whether the kept items pass both tests, and no stray is in any set of items that does.
