@@ -31,7 +31,6 @@ pub fn place_strays(sifted: Sifted, take kept: KeptClustering) -> KeptClustering
   prove every sides: List<Size> {
     if sifted.whole.is_uncut_by(sides) { stay_on_their_sides(labels, kept.labels, sides) }
   } by {
-    prove sifted.whole.keeps_duplicates(sides)
     placing_follows_links(labels, kept, sifted.whole, kinds.labels, sides)
   }
 
@@ -223,10 +222,6 @@ proof fn placing_follows_links(
     if kept.labels[item] is none and label is some(group) {
       kind = kinds[item]
       prove weight_between(kind, group, whole.links, kinds, kept.labels) > 0
-      prove any link in whole.links {
-        leads(link.a, link.b, kind, group, kinds, kept.labels)
-          or leads(link.b, link.a, kind, group, kinds, kept.labels)
-      }
     }
   }
 }
