@@ -56,6 +56,7 @@ Results name an item by its position in your list.
 | `set_aside_strays(network, percentage: 40, least_size: 5)` | Returns a `Sifted`, with the `strays` in rising order and the `bar` (see Strays). It fails with `BadStraySetting` unless the percentage is from 0 to 100 and the least size is 1 or more. |
 | `suggest_kept_count(sifted, max_groups: 10)` | `suggest_count` for the kept items. |
 | `cluster_kept(sifted, count)` | `cluster` for the kept items. `labels` has an entry for every item in your list, which is none for a stray. |
+| `cluster_and_place(sifted, count)` | `cluster_kept`, after which each stray joins the group that it's most strongly linked to (see Placing strays). A label is none for a stray that can't be placed. |
 
 Counting and clustering fail with `NotConverged` if a pattern doesn't settle, and that says how far off it was.
 To try for longer, pass `accuracy: spectral.Accuracy { max_rounds: 5000 }`. The default is 1000
@@ -148,6 +149,42 @@ It has limits:
   defaults set aside 14 to 22 of the 50. Asking for 2 groups then parted the spirals in eight draws,
   but the suggested count was 2 in only two. With 250 scattered points, none came out right.
 
+## Placing strays
+To give the strays groups as well, call `cluster_and_place` in place of `cluster_kept`. With `sifted`
+from above:
+
+```stet
+  found = spectral.cluster_and_place(sifted, 2)
+  Console.print("sizes {found.groups.map(group => group.size)}")
+  for item in sifted.strays {
+    match found.labels[item] {
+      some(group) => Console.print("stray {item} joined group {group}")
+      none => Console.print("stray {item} has no group")
+    }
+  }
+```
+```text
+sizes [80, 63]
+stray 0 joined group 1
+stray 1 joined group 1
+stray 2 joined group 1
+```
+
+**A remote stray is placed too, however faint its links are.** These three are 48 away from the outer
+ring, and still join it. So a stray's group only says which is closest, and `sifted.strays` still tells
+you which items were strays.
+
+The kept items are grouped first, just as by `cluster_kept`. Then each stray joins the group whose kept
+items it has the most link weight to, or the lowest-numbered of several that tie.
+- Faint links count, and repeated links add up. Links to other strays don't count, so a stray with no
+  link to a kept item has no group, and its label is none.
+- Each group's items are in rising order, with its strays. Groups keep their numbers, even if a stray
+  becomes one's first item. The splits and boundaries are still those of the kept items.
+- A stray and its copies are placed as one, by the total of all their links, so they share a group even
+  if only one of them is linked to it.
+- If you ask for more groups than there are distinct kept items, no stray is placed, because no group
+  may then hold two different items (see Duplicates).
+
 ## Duplicates
 Items with a distance of 0, or a similarity of 1, are copies of one distinct item.
 - To allow for rounding, a similarity counts as 1 from 1e-12 under it to 0.00001 over.
@@ -195,6 +232,9 @@ Then linking calls your measure two or three times as often.
 Setting strays aside usually takes much less time than a suggestion. A chain of 200,000 items that go
 one after another took 0.1 s, where a suggestion for it took 4 s. Networks with 2 million links took
 0.4 to 1.4 s.
+
+Placing takes one pass over the links. For 200,000 strays with 2 million links to kept items, it added
+under 0.1 s.
 
 Suggesting takes longer with a high `max_groups`. For 2000 points, 100 took 1 s and 250 took 9 s.
 Dividing copies can shave off one at a time, so 1000 groups of 20,000 copies took 14 s.
@@ -255,6 +295,18 @@ Whenever `suggest_kept_count` or `cluster_kept` returns:
 
 `BadGroupCount` comes from `cluster_kept` exactly when the kept items can't make that many groups.
 
+Whenever `cluster_and_place` returns:
+- Each kept item's group, the number of groups, the splits and the boundaries are those that
+  `cluster_kept` gives.
+- No item is in two groups. Each group has just the items with its label, in rising order.
+- A stray never joins a group unless a path of links connects it to one of that group's kept items.
+- If you asked for no more groups than there are distinct kept items, each stray is in the group whose
+  kept items it and its copies have the most link weight to, or the lowest of several that tie. It has
+  no group just if they have no link to a kept item. If you asked for more, no stray has a group.
+- A stray and its copies all have the same group, or all have none.
+
+It fails exactly when `cluster_kept` does. That the failure is the same one is only tested.
+
 The compiler also checks that these calls use no clock, no outside random numbers and no other port,
 apart from what your measure does.
 
@@ -280,3 +332,4 @@ The rest is only tested:
 - that a high `max_groups`, `count` or `neighbors` takes seconds for 2000 points (test/arguments.sh)
 - that setting strays aside is quick when 200,000 go one after another, even if the two tests take
   turns or the least size is large (test/strays.sh)
+- that placing 200,000 strays among 50,000 groups is quick (test/placing.sh)
