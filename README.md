@@ -241,7 +241,8 @@ Dividing copies can shave off one at a time, so 1000 groups of 20,000 copies too
 
 ## What's proved
 The claims are on the functions in spectral.stet, so your own proofs can rely on them. They're about
-the calls that return.
+the calls that return. They hold for the network's links, whatever those are, so they don't say that
+the groups or the count suit your data.
 
 For every network and count, whenever `cluster` returns groups:
 - There are exactly as many as you asked for, numbered in the order of their first items. Each item
@@ -262,23 +263,27 @@ For every network and count, whenever `cluster` returns groups:
 Whenever `suggest_count` returns:
 - The count is at least the number of pieces, and at most the number of distinct items. Only pieces
   take it over `max_groups`.
-- The gaps are the ratios of the eigenvalues that it reports, and the count is at the last clear one,
-  or else is the number of pieces.
+- The gaps are the ratios of the eigenvalues that it reports. The count is at the last clear gap that
+  it reports, or else is the number of pieces.
 - `stopped_at` is the limit N if there are more than N + 1 distinct items, and otherwise none. No gap
   that's reported lies beyond it.
 - Every search for eigenvalues was held to your `accuracy`, and none failed.
 
+It's only tested that the eigenvalues are the network's lowest, and that every count up to the limit
+is considered. So it isn't proved that a clear gap is never missed.
+
 Whenever linking returns, if your measure has no side effects:
-- Each copy is the same as its original by your measure, and no two items that aren't copies are the
-  same. So if the measure agrees with itself, the duplicates are exactly the items that it calls the
-  same. That means a distance of 0, a similarity that counts as 1, or one of at least 0.99999 that's
-  exactly what each of the two gets with itself. That one more than 1e-12 under 1 doesn't count as 1
-  is only tested.
+- Each copy is the same as its original by your measure, and once the copies are left out, no two
+  items are the same. So if the measure agrees with itself, the duplicates are exactly the items that
+  it calls the same.
+
+"The same" means a distance of 0, a similarity that counts as 1, or a similarity of at least 0.99999
+that's exactly what each of the two gets with itself. It's proved that a similarity within 1e-12 of 1
+counts as 1, but only tested that a lower one doesn't.
 
 Whenever `set_aside_strays` returns:
 - Every kept item passes both tests, and no stray is in any set of items that passes, so none could be
-  put back, alone or with others. That's for the bar that it reports and the links that it takes to be
-  faint. Working those out from the medians is only tested.
+  put back, alone or with others. Working out the bar, and which links are faint, is only tested.
 - The strays are in rising order, and duplicates are all kept or all set aside.
 - The kept items' network has exactly your network's links among them, and the same copies.
 
@@ -286,8 +291,11 @@ Whenever `set_aside_strays` returns:
 
 Whenever `suggest_kept_count` or `cluster_kept` returns:
 - Its answer is that of `suggest_count` or `cluster` for the kept items' network, with each item named
-  by its position in your list. So all of the above holds for that network, and no stray's link counts
-  in a boundary.
+  by its position in your list. So what's proved of those two holds for that network, and no stray's
+  link counts in a boundary.
+- Items with no path of links between them never share a group, if you asked for at least as many
+  groups as the kept items have pieces. Losing a stray can break a piece in two, so that can be more
+  than your whole network has. `suggest_kept_count` gives the number as `piece_count`.
 - Each item is either a stray, with no label, or in just one group. There are exactly as many groups
   as you asked for, and none is empty.
 - No stray is in a split, and a split's weight and volumes are exactly what your network's links among
@@ -305,15 +313,15 @@ Whenever `cluster_and_place` returns:
   no group just if they have no link to a kept item. If you asked for more, no stray has a group.
 - A stray and its copies all have the same group, or all have none.
 
-It fails exactly when `cluster_kept` does. That the failure is the same one is only tested.
+`cluster_and_place` fails exactly when `cluster_kept` does. It's only tested that both give the same
+failure.
 
 The compiler also checks that these calls use no clock, no outside random numbers and no other port,
 apart from what your measure does.
 
 Convergence is checked on every call. It's proved that no pattern is used unless its reported
-residual is within the tolerance, and that the pattern of a group in pieces has the same value at
-both ends of each link, so that its residual really is 0. That any other reported residual is the
-true one is only tested.
+residual is as small as your `accuracy` asks. Working out that residual is only tested, except for a
+group that's in pieces, where it's proved to be 0.
 
 The rest is only tested:
 - the eigenvalues, the residuals, and that the patterns are the slowest. They're compared with a dense
