@@ -72,3 +72,67 @@ These follow the rules as they're written, but could hurt a user.
   28 s, for 25 groups of 20,000 points in 50 dimensions, a quarter of them remote.
 - No items, extreme settings, and units of 1e-150 and 1e150 were handled. One core and four gave the
   same answers. README.md's three examples print what it says, from a project that adds the package.
+
+## 2027-01-08, a second look, at 7b3113a
+No new bug was found. The one above is still open, since no code has changed. Settings are the defaults
+unless a case gives others.
+
+### For the owner to decide
+These follow the rules as they're written, but could hurt a user. The worst is first.
+1. **An item with one light link can be cut from it, and then take a whole group.** NOTES.md allows
+   that, but README.md doesn't warn of it. Here are three groups of 100, with 300 leaves:
+
+   ```stet
+   var rng = random.new(8), links = List<Link>()
+   for a in 0..300 {
+     for _ in 0..4 { links.push(Link { a, b: a / 100 * 100 + rng.below(100), weight: 1000 }) }
+   }
+   for _ in 0..150 { links.push(Link { a: rng.below(300), b: rng.below(300), weight: 1000 }) }
+   for a in 300..600 { links.push(Link { a, b: rng.below(300), weight: 1 }) }
+   ```
+
+   `cluster(Network.new(600, links), 3)` gives sizes [199, 400, 1], and 4 groups give
+   [199, 203, 197, 1]. The lone item is 362. Its split shows a cost of 0, though its boundary has a
+   conductance of 1. That's one seed in 100, and setting strays aside mends it.
+
+   The tolerance of 0.001 that README.md suggests can bring it on. Take groups of 300, 200 links
+   across, 900 leaves, weights of 1,000,000,000 and seed 2. The suggested count is 3, with a clear gap,
+   and the default finds the three groups, but 0.001 gives [1195, 604, 1]. I didn't see it with
+   linked points.
+2. **One much-repeated remote row can hide strays.** Add 100 copies of (-999, -999), as for "no
+   value", to README.md's three far points and two rings. Then there are no strays, the kept count is
+   4, and `cluster_and_place(sifted, 3)` gives [3, 140, 100], with both rings in one group. With 80
+   copies the strays are 0, 1 and 2, and the sizes are [80, 63, 80]. Should each copy's links count
+   toward the median link, as NOTES.md says?
+3. **A measure that calls different items the same can part equal ones, or merge everything.**
+   README.md says that the order decides, but these are common measures:
+   - By the overlap coefficient (shared tags over the smaller set's size), the list {1, 2},
+     {1, 2, 3, 4}, {3, 4}, {1, 2, 3, 4} gets the labels [0, 0, 1, 1] for 2 groups. The two equal sets
+     are parted.
+   - With a distance that skips missing fields, an empty row is 0 from every other. Listed last, after
+     three far blobs of 100, it does no harm. Listed first, it makes all 301 rows one distinct item, so
+     the count is 1, and 3 groups are [299, 1, 1].
+4. **A large network whose groups have no shape takes minutes.** Take two groups of 100,000, link each
+   item to 5 at random in its own group, and add 100 links across, all of weight 1. On four cores,
+   `cluster(network, 2)` took 112 s and `suggest_count` 210 s. A tolerance of 0.1 gave the same cut
+   and count in 15 s and 20 s. README.md's times, of a few seconds for 100,000, are all for points.
+5. **Groups of up to 5 can be cut through, however far apart they are.** Put four points, 0.001 apart
+   along x, at each of (0, 0), (10, 0) and (20, 0). The count is 1, and 3 groups have sizes [4, 2, 6].
+   `neighbors: 6` mends it, but README.md only gives that advice for a group "that's near others".
+6. **A long shape can hide a boundary elsewhere, even in another piece.** Two normal blobs of 300, six
+   deviations apart, are counted as 2 and parted. Add a far, even ring of 500, and the count is still
+   2. With a ring of 8000, asking for 3 groups halves the ring and leaves the blobs together.
+
+### What was tried, and held
+- 1500 networks of 17 to 55 items, mixing weights from 1 to the largest, had the eigenvalues that a
+  separate solver gave. None panicked or failed to converge, even at a tolerance of 0.
+- 100 mixtures of rings and blobs, of very different sizes and scales, got the right count and groups,
+  and the same strays when shuffled. Even lines, rings, strips and grids were counted as 1, with 2 to
+  20 neighbors.
+- Far blobs in 1 to 100 dimensions were parted, and so were blobs rounded to five different grids.
+  Touching blobs with a remote point came out right at tolerances from 1e-6 to 0.5.
+- Up to 5000 copies of one point inside a moon or a blob didn't spoil the groups. From 100 copies up
+  they could change the count, which may be the bug above.
+- From a project that adds the package, the largest `neighbors`, `max_groups`, `count` and
+  `least_size` were handled, four tasks at once got the same answer, and a caller's own claim was
+  proved from the package's.
