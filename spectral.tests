@@ -484,6 +484,13 @@ test "a few values are only counted as a group each if they aren't linked" {
   expect found.count == 2 and found.eigenvalues.size == 3
 }
 
+test "large groups with three values each are counted and found" {
+  values = [0.0, 1.0, 2.0, 100.0, 101.0, 102.0, 200.0, 201.0, 202.0]
+  network = link_numbers(values[..].flat_map(value => List.filled(100, value)))
+  expect suggest_count(network).count == 3
+  expect cluster(network, 3).labels == runs<Size>([300, 300, 300], [0, 1, 2])
+}
+
 test "copies leave no more counts to consider" {
   found = suggest_count(link_numbers(List.filled_by(33, item => F64(item / 3))))
   expect found.eigenvalues.size == 11

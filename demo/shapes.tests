@@ -33,3 +33,24 @@ test "rings and spirals are cut apart when links join them into one piece" {
   labels = spectral.cluster(network, shape.group_count).labels
   expect List.filled_by(600, item => Int(labels[item] != points[item].group)).sum() == misplaced
 }
+
+fn expect_found(shape: Shape, points: [Point]) {
+  network = spectral.link_by_distance(points, distance)
+  expect spectral.suggest_count(network).count == shape.group_count
+  expect spectral.cluster(network, shape.group_count).labels == points.map(point => point.group)
+}
+
+test "a shape that's listed five times over is still counted and found" {
+  set_time_limit(120s)
+  (shape, size) =
+    each((Shape.uneven_blobs, 900), (Shape.rings, 500), (Shape.spirals, 1000), (Shape.cloud, 1000))
+  once = shape.points(size, seed: 1)
+  expect_found(shape, once + once + once + once + once)
+}
+
+test "blobs whose points are each listed 1 to 10 times are still counted and found" {
+  set_time_limit(120s)
+  var points = List<Point>()
+  for at, point in Shape.uneven_blobs.points(900, seed: 1) { points.grow_by(1 + at % 10, point) }
+  expect_found(Shape.uneven_blobs, points)
+}
