@@ -491,6 +491,22 @@ test "large groups with three values each are counted and found" {
   expect cluster(network, 3).labels == runs<Size>([300, 300, 300], [0, 1, 2])
 }
 
+test "large groups are counted and found, however few values each has" (seed: Int) {
+  set_time_limit(120s)
+  var rng = random.new(seed), numbers = List<F64>(), labels = List<Size>()
+  count = 2 + rng.below(6)
+  for group in 0..count {
+    for value in 0..2 + rng.below(1 + rng.below(8)) {
+      copies = 5 + rng.below(10)
+      numbers.grow_by(copies, F64(100 * group + value))
+      labels.grow_by(copies, group)
+    }
+  }
+
+  network = link_numbers(numbers)
+  expect suggest_count(network).count == count and cluster(network, count).labels == labels
+}
+
 test "copies leave no more counts to consider" {
   found = suggest_count(link_numbers(List.filled_by(33, item => F64(item / 3))))
   expect found.eigenvalues.size == 11

@@ -1,3 +1,4 @@
+import random
 import spectral
 
 test "each shape's groups are counted and found" {
@@ -53,4 +54,18 @@ test "blobs whose points are each listed 1 to 10 times are still counted and fou
   var points = List<Point>()
   for at, point in Shape.uneven_blobs.points(900, seed: 1) { points.grow_by(1 + at % 10, point) }
   expect_found(Shape.uneven_blobs, points)
+}
+
+test "repeating a shape's points at random changes neither its count nor its groups" {
+  set_time_limit(120s)
+  (shape, seed) = (each(Shape.all), each(0..3))
+  var rng = random.new(seed)
+  once = shape.points(900, seed)
+  sources = List.filled_by(900, at => at).flat_map(at => List.filled(1 + rng.below(10), at))
+  plain = spectral.link_by_distance(once, distance)
+  repeated = spectral.link_by_distance(sources.map(at => once[at]), distance)
+  expect spectral.suggest_count(repeated).count == spectral.suggest_count(plain).count
+
+  labels = spectral.cluster(plain, shape.group_count).labels
+  expect spectral.cluster(repeated, shape.group_count).labels == sources.map(at => labels[at])
 }

@@ -6,6 +6,10 @@ fn on_line(places: [F64], limit: NeighborCount) -> Network {
   link_by_distance(places, (a, b) => (a - b).abs(), limit)
 }
 
+fn on_plane(points: [(F64, F64)], limit: NeighborCount) -> Network {
+  link_by_distance(points, (a, b) => (a.0 - b.0).hypot(a.1 - b.1), limit)
+}
+
 fn pairs(network: Network) -> List<(Int, Int)> { network.links.map(link => (link.a, link.b)) }
 
 test "a weight is exp(-distance² / the product of the two spacings)" {
@@ -46,6 +50,22 @@ test "large groups with few distinct values are only faintly linked" {
   for link in on_line(places, 10).links {
     expect (link.weight == 1) == (link.a / 30 != link.b / 30)
   }
+}
+
+test "repeating scattered points leaves the links among them as they were" (
+  width: SmallCount,
+  limit: SmallCount,
+  seed: Int,
+) {
+  // Each point has a square of a grid, and is somewhere near its middle.
+  var rng = random.new(seed)
+  once = List.filled_by(6 * width, i => {
+    (F64(i / 6) + 0.4 * rng.float(), F64(i % 6) + 0.4 * rng.float())
+  })
+
+  repeats = once.flat_map(point => List.filled(rng.below(10), point))
+  expect on_plane(once + repeats, limit).links.filter(link => link.b < once.size)
+    == on_plane(once, limit).links
 }
 
 expect pairs(on_line([5.0, 5.0, 5.0], 4)) == [(0, 1), (0, 2)]
