@@ -44,8 +44,8 @@ what you want?
 - Two items are linked if either is among the other's nearest. Of two that are equally near, the
   earlier in the list is taken.
 - A link weighs 1,000,000,000 × exp(-distance² / the product of its items' spacings), rounded, and
-  never less than 1. An item's spacing is the distance that takes in half as many items as it has
-  neighbors.
+  never less than 1. README.md gives an item's spacing. Half of its neighbors is rounded down, but is
+  at least one, and an item with no jump has a short spacing that's the same as its full one.
 - A similarity s stands for the distance sqrt(-ln s).
 - A measure is taken to be symmetric. A distance is never asked about an item with itself.
 - Of a pair that may be the same, the earlier item is measured with itself first, and the later only

@@ -214,6 +214,25 @@ is only suggested if none of them are linked. Ninety 0s and ten 100s get a count
 no other distance to compare theirs with. Thirty each of 0, 1 and 100 get 2. If you want a group for
 each value, ask for that many.
 
+### Repeats and spacing
+Links are scaled to each item's **spacing**, which is the distance that takes in half of its neighbors.
+Copies don't count toward that, so repeating a shape's points leaves the links among them as they were.
+
+The one exception is for large groups with few distinct values, such as 100 each of 0, 1, 2, 100, 101,
+102, 200, 201 and 202. An item's **short spacing** stops at the first jump, where its next neighbor is
+at least 4 times as far, by which it has taken in as many items once copies are counted. It gets that
+spacing if at least three quarters of its neighbors, counting copies, have a short spacing of no more
+than a quarter of its full one.
+
+The rule has limits:
+- **Groups with few values need that jump, and neighbors that are tight too.** With 100 each of 0, 1,
+  2, 7, 8, 9, 14, 15 and 16, the count is 1. Lower `neighbors` for those: 4 gives a count of 3.
+- **A shape that's made of tight pairs or bunches looks the same** once they're repeated, so it can fall
+  apart into them. Link just its distinct items.
+- **Copies still add weight.** A remote item that's repeated can take a group, and very uneven repeats
+  can move a boundary. With a random tenth of the demo's 900 uneven blobs listed 20 times, the count was
+  right in 16 draws of 20, and the groups in 19.
+
 ## Speed
 Linking measures every pair, so its time grows with the square of the items, though its memory
 doesn't. For more than about 100,000, find the neighbors with an index and use `Network.new`.

@@ -491,6 +491,13 @@ test "large groups with three values each are counted and found" {
   expect cluster(network, 3).labels == runs<Size>([300, 300, 300], [0, 1, 2])
 }
 
+test "groups with few values and no jump between them need fewer neighbors" {
+  values = [0.0, 1.0, 2.0, 7.0, 8.0, 9.0, 14.0, 15.0, 16.0]
+  (neighbors, count) = each((10, 1), (4, 3))
+  numbers = values[..].flat_map(value => List.filled(100, value))
+  expect suggest_count(link_numbers(numbers, neighbors)).count == count
+}
+
 test "large groups are counted and found, however few values each has" (seed: Int) {
   set_time_limit(120s)
   var rng = random.new(seed), numbers = List<F64>(), labels = List<Size>()

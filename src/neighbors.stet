@@ -18,6 +18,10 @@ const least_copy_similarity = 1.0 - 1e-12
 // just the same with itself, since equal items are rounded alike.
 const least_rounded_similarity = 0.99999
 
+// There's a jump where an item's next neighbor is at least this many times as far as the one
+// before.
+const jump_ratio = 4.0
+
 pub type NeighborCount = Int where it >= 1
 
 // What the caller's function returned for the items at positions `a` and `b`.
@@ -206,16 +210,45 @@ fn is_farther(a: Neighbor, b: Neighbor) -> Bool {
   a.distance > b.distance or (a.distance == b.distance and a.item > b.item)
 }
 
-// The distance that takes in half as many items as there are neighbors, or 0 if there are none.
-// Their duplicates count, or a large group with few distinct values would seem spread out.
-fn Neighborhood.spacing(self, neighborhoods: [Neighborhood]) -> F64 {
+// `full` is the distance that takes in half of an item's neighbors, or 0 if it has none. `short`
+// stops at an earlier jump, if that takes in as many items once their copies are counted.
+data Spacing { full: F64, short: F64 }
+
+fn Neighborhood.spacing(self, neighborhoods: [Neighborhood]) -> Spacing {
+  nearer_half =
+    @nearest.unordered().sorted_by(each => each.distance).first_items(max(@nearest.size / 2, 1))
+  full = nearer_half.last()?.distance else 0.0
   var reached = 0
-  for neighbor in @nearest.unordered().sorted_by(each => each.distance) {
-    reached += 1 + neighborhoods[neighbor.item].duplicates
-    if reached >= @nearest.size / 2 { return neighbor.distance }
+  for at in 1..nearer_half.size {
+    (neighbor, next) = (nearer_half[at - 1], nearer_half[at])
+    reached += neighborhoods[neighbor.item].times_listed()
+    if reached >= nearer_half.size and next.distance >= jump_ratio * neighbor.distance {
+      return Spacing { full, short: neighbor.distance }
+    }
   }
 
-  0.0
+  Spacing { full, short: full }
+}
+
+fn Neighborhood.times_listed(self) -> Int { 1 + @duplicates }
+
+// By its full spacing, a large group with few distinct values would seem spread out. But in any
+// scatter, some pairs lie close by chance, and their short spacings would cut them off. So an item
+// only gets its short one if three quarters of its neighbors, with their copies, are packed tightly
+// too.
+fn spacings_of(neighborhoods: [Neighborhood]) -> List<F64> {
+  spacings = neighborhoods.map(neighborhood => neighborhood.spacing(neighborhoods))
+  List.filled_by(spacings.size, item => {
+    own = spacings[item]
+    var tight = 0, total = 0
+    for other in neighborhoods[item].nearest.unordered() {
+      listed = neighborhoods[other.item].times_listed()
+      total += listed
+      if jump_ratio * spacings[other.item].short <= own.full { tight += listed }
+    }
+
+    if 4 * tight >= 3 * total { own.short } else { own.full }
+  })
 }
 
 // Links two items if either is among the other's neighbors. A duplicate has its original's.
@@ -226,7 +259,7 @@ fn link(neighborhoods: [Neighborhood]) -> Network {
 
   claim marks_originals(result, neighborhoods)
 
-  spacings = neighborhoods.map(neighborhood => neighborhood.spacing(neighborhoods))
+  spacings = spacings_of(neighborhoods)
   var links = List<Link>()
   for item, neighborhood in neighborhoods {
     invariant every b, each in neighborhoods[..item] {

@@ -186,7 +186,7 @@ fn Table.originals(self) -> List<Size> {
   originals
 }
 
-// Follows the rules in NOTES.md, one at a time.
+// Follows the rules in README.md and NOTES.md, one at a time.
 fn Table.plain_links(self, limit: NeighborCount) -> List<Link> {
   originals = @originals()
   distinct = Set.of(originals).keys()
@@ -195,10 +195,24 @@ fn Table.plain_links(self, limit: NeighborCount) -> List<Link> {
     copy others.sorted_by(b => @distance(a, b)).first_items(limit)
   })
 
+  with_copies = nearest.map(own => own.flat_map(b => originals.filter(original => original == b)))
+  full = List.filled_by(@size, item => {
+    nearest[item].get(max(nearest[item].size / 2, 1) - 1).map(b => @distance(originals[item], b))
+      else 0.0
+  })
+
+  short = List.filled_by(@size, item => {
+    distances = with_copies[item].map(b => @distance(originals[item], b))
+    distances.first_where(reach => {
+      reach < full[item]
+        and distances.count(other => other <= reach) >= nearest[item].size / 2
+        and not distances.any(other => reach < other < 4.0 * reach)
+    }) else full[item]
+  })
+
   spacings = List.filled_by(@size, item => {
-    with_copies = nearest[item].flat_map(b => originals.filter(original => original == b))
-    half = with_copies.first_items(max(nearest[item].size / 2, 1))
-    half.last().map(b => @distance(originals[item], b)) else 0.0
+    tight = with_copies[item].count(b => short[b] <= full[item] / 4.0)
+    if F64(tight) >= 0.75 * F64(with_copies[item].size) { short[item] } else { full[item] }
   })
 
   var links = List<Link>()
@@ -229,6 +243,15 @@ test "links, weights and copies are those that the rules give" (limit: SmallCoun
 
   expect network.links == measure.plain_links(limit)
   expect network.duplicates().labels == Partition.by_key(measure.originals()).labels
+}
+
+// A table's distances seldom have the jumps that give an item its short spacing.
+test "numbers in tight bunches get the links that the rules give" (limit: SmallCount, seed: Int) {
+  var rng = random.new(seed)
+  (bunches, width, step) = (1 + rng.below(6), 1 + rng.below(5), 5 + rng.below(20))
+  places = List.filled_by(rng.below(50), _ => F64(step * rng.below(bunches) + rng.below(width)))
+  distances = places.flat_map(a => places.map(b => (a - b).abs()))
+  expect on_line(places, limit).links == Table { size: places.size, distances }.plain_links(limit)
 }
 
 // The similarities of up to 12 items, on both sides of each edge. They needn't agree with each
