@@ -31,8 +31,9 @@ pub fn link_points(points: [(F64, F64)], neighbors: spectral.NeighborCount = 10)
   spectral.link_by_distance(points, (a, b) => (a.0 - b.0).hypot(a.1 - b.1), neighbors)
 }
 
-pub fn rings_after_three_strays() -> Network {
-  link_points([(50.0, 0.0), (50.0, 0.1), (50.1, 0.0)][..] + circle(1.0, 80) + circle(2.0, 60))
+pub fn rings_after_three_strays(more: [(F64, F64)] = []) -> Network {
+  far = [(50.0, 0.0), (50.0, 0.1), (50.1, 0.0)]
+  link_points(far[..] + circle(1.0, 80) + circle(2.0, 60) + more)
 }
 
 // Clumps of points, with scatter around them and some copies.

@@ -16,6 +16,14 @@ test "a few remote points are strays, though they lie together" {
   expect cluster_kept(sifted, 2).groups == [range(3, 82), range(83, 142)]
 }
 
+test "a much-repeated remote row doesn't hide the strays" {
+  copies = each(100, 1000)
+  sifted = set_aside_strays(rings_after_three_strays(List.filled(copies, (-999.0, -999.0))))
+  expect sifted.strays == [0, 1, 2] and sifted.bar == 1_709_612_687
+  expect suggest_kept_count(sifted).count == 3
+  expect spectral.cluster_and_place(sifted, 3).groups.map(group => group.size) == [80, 63, copies]
+}
+
 // Item 5 joins two clumps, and item 11 has no links.
 fn bridged_clumps(more: [Link]) -> Network {
   Network.new(12, clump(0, 4, 100) + clump(6, 10, 100) + [link(4, 5, 30), link(5, 6, 30)] + more)
