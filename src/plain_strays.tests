@@ -22,9 +22,12 @@ pub fn PlainRules.new(
     weights[link.b][link.a] += link.weight
   }
 
+  // The medians come from a table with no row or column for a later copy.
+  firsts = List.filled_by(kinds.size, item => item).filter(a => not kinds[..a].has(kinds[a]))
+  rows = firsts.map(a => firsts.map(b => weights[a][b]))
   var pairs = List<Int>()
-  for a, row in weights { pairs += row[..a] }
-  bar = (percentage * median_above_zero(weights.map(row => row.sum())) + 99) / 100
+  for a, row in rows { pairs += row[..a] }
+  bar = (percentage * median_above_zero(rows.map(row => row.sum())) + 99) / 100
   PlainRules { weights, kinds, bar, median_link: median_above_zero(pairs), least_size }
 }
 

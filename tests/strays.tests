@@ -177,6 +177,26 @@ test "the strays are those of a plain model" (layout: Layout, size: LargerCount,
   }
 }
 
+test "later copies count in neither median" (size: LargerCount, percentage: Percentage, seed: Int) {
+  set_time_limit(120s)
+  var rng = random.new(seed)
+  places = noisy_points(size, edit rng)
+  points = places + List.filled(rng.below(100), places[0])
+  network = link_points(points, neighbors: 1 + rng.below(10))
+  is_first = List.filled_by(points.size, item => not points[..item].has(points[item]))
+  firsts =
+    Network.new(points.size, network.links.filter(each => is_first[each.a] and is_first[each.b]))
+  expect set_aside_strays(network, percentage).bar == set_aside_strays(firsts, percentage).bar
+
+  // With no bar and a least size of 2, an item with no copies is a stray if all its links are
+  // faint.
+  (with_copies, without) = (set_aside_strays(network, 0, 2), set_aside_strays(firsts, 0, 2))
+  for item, point in points {
+    if points.count(other => other == point) > 1 { continue }
+    expect with_copies.strays.has(item) == without.strays.has(item)
+  }
+}
+
 test "with the loosest settings, the answers are the whole network's" (
   size: SmallCount,
   links: [RawLink],
