@@ -39,6 +39,7 @@ what you want?
 17. No item is in two groups, and a stray never joins a group that no path of links connects it to.
 18. Rule 7 holds for the groups with their placed strays, counting the distinct items that are kept.
     A stray and its copies all join one group, or all have none.
+19. An item's later copies never count in the median strength or the median link.
 
 ## Other rules
 - Two items are linked if either is among the other's nearest. Of two that are equally near, the
@@ -70,5 +71,5 @@ what you want?
   and pieces.
 - No items make 0 groups.
 - If both settings for strays are bad, the percentage is the one that's reported.
-- The median link takes in each copy's links separately, and those between copies.
+- An item whose only links are to later copies is left out of the median strength.
 - A least size of more than the number of items is allowed, and makes them all strays.

@@ -127,11 +127,11 @@ kept items. So losing one item can make a stray of another, and all of them may 
 2. Links that aren't faint connect it, by some path, to at least `least_size` items, counting itself
    and every copy.
 
-The **bar** is `percentage` of the median strength, rounded up. That median takes in each copy
-separately, and leaves out items with no links. A link is **faint** if it weighs less than a hundredth
-of the median link, where repeated links between two items count as one, with their total weight. Both
-are worked out once, from the whole network. The median of an even number of values is the lower of
-the middle two, and of none is 0.
+The **bar** is `percentage` of the median strength, rounded up. That median leaves out items with no
+links. A link is **faint** if it weighs less than a hundredth of the median link, where repeated links
+between two items count as one, with their total weight. Both medians are worked out once, from the
+whole network, as if each item's later copies and their links weren't in it. The median of an even
+number of values is the lower of the middle two, and of none is 0.
 
 The count and the groups are just those of a network of only the kept items, with the links between
 them at their old weights, faint ones too. Nothing is measured again, and copies are still copies. So

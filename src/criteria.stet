@@ -28,12 +28,11 @@ pub fn Criteria.new(network: Network, percentage: Percentage, least_size: Int) -
     tie.a == kinds[link.a] and tie.b == kinds[link.b] and tie.weight == link.weight
   }
 
-  median_strength = lower_median(network.volumes().filter(volume => volume > 0))
-  bar = median_strength.mul_div(percentage, 100, :ceiling) else panic("a share exceeds its whole")
-
-  totals = pair_totals(network.links)
-  least_firm_weight = lower_median(totals.values()).ceil_div(faint_ratio)
   kinds = network.duplicates()
+  totals = pair_totals(network.links)
+  medians = Medians.new(totals, kinds)
+  bar = medians.strength.mul_div(percentage, 100, :ceiling) else panic("a share exceeds its whole")
+  least_firm_weight = medians.link.ceil_div(faint_ratio)
   ties = network.links.map(link => Tie {
     a: kinds.labels[link.a],
     b: kinds.labels[link.b],
@@ -42,6 +41,26 @@ pub fn Criteria.new(network: Network, percentage: Percentage, least_size: Int) -
   })
 
   Criteria { kinds, ties, bar, least_size }
+}
+
+data Medians { strength: Int, link: Int }
+
+// They leave out each item's later copies, and their links. Otherwise one much-repeated item would
+// set the standard for all the rest.
+fn Medians.new(totals: Map<(Int, Int), Int>, kinds: Partition) -> Medians {
+  is_first = kinds.firsts()
+  var strengths = List.filled(is_first.size, 0), weights = List<Int>()
+  for (a, b), weight in totals {
+    if not (is_first[a] and is_first[b]) { continue }
+    strengths[a] += weight
+    strengths[b] += weight
+    weights.push(weight)
+  }
+
+  Medians {
+    strength: lower_median(strengths.filter(strength => strength > 0)),
+    link: lower_median(weights),
+  }
 }
 
 fn pair_of(link: Link) -> (Int, Int) { (min(link.a, link.b), max(link.a, link.b)) }

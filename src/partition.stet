@@ -59,6 +59,17 @@ pub fn Partition.sets(self) -> List<List<Size>> {
   sets
 }
 
+// Whether each item is the first of its set.
+pub fn Partition.firsts(self) -> List<Bool> {
+  var firsts = List<Bool>(), sets_seen = 0
+  for label in @labels {
+    firsts.push(label == sets_seen)
+    sets_seen = max(sets_seen, label + 1)
+  }
+
+  firsts
+}
+
 // Each set's place in order of size, with 0 for the largest. Of two that tie, the earlier is first.
 pub fn Partition.size_ranks(self) -> List<Size> {
   claim result.size == @count and result.all(rank => rank < @count)
