@@ -17,3 +17,9 @@ test "two items stay distinct, and are only linked if their score is positive" {
   network = link_pair(score)
   expect network.duplicates().count == 2 and network.links.size == Int(score == 3.0)
 }
+
+test "every negative score leaves two items unlinked" (drawn: F64) {
+  if drawn.is_nan() { return }
+  network = link_pair(-drawn.abs())
+  expect network.duplicates().count == 2 and network.links == []
+}
