@@ -49,7 +49,7 @@ Results name an item by its position in your list.
 | Call | What it does |
 |-|-|
 | `link_by_distance(items, distance, neighbors: 10)` | Makes a `Network`. A distance is 0 for duplicates, and infinity for items that mustn't be linked. A negative one or a NaN fails with `BadDistance`. |
-| `link_by_similarity(items, similarity, neighbors: 10)` | The same for a similarity, such as a cosine. It's 1 for duplicates, and 0 or less for items that mustn't be linked. More than 1 or a NaN for two different items fails with `BadSimilarity`. It may be asked about an item with itself (see Duplicates). For a score with no limit, pass `score / (1.0 + score)`. |
+| `link_by_similarity(items, similarity, neighbors: 10)` | The same for a similarity, such as a cosine. It's 1 for duplicates, and 0 or less for items that mustn't be linked. More than 1 or a NaN for two different items fails with `BadSimilarity`. It may be asked about an item with itself (see Duplicates). For a score with no limit, pass `if score < 0.0 { 0.0 } else { score / (1.0 + score) }`, which leaves items unlinked if their score is 0 or less. Scale your scores down first if they come near 100,000, since those can count as duplicates. |
 | `Network.new(item_count, links)` | Takes your own `Link { a, b, weight }`s, whose weights are whole numbers and aren't rescaled. It can fail with `UnknownItem`. |
 | `suggest_count(network, max_groups: 10)` | Returns a `count` and its `reason`, with the `eigenvalues`, the `gaps` between them and the `piece_count`. `stopped_at` is the highest count that it considered, or none if a higher `max_groups` would consider no more. |
 | `cluster(network, count)` | Returns each item's group in `labels`, each group's items in `groups`, the `splits` that made them and the `boundaries` between them. It fails with `BadGroupCount` if the items can't make that many groups. |
