@@ -65,6 +65,30 @@ test "a stray is in no split, and its links are in no cost" {
   expect [made.low_side(), made.high_side()].sorted() == found.groups
 }
 
+test "two pieces of my network get a group each, though a stray breaks one in two" {
+  clumps = clump(0, 6, 100) + clump(8, 13, 100) + clump(14, 18, 100)
+  sifted = set_aside_strays(Network.new(19, clumps + [link(7, 6, 30), link(7, 8, 30)]))
+  expect sifted.strays == [7] and suggest_kept_count(sifted).count == 3
+
+  found = cluster_kept(sifted, 2)
+  expect found.groups == [range(0, 6) + range(8, 13), range(14, 18)]
+  expect found.splits == [] and found.boundaries == []
+  expect spectral.cluster_and_place(sifted, 2).groups == [range(0, 13), range(14, 18)]
+}
+
+test "each piece with a kept item starts as a group, and then the largest kept pieces leave" {
+  clumps = clump(0, 7, 100) + clump(9, 15, 100) + clump(17, 22, 100) + clump(23, 27, 100)
+  bridges = [link(8, 7, 30), link(8, 9, 30), link(16, 15, 30), link(16, 17, 30)]
+  sifted = set_aside_strays(Network.new(29, clumps + bridges))
+  expect sifted.strays == [8, 16, 28]
+
+  (a, b, c, d) = (range(0, 7), range(9, 15), range(17, 22), range(23, 27))
+  expect cluster_kept(sifted, 1).groups == [a + b + c + d]
+  expect cluster_kept(sifted, 2).groups == [a + b + c, d]
+  expect cluster_kept(sifted, 3).groups == [a, b + c, d]
+  expect cluster_kept(sifted, 4).groups == [a, b, c, d]
+}
+
 test "losing one item can make a stray of another" {
   weight: u32 = each(199, 200)
   sifted = set_aside_strays(Network.new(8, clump(0, 5, 100) + [link(0, 6, weight), link(6, 7, 50)]))
