@@ -229,6 +229,13 @@ pub fn cluster_kept(sifted: Sifted, count: Int, accuracy: Accuracy = Accuracy {}
       and result.renames(plain, sifted)
   }
 
+  // With a group for each of the whole network's pieces that has a kept item, they never share one.
+  claim every whole: Network {
+    if succeeds and sifted.remembers(whole) and whole.pieces() returns pieces {
+      if count >= sifted.kept_set_count(pieces.labels) { result.keeps_apart(pieces.labels) }
+    }
+  }
+
   // Each item is either a stray or in just one group, and no group is empty.
   claim if succeeds {
     result.labels.size == sifted.item_count and result.holds_each_once(sifted.strays)
@@ -287,6 +294,13 @@ pub fn cluster_and_place(
 
   claim if succeeds and divides_copies {
     every stray in sifted.strays { result.labels[stray] is none }
+  }
+
+  // Placing keeps the whole network's pieces apart, as `cluster_kept` does.
+  claim every whole: Network {
+    if succeeds and sifted.remembers(whole) and whole.pieces() returns pieces {
+      if count >= sifted.kept_set_count(pieces.labels) { result.keeps_apart(pieces.labels) }
+    }
   }
 
   // A stray never joins a group that no path of links connects it to, and never leaves its copies.

@@ -159,6 +159,11 @@ pub spec fn Sifted.remembers(self, network: Network) -> Bool {
   identical(@whole, network) and identical(@kinds, network.duplicates())
 }
 
+// How many sets have a kept item, given the set of each item in the whole list.
+pub spec fn Sifted.kept_set_count(self, sets: [Size]) -> Int {
+  Set.of(@kept.members.map(item => sets.get(item) else 0)).size
+}
+
 // Whether the kept items pass both tests, and no stray is in any set of items that does.
 pub spec fn Sifted.is_largest_in(self, network: Network, percentage: Int, least_size: Int) -> Bool {
   0 <= percentage <= 100
@@ -207,6 +212,15 @@ pub spec fn KeptClustering.holds_each_once(self, strays: [Size]) -> Bool {
     and every label, group in @groups {
       is_rising(group) and every item in group { item < @labels.size and @labels[item] == label }
     }
+}
+
+// Whether items that share a group are always in the same set.
+pub spec fn KeptClustering.keeps_apart(self, sets: [Size]) -> Bool {
+  @labels.size == sets.size and every a, label in @labels {
+    every b, other in @labels {
+      if label is not none and label == other { sets[a] == sets[b] }
+    }
+  }
 }
 
 spec fn are_positions(items: [Size], places: [Size], members: [Size]) -> Bool {

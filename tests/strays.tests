@@ -258,6 +258,13 @@ test "the answers are those of a network that's made of only the kept items" (
   expect suggest_kept_count(sifted, 4) == spectral.suggest_count(smaller, 4)
 
   count = min(1 + rng.below(6), kept.size)
+  pieces = network.pieces().labels
+  if Set.of(kept.map(item => pieces[item])).size <= count < smaller.pieces().count {
+    kept_pieces = smaller.pieces().sets().map(piece => piece.map(at => kept[at]))
+    expect cluster_kept(sifted, count).groups == plain_pools(kept_pieces, pieces, count)
+    return
+  }
+
   (found, plain) = (cluster_kept(sifted, count), spectral.cluster(smaller, count))
   expect found.labels == range(0, size - 1).map(item => kept.find(item).map(at => plain.labels[at]))
   expect found.groups == plain.groups.map(group => group.map(at => kept[at]))
@@ -266,6 +273,54 @@ test "the answers are those of a network that's made of only the kept items" (
     ..made,
     members: made.members.map(at => kept[at]),
   })
+}
+
+// The groups, when there are enough for the whole network's pieces but not for the kept items'.
+fn plain_pools(kept_pieces: [List<Size>], whole_pieces: [Size], count: Size) -> List<List<Size>> {
+  var groups = kept_pieces
+    .group_by(piece => whole_pieces[piece[0]])
+    .map((_, own) => own.flat_map(piece => piece))
+  for piece in kept_pieces.sorted_by(each => (-each.size, each[0])) {
+    if groups.size == count or groups.has(piece) { continue }
+    for edit group in groups { group.retain(item => not piece.has(item)) }
+    groups.push(piece)
+  }
+
+  groups.map(group => group.sorted()).sorted()
+}
+
+test "the whole network's pieces never share a group, if there are enough for those that are kept" (
+  clump_count: FewItems,
+  seed: Int,
+) {
+  set_time_limit(120s)
+
+  // Each clump comes after a stray, which may join it to an earlier one.
+  var rng = random.new(seed), clumps = List<List<Size>>(), links = List<Link>(), size: Size = 0
+  for _ in 0..clump_count {
+    (stray, last) = (size, size + 3 + rng.below(3))
+    links += clump(stray + 1, last, 100)
+    if rng.below(3) > 0 and rng.choice(clumps) is some(earlier) {
+      links += [link(earlier[0], stray, 10), link(stray, last, 10)]
+    }
+
+    clumps.push(range(stray + 1, last))
+    size = last + 1
+  }
+
+  network = Network.new(size, links)
+  (sifted, pieces) = (set_aside_strays(network, least_size: 3), network.pieces().labels)
+  expect sifted.strays == clumps.map(own => own[0] - 1)
+  for count in Set.of(clumps.map(own => pieces[own[0]])).size..=clump_count + 1 {
+    kept = cluster_kept(sifted, count)
+    for group in kept.groups + spectral.cluster_and_place(sifted, count).groups {
+      expect group.all(item => pieces[item] == pieces[group[0]])
+    }
+
+    if count > clump_count { continue }
+    expect kept.groups == plain_pools(clumps, pieces, count)
+    expect kept.splits == [] and kept.boundaries == []
+  }
 }
 
 test "kept copies are still copies" (size: SmallCount, seed: Int) {
