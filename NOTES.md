@@ -34,12 +34,15 @@ what you want?
 14. No stray is in a split, and none of its links counts in any cost.
 15. The count and groups of what's kept are just those of a network of only the kept items, so rules
     1 to 9 and 11 hold for that network. Each item is still named by its position in my whole list.
+    Only the choice of which pieces share a group differs, when I ask for enough groups for rule 20.
 16. Placing strays never changes a kept item's group, a split or a boundary. Those are still the kept
     items', so rules 4 and 14 leave out the links of a stray that's placed.
 17. No item is in two groups, and a stray never joins a group that no path of links connects it to.
 18. Rule 7 holds for the groups with their placed strays, counting the distinct items that are kept.
     A stray and its copies all join one group, or all have none.
 19. An item's later copies never count in the median strength or the median link.
+20. Items from two pieces of my whole network never share a group, with or without placing, if I ask
+    for at least as many groups as it has pieces with a kept item.
 
 ## Other rules
 - Two items are linked if either is among the other's nearest. Of two that are equally near, the

@@ -55,7 +55,7 @@ Results name an item by its position in your list.
 | `cluster(network, count)` | Returns each item's group in `labels`, each group's items in `groups`, the `splits` that made them and the `boundaries` between them. It fails with `BadGroupCount` if the items can't make that many groups. |
 | `set_aside_strays(network, percentage: 40, least_size: 5)` | Returns a `Sifted`, with the `strays` in rising order and the `bar` (see Strays). It fails with `BadStraySetting` unless the percentage is from 0 to 100 and the least size is 1 or more. |
 | `suggest_kept_count(sifted, max_groups: 10)` | `suggest_count` for the kept items. |
-| `cluster_kept(sifted, count)` | `cluster` for the kept items. `labels` has an entry for every item in your list, which is none for a stray. |
+| `cluster_kept(sifted, count)` | `cluster` for the kept items, except that it also keeps your whole network's pieces apart (see Strays). `labels` has an entry for every item in your list, which is none for a stray. |
 | `cluster_and_place(sifted, count)` | `cluster_kept`, after which each stray joins the group that it's most strongly linked to (see Placing strays). A label is none for a stray that can't be placed. |
 
 Counting and clustering fail with `NotConverged` if a pattern doesn't settle, and that says how far off it was.
@@ -138,6 +138,12 @@ them at their old weights, faint ones too. Nothing is measured again, and copies
 you can't ask for more groups than there are kept items, and keeping none is like having no items.
 Groups and splits still name each item by its position in your whole list. A percentage of 0 with a
 least size of 1 keeps everything.
+
+There's one exception, since losing a stray can break a piece in two. Count your whole network's pieces
+that have a kept item. If you ask for at least that many groups, items from two of them never share one,
+with or without placing. If that's still fewer groups than the kept items have pieces, each counted piece
+starts as one group. Then the kept items' pieces take groups of their own, largest first, passing over
+any that's already alone. No link between kept items is cut, so there are no splits or boundaries.
 
 It has limits:
 - **Clean data can lose a few items,** such as those at the thin edge of a group. A lower percentage
@@ -311,10 +317,11 @@ Whenever `set_aside_strays` returns:
 Whenever `suggest_kept_count` or `cluster_kept` returns:
 - Its answer is that of `suggest_count` or `cluster` for the kept items' network, with each item named
   by its position in your list. So what's proved of those two holds for that network, and no stray's
-  link counts in a boundary.
-- Items with no path of links between them never share a group, if you asked for at least as many
-  groups as the kept items have pieces. Losing a stray can break a piece in two, so that can be more
-  than your whole network has. `suggest_kept_count` gives the number as `piece_count`.
+  link counts in a boundary. The exception is a count that's enough for your whole network's pieces
+  with a kept item, but not for the kept items' pieces. Then the call can't fail, no link between kept
+  items is cut, there are no splits or boundaries, and groups are still numbered in order.
+- Items from two pieces of your whole network never share a group, if you asked for at least as many
+  groups as it has pieces with a kept item.
 - Each item is either a stray, with no label, or in just one group. There are exactly as many groups
   as you asked for, and none is empty.
 - No stray is in a split, and a split's weight and volumes are exactly what your network's links among
@@ -326,6 +333,8 @@ Whenever `cluster_and_place` returns:
 - Each kept item's group, the number of groups, the splits and the boundaries are those that
   `cluster_kept` gives.
 - No item is in two groups. Each group has just the items with its label, in rising order.
+- Items from two pieces of your whole network still never share a group, if you asked for at least as
+  many groups as it has pieces with a kept item.
 - A stray never joins a group unless a path of links connects it to one of that group's kept items.
 - If you asked for no more groups than there are distinct kept items, each stray is in the group whose
   kept items it and its copies have the most link weight to, or the lowest of several that tie. It has

@@ -222,11 +222,24 @@ pub fn suggest_kept_count(
 
 // What `cluster` gives for a network of only the kept items, but with each item named by its
 // position in the whole list. A stray's label is none.
+//
+// But if `count` is at least the number of the whole network's pieces that have a kept item, those
+// never share a group. If it's still fewer than the kept items' pieces, each starts as one group,
+// and the largest of the kept items' pieces then take groups of their own.
 pub fn cluster_kept(sifted: Sifted, count: Int, accuracy: Accuracy = Accuracy {}) -> KeptClustering
     fails BadGroupCount | NotConverged uses nothing {
-  claim if succeeds {
+  spec is_pooled =
+    strays.origins(sifted).count <= count < strays.kept_network(sifted).pieces().count
+  claim if succeeds and not is_pooled {
     cluster(strays.kept_network(sifted), count, accuracy) returns plain
       and result.renames(plain, sifted)
+  }
+
+  // Otherwise no link between kept items is cut, so there's no split and no boundary.
+  claim if is_pooled {
+    succeeds and any pooled: Clustering {
+      result.renames(pooled, sifted) and pooled.only_pools(strays.kept_network(sifted))
+    }
   }
 
   // With a group for each of the whole network's pieces that has a kept item, they never share one.
@@ -259,7 +272,8 @@ pub fn cluster_kept(sifted: Sifted, count: Int, accuracy: Accuracy = Accuracy {}
   spec kept_count = sifted.item_count - sifted.strays.size
   claim (fails BadGroupCount) == not (1 <= count <= kept_count or count == kept_count)
 
-  found = cluster(strays.kept_network(sifted), count, accuracy)
+  found = strays.pool_broken_pieces(sifted, count)
+    else cluster(strays.kept_network(sifted), count, accuracy)
   renamed = strays.in_whole_list(sifted, found)
   proof strays.renamed_splits_are_sound(renamed, found, sifted, accuracy)
   renamed

@@ -6,9 +6,10 @@ pub type Partition { pub readonly labels: List<Size>, pub readonly count: Size }
   claim every label in 0..@count { @labels.has(label) }
   claim is_numbered_in_order(@labels)
 
-// Puts items in the same set when they have the same key. A key is less than the number of items.
+// Puts items in the same set when they have the same key. It takes memory for every number up to
+// the largest key.
 pub fn Partition.by_key(keys: [Size]) -> Partition {
-  claim result.labels.size == keys.size
+  claim result.labels.size == keys.size and result.count == Set.of(keys).size
   claim every a in 0..keys.size {
     every b in 0..keys.size {
       (result.labels[a] == result.labels[b]) == (keys[a] == keys[b])
@@ -19,10 +20,12 @@ pub fn Partition.by_key(keys: [Size]) -> Partition {
     if uses_labels(keys, key_count) { result.count == key_count }
   }
 
-  var label_of_key = List<Size?>.filled(keys.size, none), labels = List<Size>(), count: Size = 0
+  var label_of_key = List<Size?>.filled(1 + (keys.max() else 0), none)
+  var labels = List<Size>(), count: Size = 0
   spec var key_of_label = List<Size>()
   for item, key in keys {
     invariant labels.size == item and key_of_label.size == count
+    invariant count == Set.of(keys[..item]).size
     invariant every i, label in labels { label < count and key_of_label[label] == keys[i] }
     invariant every k, known in label_of_key {
       if known is some(label) { label < count and key_of_label[label] == k }
@@ -70,6 +73,14 @@ pub fn Partition.firsts(self) -> List<Bool> {
   firsts
 }
 
+// The sets' labels in order of size. Of two that tie, the earlier is first.
+pub fn Partition.largest_first(self) -> List<Size> {
+  claim uses_labels(result, @count) and result.all_distinct(label => label)
+
+  sets = @sets()
+  List<Size>.filled_by(@count, label => label).sorted_by(label => -sets[label].size)
+}
+
 // Each set's place in order of size, with 0 for the largest. Of two that tie, the earlier is first.
 pub fn Partition.size_ranks(self) -> List<Size> {
   claim result.size == @count and result.all(rank => rank < @count)
@@ -77,8 +88,7 @@ pub fn Partition.size_ranks(self) -> List<Size> {
     every a in 0..b { result[a] != result[b] }
   }
 
-  sets = @sets()
-  largest_first = List.filled_by(@count, label => label).sorted_by(label => -sets[label].size)
+  largest_first = @largest_first()
   var ranks = List<Size>.filled(@count, 0)
   for rank, label in largest_first {
     invariant every done in largest_first[..rank] {

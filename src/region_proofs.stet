@@ -21,6 +21,18 @@ proof fn links_among_join_items(links: [Link], members: [Size]) {
   if links.size > 0 { links_among_join_items(links[..links.size - 1], members) }
 }
 
+pub proof fn links_among_stay_uncut(links: [Link], members: [Size], outer: [Size], inner: [Size]) {
+  require every link in links { outer.get(link.a) == outer.get(link.b) }
+  require inner.size == members.size
+  require every place, item in members { item < outer.size and inner[place] == outer[item] }
+
+  claim every link in links_among(links, members) { inner.get(link.a) == inner.get(link.b) }
+
+  if links.size > 0 {
+    links_among_stay_uncut(links[..links.size - 1], members, outer, inner)
+  }
+}
+
 proof fn place_after_narrowing(outer: [Size], places: [Size], inner: [Size], item: Int) {
   require is_rising(outer), inner.size == places.size
   require every i, place in places { place < outer.size and inner[i] == outer[place] }

@@ -3,10 +3,10 @@ import ./boundary { Boundary }
 import ./cascade { kept_after_losing }
 import ./criteria { Criteria, Percentage }
 import ./diffusion { Accuracy }
-import ./grouping { Clustering }
+import ./grouping { Clustering, pool }
 import ./network { Network }
 import ./partition { Partition, are_sets_of, is_rising, refines }
-import ./region { Region, is_closed, narrowing_twice }
+import ./region { Region, is_closed, links_among_stay_uncut, narrowing_twice }
 import ./split { Split }
 
 // A network whose strays have been set aside.
@@ -22,6 +22,7 @@ pub type Sifted {
   claim (@strays + @kept.members).all(item => item < @item_count)
   claim every item in 0..@item_count { @strays.has(item) != @kept.members.has(item) }
   claim @strays.size + @kept.members.size == @item_count
+  claim @kept.is_part_of(@whole)
   claim @whole.item_count == @item_count and @kinds.labels.size == @item_count
   claim every sides: List<Size> {
     if @whole.keeps_duplicates(sides) { refines(@kinds.labels, sides) }
@@ -115,6 +116,38 @@ fn largest_passing(criteria: Criteria) -> List<Bool> {
 
 // It numbers the kept items from 0. This isn't a method, so that callers never meet those numbers.
 pub fn kept_network(sifted: Sifted) -> read Network { sifted.kept.network }
+
+// Losing a stray can break a piece in two. If `count` is then too few for the kept items' pieces,
+// but enough for the whole network's that have a kept item, this clusters the kept network so that
+// those stay apart. Otherwise it returns none.
+pub fn pool_broken_pieces(sifted: Sifted, count: Int) -> Clustering? {
+  claim (result is not none)
+    == (origins(sifted).count <= count < sifted.kept.network.pieces().count)
+  claim if result is some(found) {
+    found.groups.size == count
+      and found.only_pools(sifted.kept.network)
+      and refines(found.labels, origins(sifted).labels)
+  }
+
+  pieces = sifted.kept.network.pieces()
+  if count >= pieces.count { return none }
+
+  starts = origins(sifted)
+  if count < starts.count { return none }
+  pool(sifted.kept.network, pieces, starts, count)
+}
+
+// The kept items, in sets by the piece of the whole network that each is from.
+pub fn origins(sifted: Sifted) -> Partition {
+  claim result.count == sifted.kept_set_count(sifted.whole.pieces().labels)
+  claim sifted.kept.network.is_uncut_by(result.labels)
+  claim refines(result.labels, sifted.kept.members.map(item => sifted.whole.pieces().labels[item]))
+
+  pieces = sifted.whole.pieces()
+  keys = sifted.kept.members.map(item => pieces.labels[item])
+  proof links_among_stay_uncut(sifted.whole.links, sifted.kept.members, pieces.labels, keys)
+  Partition.by_key(keys)
+}
 
 // Takes a clustering of the kept network, and gives its items their positions in the whole list.
 pub fn in_whole_list(sifted: Sifted, found: Clustering) -> KeptClustering {
