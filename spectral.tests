@@ -165,6 +165,41 @@ test "each split is the weakest that any group offers" (
   expect cluster(network, size - fewer).splits == splits[..splits.size - fewer]
 }
 
+test "an item that a cut leaves with no link doesn't take a group ahead of a weak boundary" {
+  others = [(4, 7, 100), (7, 14, 30), (4, 15, 40), (12, 15, 70), (5, 16, 60), (12, 16, 50)]
+  var links = (others[..] + [(15, 17, 1), (16, 18, 1)]).map(((a, b, weight)) => {
+    Link { a, b, weight: u32(weight) }
+  })
+
+  for b in 0..15 {
+    for a in b - b % 5..b { links.push(Link { a, b, weight: 100 }) }
+  }
+
+  network = Network.new(19, links)
+  expect suggest_count(network).count == 3
+  expect cluster(network, 3).labels[..15] == runs<Size>([5, 5, 5], [0, 1, 2])
+  expect cluster(network, 19).labels == List<Size>.filled_by(19, item => item)
+}
+
+test "three groups are found, though a cut parts one of their leaves from its only neighbor" {
+  var rng = random.new(8), links = List<Link>()
+  for a in 0..300 {
+    for _ in 0..4 {
+      links.push(Link { a, b: a / 100 * 100 + rng.below(100), weight: 1000 })
+    }
+  }
+
+  for _ in 0..150 {
+    links.push(Link { a: rng.below(300), b: rng.below(300), weight: 1000 })
+  }
+
+  for a in 300..600 { links.push(Link { a, b: rng.below(300), weight: 1 }) }
+  labels = cluster(Network.new(600, links), 3).labels
+  for group in 0..3 {
+    expect labels[100 * group..][..100].count(label => label == group) >= 95
+  }
+}
+
 test "a link that's repeated many times only adds rounding to a residual" {
   network = small_network(5, List<RawLink>.filled(189, (0, 2, 11)))
   expect_true_spectra(network, [0, 1, 2, 3, 4], cluster(network, 5))
