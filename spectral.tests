@@ -152,10 +152,11 @@ test "each split is the weakest that any group offers" (
 
   // With a group for each item, every split that's ever offered is made in the end.
   splits = cluster(network, size).splits
+  weaknesses = splits.map(made => weakness_of(made, network))
   var groups = plain_pieces(network)
   for at, made in splits {
-    for offered in splits[at..].filter(later => groups.has(later.members)) {
-      expect made.cut.conductance() <= offered.cut.conductance()
+    for later in at..splits.size {
+      if groups.has(splits[later].members) { expect weaknesses[at] <= weaknesses[later] }
     }
 
     groups += [made.low_side(), made.high_side()]
@@ -163,6 +164,69 @@ test "each split is the weakest that any group offers" (
 
   fewer = rng.below(splits.size + 1)
   expect cluster(network, size - fewer).splits == splits[..splits.size - fewer]
+}
+
+// What README.md says that a split is judged by. It also expects that a group that's in pieces had
+// nothing weaker to offer.
+fn weakness_of(made: Split, network: Network) -> F64 {
+  inside = network_among(network, made.members)
+  pieces = inside.pieces().sets().map(piece => piece.map(at => made.members[at]))
+  if pieces.size == 1 { return made.cut.conductance() }
+
+  within = pieces
+      .filter(piece => piece.size > 1)
+      .map(piece => cluster(network_among(network, piece), 2).splits[0].cut.conductance())
+      .min()
+    else F64.infinity()
+  between = pieces.map(piece => share_lost(piece, network)).sorted_by(share => share)[1]
+  expect (made.cut.weight == 0) == (between <= within)
+  if made.cut.weight == 0 {
+    for side in [made.low_side(), made.high_side()] {
+      expect pieces.any(piece => side.has(piece[0]) and share_lost(piece, network) <= between)
+    }
+  }
+
+  min(between, within)
+}
+
+// How much of the items' volume is in links to other items.
+fn share_lost(items: [Size], network: Network) -> F64 {
+  volumes = network.volumes()
+  volume = items.sum(item => volumes[item])
+  F64(volume - flow(network, items, items)) / F64(volume)
+}
+
+fn network_among(network: Network, members: [Size]) -> Network {
+  samples.network_of(members.size, network.links.filter_map(link => {
+    Link { ..link, a: try members.find(link.a), b: try members.find(link.b) }
+  }))
+}
+
+test "while clumps are still merged, no group is only light leaves" (seed: Int) {
+  set_time_limit(120s)
+  var rng = random.new(seed), links = List<Link>()
+  clump_count = 3 + rng.below(3)
+  (clumped, bridges) = (5 * clump_count, 2 * clump_count)
+  for b in 0..clumped {
+    for a in b - b % 5..b { links.push(Link { a, b, weight: 100 }) }
+  }
+
+  // Each bridge joins two clumps, so cuts pass close by it, and by the leaf that hangs from it.
+  for i in 0..bridges {
+    for clump in [i % clump_count, (i + 1 + rng.below(2)) % clump_count] {
+      links.push(Link {
+        a: 5 * clump + rng.below(5),
+        b: clumped + i,
+        weight: u32(30 + rng.below(40)),
+      })
+    }
+
+    links.push(Link { a: clumped + i, b: clumped + bridges + i, weight: 1 })
+  }
+
+  for group in cluster(Network.new(clumped + 2 * bridges, links), clump_count).groups {
+    expect group[0] < clumped + bridges
+  }
 }
 
 test "an item that a cut leaves with no link doesn't take a group ahead of a weak boundary" {
@@ -268,10 +332,7 @@ fn expect_true_spectra<T: Key + Copy + Owned>(network: Network, kinds: [T], foun
 
 // Copies are merged, unless the members are all copies of one item.
 fn matrix_among<T: Key + Copy + Owned>(network: Network, kinds: [T], members: [Size]) -> Matrix {
-  links = network.links.filter_map(link => {
-    Link { ..link, a: try members.find(link.a), b: try members.find(link.b) }
-  })
-
+  links = network_among(network, members).links
   own_kinds = members.map(item => kinds[item])
   if Set.of(own_kinds).size == 1 { Matrix(links, members) } else { Matrix(links, own_kinds) }
 }

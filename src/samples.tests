@@ -48,6 +48,8 @@ pub type Layout =
   | tree
   | twins  // Equal chains that hang from one item, so that eigenvalues repeat.
   | grid   // Its links are equal, so that values and cuts tie.
+  // Clumps, with leaves that hang from the items between them, so that cuts leave pieces.
+  | bridged
 
 pub fn Layout.network(self, size: LargerCount, edit rng: random.Rng) -> Network {
   var links = List<Link>()
@@ -66,6 +68,15 @@ pub fn Layout.network(self, size: LargerCount, edit rng: random.Rng) -> Network 
       :grid => {
         if b % width > 0 { links.push(Link { a: b - 1, b, weight: 1 }) }
         if b >= width { links.push(Link { a: b - width, b, weight: 1 }) }
+      }
+      :bridged => if b < size / 2 {
+        for a in b - b % 4..b { links.push(Link { a, b, weight: 100 }) }
+      } else if b < size * 3 / 4 {
+        for _ in 0..2 {
+          links.push(Link { a: rng.below(size / 2), b, weight: u32(30 + rng.below(40)) })
+        }
+      } else {
+        links.push(Link { a: size / 2 + rng.below(b - size / 2), b, weight: u32(1 + rng.below(4)) })
       }
     }
   }
