@@ -1,13 +1,7 @@
 # Notes
 
 ## Open questions
-Placing each stray by its own links would break rule 7 in two cases, so there the rule wins. Is that
-what you want?
-- A stray and its copies can have different links, and so be closest to different groups. They're
-  placed as one, by the total of all their links to each group's kept items.
-- If I ask for more groups than there are distinct kept items, copies are divided, and no group may
-  hold two different items. A stray differs from every kept item, so none is placed then. Strays don't
-  count as distinct items here, as in rule 15.
+None.
 
 ## Rules that always hold
 1. I get exactly as many groups as I asked for. None is empty, and each item is in just one.
@@ -57,13 +51,14 @@ what you want?
 - A duplicate is linked to the item that it repeats and to that item's nearest neighbors, but takes
   up no place among anyone's neighbors.
 - `Network.new` leaves out links that have no weight or join an item to itself. Repeated links add up.
-- The next split is always the weakest that any group offers. If a cut has left a group in pieces,
-  splitting between those costs nothing. A group of one item's copies offers no split until each
-  distinct item has a group. After that it's split by its links, like any other.
+- A group of one item's copies offers no split until each distinct item has a group. After that it's
+  split by its links, like any other.
+- Pieces of a group that have lost the same share of their volume are dealt out largest first.
 - A group has no least size, even after strays are set aside. A remote item that's listed twice may
-  get one, and so may an item that a cut leaves with no link in its group.
+  get one.
 - Of splits that tie, the one that's taken needn't be the most even.
-- `cluster` fails if any pattern that it wants doesn't converge, even if slower ones did.
+- `cluster` fails if any pattern that it wants doesn't converge, even if slower ones did. For a
+  group that's in pieces, it wants those of every piece.
 - A group of up to 16 distinct items is solved whole, and needs no rounds. So is one with no more
   than about two for each pattern that's wanted.
 - If a search hasn't settled after 100 rounds, a group of up to 200 distinct items is solved whole in

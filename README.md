@@ -70,7 +70,8 @@ as they do when one item is linked to all of a long ring.
   each of their items. `conductance()` is the weight over the smaller volume. Near 0 is a weak boundary.
 - A **split** divided one group's `members` into `low_side()` and `high_side()`, at a `threshold`
   along `mode.pattern`. It has the least conductance of any along that group's five slowest patterns.
-  Its `cut` only counts the links among those members.
+  Its `cut` only counts the links among those members. The weakest split that any group offers is
+  made next. For a group that's in pieces, see below.
 - A **boundary** is the `cut` between two of the final `groups`. Groups with no link have none.
 - A **piece** is a set of items that links connect. If you ask for fewer groups than there are
   pieces, the largest get one each and the rest share one.
@@ -88,6 +89,18 @@ A group that's near others needs more than `neighbors / 2` items to stand out, s
 for very small groups, and raise it if a shape falls into pieces. But two items that lie together,
 far from the rest, do make a group, and use up one of those that you asked for, unless you set them
 aside.
+
+### When a cut leaves a group in pieces
+Items that a cut parts from the rest of their group stay on the side where it put them, until they have
+the weakest boundary on offer. Each piece is judged by the share of its volume that earlier cuts took,
+which is 1 for a lone item. The group offers the weaker of two splits, or the first if they tie:
+- One **between its pieces**, which parts the two with the lowest shares, and deals out the rest in turn.
+  It counts as having the higher of those two shares as its conductance, though its `cut` weighs 0.
+- The weakest **within any one piece**, judged by that piece alone. Its pattern is 0 for the other
+  pieces, so they all go to one side, and the threshold and the `cut` are those of the whole group.
+
+The limit is that such items are never moved back to their neighbors. So a group can hold items that
+have no link to the rest of it, and they do get groups of their own if you ask for enough.
 
 ## Strays
 Items that belong to no group can spoil the count and the groups, so set them aside first. This uses
@@ -349,7 +362,7 @@ apart from what your measure does.
 
 Convergence is checked on every call. It's proved that no pattern is used unless its reported
 residual is as small as your `accuracy` asks. Working out that residual is only tested, except for a
-group that's in pieces, where it's proved to be 0.
+split between pieces, where it's proved to be 0.
 
 The rest is only tested:
 - the eigenvalues, the residuals, and that the patterns are the slowest. They're compared with a dense

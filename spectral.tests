@@ -169,8 +169,7 @@ test "each split is the weakest that any group offers" (
 // What README.md says that a split is judged by. It also expects that a group that's in pieces had
 // nothing weaker to offer.
 fn weakness_of(made: Split, network: Network) -> F64 {
-  inside = network_among(network, made.members)
-  pieces = inside.pieces().sets().map(piece => piece.map(at => made.members[at]))
+  pieces = pieces_among(network, made.members)
   if pieces.size == 1 { return made.cut.conductance() }
 
   within = pieces
@@ -194,6 +193,10 @@ fn share_lost(items: [Size], network: Network) -> F64 {
   volumes = network.volumes()
   volume = items.sum(item => volumes[item])
   F64(volume - flow(network, items, items)) / F64(volume)
+}
+
+fn pieces_among(network: Network, members: [Size]) -> List<List<Size>> {
+  network_among(network, members).pieces().sets().map(piece => piece.map(at => members[at]))
 }
 
 fn network_among(network: Network, members: [Size]) -> Network {
@@ -325,7 +328,13 @@ fn expect_true_spectra<T: Key + Copy + Owned>(network: Network, kinds: [T], foun
   for made in found.splits {
     matrix = matrix_among(network, kinds, made.members)
     matrix.expect_converged(made.mode, Accuracy {})
-    slowest_five = matrix.eigenvalues()[1..].first_items(5)
+
+    // A pattern is among the slowest of the piece that it cuts, or of the group if it cuts none.
+    high = made.high_side()
+    cut_piece = pieces_among(network, made.members)
+        .first_where(piece => { piece.any(item => high.has(item) != high.has(piece[0])) })
+      else made.members
+    slowest_five = matrix_among(network, kinds, cut_piece).eigenvalues()[1..].first_items(5)
     expect slowest_five.any(value => is_accurate(made.mode.eigenvalue, value))
   }
 }

@@ -163,6 +163,7 @@ fn split_pieces(
     every split in result.1 { split.is_sound(network, accuracy) }
   }
 
+  volumes = network.volumes()
   var keys = pieces.labels, splits = List<Split>(), waiting = Waiting {}
   var unexamined = Region.whole(network).divide(pieces)
   proof disjoint_regions_hold_once(unexamined)
@@ -194,7 +195,7 @@ fn split_pieces(
 
     if new_key == duplicates.count { unexamined = waiting.with_copies_distinct(unexamined) }
     prove every region in unexamined { is_group(region, network, keys) }
-    waiting.examine(unexamined, accuracy)
+    waiting.examine(unexamined, volumes, accuracy)
     weakest = waiting.take_weakest()
     prove is_group(weakest.region, network, keys) and weakest.is_best(accuracy)
     prove if new_key < duplicates.count {

@@ -81,26 +81,6 @@ pub fn Partition.largest_first(self) -> List<Size> {
   List<Size>.filled_by(@count, label => label).sorted_by(label => -sets[label].size)
 }
 
-// Each set's place in order of size, with 0 for the largest. Of two that tie, the earlier is first.
-pub fn Partition.size_ranks(self) -> List<Size> {
-  claim result.size == @count and result.all(rank => rank < @count)
-  claim every b in 0..@count {
-    every a in 0..b { result[a] != result[b] }
-  }
-
-  largest_first = @largest_first()
-  var ranks = List<Size>.filled(@count, 0)
-  for rank, label in largest_first {
-    invariant every done in largest_first[..rank] {
-      0 <= done < @count and ranks[done] < rank and largest_first[ranks[done]] == done
-    }
-
-    ranks[label] = rank
-  }
-
-  ranks
-}
-
 // Whether the labels are the numbers below `count`, with none left out.
 pub spec fn uses_labels(labels: [Size], count: Int) -> Bool {
   (every label in labels { label < count }) and every label in 0..count {

@@ -5,6 +5,6 @@ test "sets are numbered in the order of their first items" {
 }
 
 expect Partition.by_key([]).count == 0
-expect Partition.by_key([0, 1, 2, 2]).size_ranks() == [1, 2, 0]
+expect Partition.by_key([0, 1, 2, 2]).largest_first() == [2, 0, 1]
 
 expect Partition.by_key([2, 2, 0, 2, 1, 0]).firsts() == [true, false, true, false, true, false]

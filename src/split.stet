@@ -3,7 +3,7 @@ import ./cut { Cut, Threshold, best_threshold, is_best }
 import ./diffusion { Accuracy, Mode, NotConverged, slowest_modes }
 import ./network { Link, Network }
 import ./partition { Partition, is_rising }
-import ./region { Region, are_disjoint, links_among }
+import ./region { Region, are_disjoint, inner_links_are_kept, links_among }
 
 // The weakest boundary needn't lie along the very slowest pattern. In two rings that lie close
 // together, the patterns that run around both can be slower than the one that runs between them.
@@ -56,14 +56,34 @@ fn Split.side(self, is_high: Bool) -> List<Size> {
   items
 }
 
-// Finds the best threshold along each of the slowest patterns, and takes the weakest of those.
-pub fn best_split(region: Region, accuracy: Accuracy) -> Split fails NotConverged {
+// The split that a group would get. The lower the conductance of `weakness`, the sooner it's made.
+pub data Offer { split: Split, weakness: Cut }
+
+// `volumes` has each item's volume in the whole network.
+pub fn best_offer(region: Region, volumes: [Int], accuracy: Accuracy) -> Offer fails NotConverged {
   require region.network.distinct_count() >= 2
 
+  claim if succeeds {
+    result.split.is_of(region) and result.split.mode.has_converged(accuracy)
+  }
+
+  claim if succeeds { result.split.mode.keeps_duplicates(region.network) }
+
+  pieces = region.network.pieces()
+  if pieces.count > 1 { return offer_from_pieces(region, pieces, volumes, accuracy) }
+
+  split = best_split(region, accuracy)
+  Offer { weakness: split.cut, split }
+}
+
+// Finds the best threshold along each of a connected region's slowest patterns, and takes the
+// weakest of those.
+fn best_split(region: Region, accuracy: Accuracy) -> Split fails NotConverged {
   claim if succeeds { result.is_of(region) and result.mode.has_converged(accuracy) }
   claim if succeeds { result.mode.keeps_duplicates(region.network) }
 
-  modes = modes_to_try(region.network, accuracy)
+  count = min(patterns_tried, region.network.distinct_count() - 1)
+  modes = slowest_modes(region.network, count, accuracy)
   var best = split_along(region, modes[0])
   for mode in modes[1..] {
     split = split_along(region, mode)
@@ -80,23 +100,48 @@ fn split_along(region: Region, mode: Mode) -> Split {
   Split { members: region.members, mode, threshold: best.value, cut: best.cut }
 }
 
-fn modes_to_try(network: Network, accuracy: Accuracy) -> List<Mode> fails NotConverged {
-  claim if succeeds { result.all(mode => mode.has_converged(accuracy)) }
+// An earlier cut can leave a group in pieces. Parting them cuts no more links, but a piece that has
+// lost most of its links is no group. So that split is judged by the boundaries that the pieces
+// already have, and one within a piece goes first if it's weaker.
+fn offer_from_pieces(region: Region, pieces: Partition, volumes: [Int], accuracy: Accuracy) -> Offer
+    fails NotConverged {
+  proved require region.network.is_uncut_by(pieces.labels)
+
   claim if succeeds {
-    every mode in result { mode.keeps_duplicates(network) }
+    result.split.is_of(region) and result.split.mode.has_converged(accuracy)
   }
 
-  pieces = network.pieces()
-  if pieces.count == 1 {
-    return slowest_modes(network, min(patterns_tried, network.distinct_count() - 1), accuracy)
+  claim if succeeds { result.split.mode.keeps_duplicates(region.network) }
+
+  parts = Region.whole(region.network).divide(pieces)
+  edges =
+    parts.map(each => edge_of(each.network, each.members.sum(at => volumes[region.members[at]])))
+  var order = pieces.largest_first()
+  order.sort_with((a, b) => edges[a].is_weaker_than(edges[b]))
+
+  // Each side gets one of the first two pieces, so the second is the one to judge by.
+  var mode = mode_between(pieces, order, region.network), weakness = edges[order[1]]
+  for piece in parts {
+    if piece.network.distinct_count() < 2 { continue }
+    within = best_split(piece, accuracy)
+    if within.cut.is_weaker_than(weakness) {
+      mode = widened(within.mode, piece, region.network)
+      weakness = within.cut
+    }
   }
 
-  [mode_between(pieces, network)]
+  Offer { split: split_along(region, mode), weakness }
 }
 
-// An earlier cut can leave a group in pieces. Any pattern that's constant on each piece then never
-// fades. Dealing them out in order of size keeps the two largest apart, and the sides about even.
-fn mode_between(pieces: Partition, network: Network) -> Mode {
+// The links that a piece has lost, given the volume that it had with them. Its conductance is their
+// share of that volume.
+fn edge_of(piece: Network, volume: Int) -> Cut {
+  Cut { weight: volume - 2 * piece.links.sum(link => Int(link.weight)), volumes: (volume, volume) }
+}
+
+// A pattern that's constant on each piece never fades. Dealing the pieces out in order keeps the
+// first two apart, and the sides about even.
+fn mode_between(pieces: Partition, order: [Size], network: Network) -> Mode {
   proved require network.is_uncut_by(pieces.labels)
 
   // Nothing flows along any link, so the eigenvalue and the residual are exactly 0.
@@ -104,9 +149,22 @@ fn mode_between(pieces: Partition, network: Network) -> Mode {
   claim result.pattern.size == network.item_count
   claim every link in network.links { identical(result.pattern[link.a], result.pattern[link.b]) }
 
-  ranks = pieces.size_ranks()
-  pattern = pieces.labels.map(piece => F64(ranks[piece] % 2))
-  Mode { pattern, eigenvalue: 0.0, residual: 0.0 }
+  var values = List.filled(pieces.count, 0.0)
+  for rank, piece in order { values[piece] = F64(rank % 2) }
+  Mode { pattern: pieces.labels.map(piece => values[piece]), eigenvalue: 0.0, residual: 0.0 }
+}
+
+// A mode of one piece is a mode of the whole network too, with a value of 0 for every other item.
+fn widened(mode: Mode, piece: Region, network: Network) -> Mode {
+  proved require piece.has_all_copies(network) and mode.keeps_duplicates(piece.network)
+
+  claim identical(result.eigenvalue, mode.eigenvalue) and identical(result.residual, mode.residual)
+  claim result.keeps_duplicates(network)
+
+  var pattern = List.filled(network.item_count, 0.0)
+  for at, item in piece.members { pattern[item] = mode.pattern[at] }
+  proof inner_links_are_kept(network.duplicate_links, piece.members)
+  Mode { ..mode, pattern }
 }
 
 // The two regions that a split of this one leaves.

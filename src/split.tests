@@ -4,7 +4,9 @@ import ./samples {
   LargerCount, Layout, RawLink, SmallCount, chain, network_of, ring, small_network,
 }
 
-fn split_of(network: Network) -> Split { best_split(Region.whole(network), Accuracy {}) }
+fn split_of(network: Network) -> Split {
+  best_offer(Region.whole(network), network.volumes(), Accuracy {}).split
+}
 
 fn Split.sides(self) -> List<List<Size>> { [@low_side(), @high_side()].sorted() }
 
@@ -41,6 +43,17 @@ test "a group that's in pieces is split between them, at no cost" {
   expect split.sides() == [[0, 1, 2, 3], [4, 5]] and split.cut.weight == 0
 }
 
+test "pieces are parted once their boundaries are as weak as any within them" {
+  // Items 0 to 3 have a boundary of 1/19 within them. An earlier cut took a link from item 5.
+  network = chain([9, 1, 9, 0, 9])
+  lost = each(1, 2)
+  var volumes = network.volumes()
+  volumes[5] += lost
+  offer = best_offer(Region.whole(network), volumes, Accuracy {})
+  expect offer.weakness.conductance() == 1.0 / 19.0 and offer.split.cut.weight == lost - 1
+  expect offer.split.sides().any(side => side.has(0) and side.has(2)) == (lost == 1)
+}
+
 test "a split is the weakest along any of the five slowest patterns" (
   layout: Layout,
   size: LargerCount,
@@ -60,8 +73,14 @@ test "a split is the weakest along any of the five slowest patterns" (
 test "a split obeys Cheeger's inequality" (size: SmallCount, links: [RawLink]) {
   if size == 1 { return }
   network = small_network(size, links)
-  slowest = modes_to_try(network, Accuracy {})[0]
-  conductance = split_of(network).cut.conductance()
+  split = split_of(network)
+  slowest = if network.pieces().count > 1 {
+    split.mode
+  } else {
+    slowest_modes(network, min(patterns_tried, size - 1), Accuracy {})[0]
+  }
+
+  conductance = split.cut.conductance()
   expect (slowest.eigenvalue - slowest.residual) / 2.0 <= conductance + 1e-12
   expect conductance <= (2.0 * slowest.eigenvalue).sqrt()
 }

@@ -1,18 +1,20 @@
 // The groups that may yet be split, with the weakest split ready to take.
+import ./cut { Cut }
 import ./diffusion { Accuracy, NotConverged }
 import ./network { Network }
 import ./partition { is_one_set }
 import ./region { Region }
-import ./split { Split, best_split }
+import ./split { Split, best_offer }
 
-// A group, and the split that it would get.
-pub data Candidate { region: Region, split: Split }
+// A group, with the split that it offers and what that's judged by.
+pub data Candidate { region: Region, split: Split, weakness: Cut }
 
 // The `uniform` groups each hold one item's copies, and offer no split.
 pub data Waiting { candidates: Heap<Candidate> = Heap(), uniform: List<Region> = [] }
 
-// Adds some groups, and finds the splits that they offer. A single item is left out.
-pub fn Waiting.examine(edit self, take regions: List<Region>, accuracy: Accuracy)
+// Adds some groups, and finds the splits that they offer. A single item is left out. `volumes` has
+// each item's volume in the whole network.
+pub fn Waiting.examine(edit self, take regions: List<Region>, volumes: [Int], accuracy: Accuracy)
     fails NotConverged {
   spec given = old regions
 
@@ -46,8 +48,8 @@ pub fn Waiting.examine(edit self, take regions: List<Region>, accuracy: Accuracy
       continue
     }
 
-    split = best_split(region, accuracy)
-    @candidates.push(Candidate { region, split }, is_weaker)
+    offer = best_offer(region, volumes, accuracy)
+    @candidates.push(Candidate { region, split: offer.split, weakness: offer.weakness }, is_weaker)
   }
 }
 
@@ -80,7 +82,7 @@ pub fn Waiting.take_weakest(edit self) -> Candidate {
   @candidates.pop(is_weaker) else panic("there are more groups than items")
 }
 
-fn is_weaker(a: Candidate, b: Candidate) -> Bool { a.split.cut.is_weaker_than(b.split.cut) }
+fn is_weaker(a: Candidate, b: Candidate) -> Bool { a.weakness.is_weaker_than(b.weakness) }
 
 // How many of the regions have this item.
 pub spec fn holder_count(regions: [Region], item: Size) -> Int {
