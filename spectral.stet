@@ -276,6 +276,16 @@ pub fn cluster_kept(sifted: Sifted, count: Int, accuracy: Accuracy = Accuracy {}
     else cluster(strays.kept_network(sifted), count, accuracy)
   renamed = strays.in_whole_list(sifted, found)
   proof strays.renamed_splits_are_sound(renamed, found, sifted, accuracy)
+  prove every whole: Network {
+    if sifted.remembers(whole) and whole.pieces() returns pieces {
+      if count >= sifted.kept_set_count(pieces.labels) { renamed.keeps_apart(pieces.labels) }
+    }
+  } by {
+    if whole.pieces() returns pieces {
+      strays.renamed_groups_keep_apart(renamed, found, sifted, pieces.labels)
+    }
+  }
+
   renamed
 }
 

@@ -93,3 +93,13 @@ spec fn volume_of(links: [Link], labels: [Size], group: Size) -> Int {
 spec fn ends_in(link: Link, labels: [Size], group: Size) -> Int {
   Int(labels.get(link.a) == group) + Int(labels.get(link.b) == group)
 }
+
+pub proof fn uncut_groups_have_no_boundary(found: [Boundary], network: Network, labels: [Size]) {
+  require are_boundaries_of(found, network.links, labels), network.is_uncut_by(labels)
+
+  claim found.size == 0
+
+  if found.first() is some(first) {
+    prove weight_between(network.links, labels, first.groups) == 0
+  }
+}

@@ -1,7 +1,7 @@
 // Divides a network into a given number of groups.
 part grouping_proofs
 
-import ./boundary { Boundary, are_boundaries_of, boundaries }
+import ./boundary { Boundary, are_boundaries_of, boundaries, uncut_groups_have_no_boundary }
 import ./diffusion { Accuracy, NotConverged }
 import ./network { Network }
 import ./partition {
@@ -51,13 +51,16 @@ pub fn pool(network: Network, pieces: Partition, starts: Partition, count: Size)
   proved require network.is_uncut_by(pieces.labels) and refines(pieces.labels, starts.labels)
   proved require starts.count <= count <= pieces.count
 
+  claim min(1, network.item_count) <= count <= network.item_count
   claim result.groups.size == count and result.only_pools(network)
   claim refines(pieces.labels, result.labels) and refines(result.labels, starts.labels)
   claim if count == pieces.count { refines(result.labels, pieces.labels) }
 
   keys = pool_smallest(pieces, starts, count)
   proof finer_has_more_sets(pieces.labels, pieces.count, keys, count)
-  clustering_by(keys, [], network)
+  found = clustering_by(keys, [], network)
+  proof uncut_groups_have_no_boundary(found.boundaries, network, found.labels)
+  found
 }
 
 fn clustering_by(keys: [Size], take splits: List<Split>, network: Network) -> Clustering {

@@ -9,7 +9,7 @@ pub type Partition { pub readonly labels: List<Size>, pub readonly count: Size }
 // Puts items in the same set when they have the same key. It takes memory for every number up to
 // the largest key.
 pub fn Partition.by_key(keys: [Size]) -> Partition {
-  claim result.labels.size == keys.size and result.count == Set.of(keys).size
+  claim result.labels.size == keys.size and result.count == different_count(keys)
   claim every a in 0..keys.size {
     every b in 0..keys.size {
       (result.labels[a] == result.labels[b]) == (keys[a] == keys[b])
@@ -25,12 +25,17 @@ pub fn Partition.by_key(keys: [Size]) -> Partition {
   spec var key_of_label = List<Size>()
   for item, key in keys {
     invariant labels.size == item and key_of_label.size == count
-    invariant count == Set.of(keys[..item]).size
+    invariant count == different_count(keys[..item])
+    invariant every i, label in labels {
+      keys[i] < label_of_key.size and label_of_key[keys[i]] == label
+    }
+
     invariant every i, label in labels { label < count and key_of_label[label] == keys[i] }
     invariant every k, known in label_of_key {
       if known is some(label) { label < count and key_of_label[label] == k }
     }
 
+    prove (label_of_key[key] is not none) == keys[..item].has(key)
     if label_of_key[key] is some(label) {
       labels.push(label)
     } else {
@@ -79,6 +84,13 @@ pub fn Partition.largest_first(self) -> List<Size> {
 
   sets = @sets()
   List<Size>.filled_by(@count, label => label).sorted_by(label => -sets[label].size)
+}
+
+// How many different keys there are.
+pub spec fn different_count(keys: [Size]) -> Int {
+  last = keys.last() else return 0
+  earlier = keys[..keys.size - 1]
+  different_count(earlier) + Int(not earlier.has(last))
 }
 
 // Whether the labels are the numbers below `count`, with none left out.

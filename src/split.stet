@@ -114,6 +114,8 @@ fn offer_from_pieces(region: Region, pieces: Partition, volumes: [Int], accuracy
   claim if succeeds { result.split.mode.keeps_duplicates(region.network) }
 
   parts = Region.whole(region.network).divide(pieces)
+  prove region.network.keeps_duplicates(pieces.labels)
+  prove every piece in parts { piece.has_all_copies(region.network) }
   edges =
     parts.map(each => edge_of(each.network, each.members.sum(at => volumes[region.members[at]])))
   var order = pieces.largest_first()
@@ -122,6 +124,8 @@ fn offer_from_pieces(region: Region, pieces: Partition, volumes: [Int], accuracy
   // Each side gets one of the first two pieces, so the second is the one to judge by.
   var mode = mode_between(pieces, order, region.network), weakness = edges[order[1]]
   for piece in parts {
+    invariant mode.has_converged(accuracy) and mode.keeps_duplicates(region.network)
+
     if piece.network.distinct_count() < 2 { continue }
     within = best_split(piece, accuracy)
     if within.cut.is_weaker_than(weakness) {
@@ -162,7 +166,19 @@ fn widened(mode: Mode, piece: Region, network: Network) -> Mode {
   claim result.keeps_duplicates(network)
 
   var pattern = List.filled(network.item_count, 0.0)
-  for at, item in piece.members { pattern[item] = mode.pattern[at] }
+  for at, item in piece.members {
+    invariant pattern.size == network.item_count
+    invariant every done, member in piece.members[..at] {
+      member < pattern.size and identical(pattern[member], mode.pattern[done])
+    }
+
+    invariant every other, value in pattern {
+      piece.members[..at].any(member => member == other) or identical(value, 0.0)
+    }
+
+    pattern[item] = mode.pattern[at]
+  }
+
   proof inner_links_are_kept(network.duplicate_links, piece.members)
   Mode { ..mode, pattern }
 }

@@ -5,7 +5,7 @@ import ./criteria { Criteria, Percentage }
 import ./diffusion { Accuracy }
 import ./grouping { Clustering, pool }
 import ./network { Network }
-import ./partition { Partition, are_sets_of, is_rising, refines }
+import ./partition { Partition, are_sets_of, different_count, is_rising, refines }
 import ./region { Region, is_closed, links_among_stay_uncut, narrowing_twice }
 import ./split { Split }
 
@@ -123,10 +123,18 @@ pub fn kept_network(sifted: Sifted) -> read Network { sifted.kept.network }
 pub fn pool_broken_pieces(sifted: Sifted, count: Int) -> Clustering? {
   claim (result is not none)
     == (origins(sifted).count <= count < sifted.kept.network.pieces().count)
+  claim result is none or 1 <= count <= sifted.kept.members.size
   claim if result is some(found) {
-    found.groups.size == count
-      and found.only_pools(sifted.kept.network)
-      and refines(found.labels, origins(sifted).labels)
+    found.groups.size == count and found.only_pools(sifted.kept.network)
+  }
+
+  // A count that's enough for the whole network's pieces keeps them apart, or needs no pooling.
+  claim if sifted.whole.pieces() returns whole_pieces
+      and count >= sifted.kept_set_count(whole_pieces.labels) {
+    match result {
+      some(found) => refines(found.labels, sifted.sets_of_kept(whole_pieces.labels))
+      none => count >= sifted.kept.network.pieces().count
+    }
   }
 
   pieces = sifted.kept.network.pieces()
@@ -139,9 +147,11 @@ pub fn pool_broken_pieces(sifted: Sifted, count: Int) -> Clustering? {
 
 // The kept items, in sets by the piece of the whole network that each is from.
 pub fn origins(sifted: Sifted) -> Partition {
-  claim result.count == sifted.kept_set_count(sifted.whole.pieces().labels)
   claim sifted.kept.network.is_uncut_by(result.labels)
-  claim refines(result.labels, sifted.kept.members.map(item => sifted.whole.pieces().labels[item]))
+  claim if sifted.whole.pieces() returns pieces {
+    result.count == sifted.kept_set_count(pieces.labels)
+      and refines(result.labels, sifted.sets_of_kept(pieces.labels))
+  }
 
   pieces = sifted.whole.pieces()
   keys = sifted.kept.members.map(item => pieces.labels[item])
@@ -194,7 +204,11 @@ pub spec fn Sifted.remembers(self, network: Network) -> Bool {
 
 // How many sets have a kept item, given the set of each item in the whole list.
 pub spec fn Sifted.kept_set_count(self, sets: [Size]) -> Int {
-  Set.of(@kept.members.map(item => sets.get(item) else 0)).size
+  different_count(@sets_of_kept(sets))
+}
+
+pub spec fn Sifted.sets_of_kept(self, sets: [Size]) -> [Size] {
+  @kept.members.map(item => sets.get(item) else 0)
 }
 
 // Whether the kept items pass both tests, and no stray is in any set of items that does.
@@ -284,4 +298,24 @@ pub proof fn renamed_splits_are_sound(
   } by {
     narrowing_twice(whole.links, sifted.kept.members, found.splits[at].members, split.members)
   }
+}
+
+// Each of the kept items' pieces lies within one of the whole network's.
+pub proof fn renamed_groups_keep_apart(
+  renamed: KeptClustering,
+  found: Clustering,
+  sifted: Sifted,
+  pieces: [Size],
+) {
+  require renamed.renames(found, sifted), sifted.whole.is_uncut_by(pieces)
+
+  claim sifted.kept.network.is_uncut_by(sifted.sets_of_kept(pieces))
+  claim if refines(found.labels, sifted.sets_of_kept(pieces)) { renamed.keeps_apart(pieces) }
+
+  links_among_stay_uncut(
+    sifted.whole.links,
+    sifted.kept.members,
+    pieces,
+    sifted.sets_of_kept(pieces),
+  )
 }
