@@ -98,8 +98,4 @@ pub proof fn uncut_groups_have_no_boundary(found: [Boundary], network: Network, 
   require are_boundaries_of(found, network.links, labels), network.is_uncut_by(labels)
 
   claim found.size == 0
-
-  if found.first() is some(first) {
-    prove weight_between(network.links, labels, first.groups) == 0
-  }
 }

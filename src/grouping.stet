@@ -84,11 +84,11 @@ fn pool_smallest(pieces: Partition, starts: Partition, count: Size) -> List<Size
 
   start_of = pieces.sets().map(piece => starts.labels[piece[0]])
   prove every item, piece in pieces.labels { start_of[piece] == starts.labels[item] }
-  prove uses_labels(start_of, starts.count)
   group_of = groups_of_pieces(pieces.largest_first(), start_of, starts.count, count)
   pieces.labels.map(piece => group_of[piece])
 }
 
+// The same for pieces alone, given the order of their turns and the set that each starts in.
 fn groups_of_pieces(order: [Size], start_of: [Size], start_count: Size, count: Size) -> List<Size> {
   proved require uses_labels(order, start_of.size) and order.all_distinct(piece => piece)
   proved require uses_labels(start_of, start_count) and start_count <= count <= start_of.size
@@ -107,7 +107,6 @@ fn groups_of_pieces(order: [Size], start_of: [Size], start_count: Size, count: S
 
   var group_of = copy start_of, group_count = start_count
   for at, piece in order {
-    invariant start_count <= group_count <= count
     invariant uses_labels(group_of, group_count) and refines(group_of, start_of)
     invariant every start, last in last_in { last < group_of.size and group_of[last] == start }
     invariant every later in order[at..] { group_of[later] == start_of[later] }
@@ -129,6 +128,7 @@ fn groups_of_pieces(order: [Size], start_of: [Size], start_count: Size, count: S
     }
   }
 
+  // Otherwise every piece would be alone, and there are at least `count` of them.
   prove group_count == count by {
     if group_count < count {
       pigeonhole_in_range(group_of, group => group, 0, group_count)

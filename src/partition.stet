@@ -25,17 +25,15 @@ pub fn Partition.by_key(keys: [Size]) -> Partition {
   spec var key_of_label = List<Size>()
   for item, key in keys {
     invariant labels.size == item and key_of_label.size == count
+
+    // Every key so far has its label, so the count only goes up for a new one.
     invariant count == different_count(keys[..item])
     invariant every i, label in labels {
       keys[i] < label_of_key.size and label_of_key[keys[i]] == label
     }
 
     invariant every i, label in labels { label < count and key_of_label[label] == keys[i] }
-    invariant every k, known in label_of_key {
-      if known is some(label) { label < count and key_of_label[label] == k }
-    }
 
-    prove (label_of_key[key] is not none) == keys[..item].has(key)
     if label_of_key[key] is some(label) {
       labels.push(label)
     } else {

@@ -167,7 +167,6 @@ fn widened(mode: Mode, piece: Region, network: Network) -> Mode {
 
   var pattern = List.filled(network.item_count, 0.0)
   for at, item in piece.members {
-    invariant pattern.size == network.item_count
     invariant every done, member in piece.members[..at] {
       member < pattern.size and identical(pattern[member], mode.pattern[done])
     }
