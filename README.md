@@ -250,7 +250,7 @@ The rule has limits:
   apart into them. Link just its distinct items.
 - **Copies still add weight.** A remote item that's repeated can take a group, and very uneven repeats
   can move a boundary. With a random tenth of the demo's 900 uneven blobs listed 20 times, the count was
-  right in 16 draws of 20, and the groups in 19.
+  right in 16 draws of 20, and the groups were at least 99% right in 19.
 
 ## Speed
 Linking measures every pair, so its time grows with the square of the items, though its memory
@@ -372,13 +372,16 @@ The rest is only tested:
 - which items get linked, and by what weights, and which is the original when a measure disagrees with
   itself. They're compared with a plain model.
 - which pairs your measure is asked about, and when it's asked about an item with itself
-- the bar, and which links are faint. The bar and the strays are compared with a plain model.
-- the choice of which pattern and group to split, and of which pieces share a group
+- the bar, which links are faint, and that later copies count in neither median. The bar and the strays
+  are compared with a plain model.
+- the choice of which pattern and group to split, of when a group's pieces are parted, and of which
+  pieces share a group
+- that repeats don't spoil the demo's shapes, and that large groups with few values are found
 - the suggestion's text, and that `stopped_at` is set just when a higher limit really gives more gaps
 - the float that `conductance()` returns, and that the suggested count suits the data
 - that a valid measure is accepted and a bad one refused, that ordinary networks converge, that calls
   end without a panic, and that the same input gives the same answer
 - that a high `max_groups`, `count` or `neighbors` takes seconds for 2000 points (test/arguments.sh)
 - that setting strays aside is quick when 200,000 go one after another, even if the two tests take
-  turns or the least size is large (test/strays.sh)
+  turns or the least size is large, and so is grouping 50,000 pieces that strays broke (test/strays.sh)
 - that placing 200,000 strays among 50,000 groups is quick (test/placing.sh)

@@ -63,8 +63,31 @@ fn gated_strings(string_size: Size, spacing: Size) -> Network {
   Network.new(core_size + lost_count, links)
 }
 
+// Each of 50,000 pieces is two clumps of five, joined by a stray.
+fn check_broken_pieces() {
+  var links = List<Link>()
+  for first in 0..550_000 by 11 {
+    for b in 0..10 {
+      for a in b - b % 5..b { links.push(Link { a: first + a, b: first + b, weight: 100 }) }
+    }
+
+    for a in [first, first + 5] { links.push(Link { a, b: first + 10, weight: 10 }) }
+  }
+
+  sifted = sift_promptly("pieces that break", Network.new(550_000, links), 40, 5)
+  start = Clock.monotonic()
+  groups = spectral.cluster_kept(sifted, 75_000).groups
+  insist(Clock.monotonic() - start < patience, "quicker grouping")
+  insist(
+    groups.map(group => group.size) == List<Size>.filled(50_000, 5) + List<Size>.filled(25_000, 10),
+    "the first half of the pieces to be divided",
+  )
+  insist(groups.all(group => group[0] / 11 == group[group.size - 1] / 11), "no mixed pieces")
+}
+
 fn main() {
   check_chain()
+  check_broken_pieces()
   for string_size in [3, 99, 999] {
     for spacing in 0..=1 {
       network = gated_strings(string_size, spacing)
