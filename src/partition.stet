@@ -34,6 +34,13 @@ pub fn Partition.by_key(keys: [Size]) -> Partition {
 
     invariant every i, label in labels { label < count and key_of_label[label] == keys[i] }
 
+    // And only those keys have labels.
+    invariant every k, known in label_of_key {
+      if known is some(label) { label < count and key_of_label[label] == k }
+    }
+
+    // So this test says whether the key is new.
+    prove (label_of_key[key] is not none) == keys[..item].has(key)
     if label_of_key[key] is some(label) {
       labels.push(label)
     } else {
