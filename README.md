@@ -88,7 +88,7 @@ can be as low as 1, so raise it when all the eigenvalues are tiny.
 A group that's near others needs more than `neighbors / 2` items to stand out, so lower `neighbors`
 for very small groups, and raise it if a shape falls into pieces. But two items that lie together,
 far from the rest, do make a group, and use up one of those that you asked for, unless you set them
-aside.
+aside. Even then a group has no least size, so a remote item that's listed twice may get one.
 
 ### When a cut leaves a group in pieces
 Items that a cut parts from the rest of their group stay on the side where it put them, until they have
