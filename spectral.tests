@@ -1,6 +1,8 @@
 import random
-import ./src/plain { Matrix, is_accurate }
-import ./src/samples { LargerCount, Layout, RawLink, SmallCount, chain, ring, small_network }
+import ./test/support/plain_spectrum { Matrix, is_accurate }
+import ./test/support/samples {
+  LargerCount, Layout, RawLink, SmallCount, chain, ring, small_network,
+}
 
 test "the weakest links are cut first" {
   network = chain([90, 90, 3, 90, 90, 1, 90, 90])

@@ -1,4 +1,4 @@
-import ./samples { chain }
+import ../test/support/samples { chain }
 
 test "a boundary adds up its links in both directions, and the weakest is first" {
   expect boundaries(chain([4, 5, 20, 1, 10]), Partition.by_key([0, 1, 0, 0, 2, 2])) == [

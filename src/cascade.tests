@@ -1,7 +1,7 @@
 import random
 import ./network { Link }
-import ./plain_strays { PlainRules }
-import ./samples { LargerCount, Layout, network_of }
+import ../test/support/plain_strays { PlainRules }
+import ../test/support/samples { LargerCount, Layout, network_of }
 
 // If it missed anything, `set_aside_strays` would still be right, but could be very slow.
 fn expect_one_cascade_is_enough(size: Size, links: [Link], edit rng: random.Rng) {

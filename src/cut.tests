@@ -1,4 +1,4 @@
-import ./samples { RawLink, SmallCount, chain, small_network }
+import ../test/support/samples { RawLink, SmallCount, chain, small_network }
 
 test "a balanced cut beats a lighter one that only shaves off an item" {
   best = best_threshold(chain([1, 9, 2, 9, 9]), [0.0, 1.0, 2.0, 3.0, 4.0, 5.0])

@@ -1,5 +1,5 @@
 import random
-import ./plain { eigenvalues_of }
+import ../test/support/plain_spectrum { eigenvalues_of }
 
 expect combine([[1.0, 2.0], [10.0, 0.0]], [3.0, -1.0]) == [-7.0, 6.0]
 

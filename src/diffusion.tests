@@ -1,7 +1,7 @@
 import math { pi, tau }
 import ./network { Link }
-import ./plain { Matrix, is_accurate }
-import ./samples {
+import ../test/support/plain_spectrum { Matrix, is_accurate }
+import ../test/support/samples {
   LargerCount, Layout, RawLink, SmallCount, chain, clique, network_of, ring, small_network,
 }
 

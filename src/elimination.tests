@@ -1,4 +1,4 @@
-import ./samples { LargerCount, chain, clique, network_of }
+import ../test/support/samples { LargerCount, chain, clique, network_of }
 import ./network { Link }
 
 // Taking each weight as a conductor, the resistance between the first item and the last.

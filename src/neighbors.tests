@@ -1,6 +1,6 @@
 import random
 import ./partition { Partition }
-import ./samples { SmallCount }
+import ../test/support/samples { SmallCount }
 
 fn on_line(places: [F64], limit: NeighborCount) -> Network {
   link_by_distance(places, (a, b) => (a - b).abs(), limit)

@@ -1,4 +1,4 @@
-import ./samples { chain }
+import ../test/support/samples { chain }
 
 test "a region keeps the links among its members, and their first numbers" {
   regions = Region.whole(chain([1, 2, 3, 4, 5])).divide(Partition.by_key([0, 0, 1, 1, 0, 0]))

@@ -1,6 +1,6 @@
 import random
 import ./network { Link }
-import ./samples {
+import ../test/support/samples {
   LargerCount, Layout, RawLink, SmallCount, chain, network_of, ring, small_network,
 }
 

@@ -1,5 +1,7 @@
 import ./network { Link }
-import ./samples { RawLink, SmallCount, chain, clique, network_of, ring, small_network }
+import ../test/support/samples {
+  RawLink, SmallCount, chain, clique, network_of, ring, small_network,
+}
 
 fn suggest(network: Network, max_groups: GroupLimit = 10) -> Suggestion {
   suggest_count(network, max_groups, Accuracy {})

@@ -1,7 +1,7 @@
 // A slow and obvious way to get a spectrum, from the whole matrix, for tests to compare with.
-import ./dense { Vector }
-import ./diffusion { Accuracy, Mode }
-import ./network { Link }
+import ../../src/dense { Vector }
+import ../../src/diffusion { Accuracy, Mode }
+import ../../src/network { Link }
 
 // A normalized Laplacian with a row for each kind of item. Copies are items of the same kind.
 pub type Matrix { row_of_item: List<Size>, roots: Vector, rows: List<Vector>, rounding: F64 }

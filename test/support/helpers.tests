@@ -2,7 +2,7 @@
 import math { tau }
 import random
 import spectral { Link, Network }
-import ../src/samples { LargerCount }
+import ./samples { LargerCount }
 
 // A link between each pair of the items from `first` to `last`.
 pub fn clump(first: Int, last: Int, weight: u32) -> List<Link> {

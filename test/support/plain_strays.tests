@@ -1,6 +1,6 @@
 // A slow and obvious way to find and place strays, from a table of all pairs, for tests to compare
 // with.
-import ./network { Link }
+import ../../src/network { Link }
 
 pub type PlainRules {
   weights: List<List<Int>>,

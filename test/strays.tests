@@ -1,9 +1,9 @@
 // Setting strays aside, as a program that imports the package sees it.
 import random
 import spectral { Accuracy, Cut, Link, Network, cluster_kept, set_aside_strays, suggest_kept_count }
-import ./helpers { clump, link, link_points, noisy_points, range, rings_after_three_strays }
-import ../src/plain_strays { PlainRules }
-import ../src/samples { LargerCount, Layout, RawLink, SmallCount, chain, ring, small_network }
+import ./support/helpers { clump, link, link_points, noisy_points, range, rings_after_three_strays }
+import ./support/plain_strays { PlainRules }
+import ./support/samples { LargerCount, Layout, RawLink, SmallCount, chain, ring, small_network }
 
 test "a few remote points are strays, though they lie together" {
   network = rings_after_three_strays()

@@ -1,6 +1,6 @@
 // Networks that several modules' tests share.
 import random
-import ./network { Link, Network }
+import ../../src/network { Link, Network }
 
 // Few items, so that generated links often meet or repeat.
 pub type SmallCount = Int where 1 <= it <= 12

@@ -3,9 +3,9 @@ import random
 import spectral {
   Accuracy, Cut, Link, Network, Sifted, cluster_and_place, cluster_kept, set_aside_strays,
 }
-import ./helpers { clump, link, link_points, noisy_points, range, rings_after_three_strays }
-import ../src/plain_strays { PlainRules }
-import ../src/samples { LargerCount, Layout, SmallCount, ring }
+import ./support/helpers { clump, link, link_points, noisy_points, range, rings_after_three_strays }
+import ./support/plain_strays { PlainRules }
+import ./support/samples { LargerCount, Layout, SmallCount, ring }
 
 // Items 5 and 11 are in neither clump.
 fn two_clumps(more: [Link]) -> Network {
