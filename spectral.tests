@@ -1,4 +1,6 @@
 import random
+import ./test/support/links { clumps_of, link, link_numbers, link_points }
+import ./test/support/plain_groups { network_among }
 import ./test/support/plain_spectrum { Matrix, is_accurate }
 import ./test/support/samples {
   LargerCount, Layout, RawLink, SmallCount, chain, ring, small_network,
@@ -201,20 +203,12 @@ fn pieces_among(network: Network, members: [Size]) -> List<List<Size>> {
   network_among(network, members).pieces().sets().map(piece => piece.map(at => members[at]))
 }
 
-fn network_among(network: Network, members: [Size]) -> Network {
-  samples.network_of(members.size, network.links.filter_map(link => {
-    Link { ..link, a: try members.find(link.a), b: try members.find(link.b) }
-  }))
-}
-
 test "while clumps are still merged, no group is only light leaves" (seed: Int) {
   set_time_limit(120s)
-  var rng = random.new(seed), links = List<Link>()
+  var rng = random.new(seed)
   clump_count = 3 + rng.below(3)
   (clumped, bridges) = (5 * clump_count, 2 * clump_count)
-  for b in 0..clumped {
-    for a in b - b % 5..b { links.push(Link { a, b, weight: 100 }) }
-  }
+  var links = clumps_of(5, clumped, 100)
 
   // Each bridge joins two clumps, so cuts pass close by it, and by the leaf that hangs from it.
   for i in 0..bridges {
@@ -235,16 +229,10 @@ test "while clumps are still merged, no group is only light leaves" (seed: Int) 
 }
 
 test "an item that a cut leaves with no link doesn't take a group ahead of a weak boundary" {
-  others = [(4, 7, 100), (7, 14, 30), (4, 15, 40), (12, 15, 70), (5, 16, 60), (12, 16, 50)]
-  var links = (others[..] + [(15, 17, 1), (16, 18, 1)]).map(((a, b, weight)) => {
-    Link { a, b, weight: u32(weight) }
-  })
-
-  for b in 0..15 {
-    for a in b - b % 5..b { links.push(Link { a, b, weight: 100 }) }
-  }
-
-  network = Network.new(19, links)
+  joins = [link(4, 7, 100), link(7, 14, 30)]
+  bridges = [link(4, 15, 40), link(12, 15, 70), link(5, 16, 60), link(12, 16, 50)]
+  leaves = [link(15, 17, 1), link(16, 18, 1)]
+  network = Network.new(19, joins[..] + bridges + leaves + clumps_of(5, 15, 100))
   expect suggest_count(network).count == 3
   expect cluster(network, 3).labels[..15] == runs<Size>([5, 5, 5], [0, 1, 2])
   expect cluster(network, 19).labels == List<Size>.filled_by(19, item => item)
@@ -399,10 +387,6 @@ fn plain_pieces(network: Network) -> List<List<Size>> {
   }
 
   pieces
-}
-
-fn link_numbers(numbers: [F64], neighbors: NeighborCount = default_neighbors) -> Network {
-  link_by_distance(numbers, (a, b) => (a - b).abs(), neighbors)
 }
 
 // Each of a row's bits is a yes or a no.
@@ -670,7 +654,7 @@ test "many distinct points with copies keep the rules" (
   places = List.filled_by(size, i => (i % 3 * 30 + rng.below(25), rng.below(25)))
   var points = places + List.filled_by(size, _ => places[rng.below(1 + rng.below(size))])
   rng.shuffle(edit points)
-  network = link_by_distance(points, (a, b) => F64(a.0 - b.0).hypot(F64(a.1 - b.1)), neighbors)
+  network = link_points(points.map(((x, y)) => (F64(x), F64(y))), neighbors)
 
   // The count is either a usual one, or next to the one at which copies start to be divided.
   step = rng.below(8)

@@ -1,53 +1,46 @@
 import random
 import ./partition { Partition }
+import ../test/support/links { link_numbers, link_points }
 import ../test/support/samples { SmallCount }
-
-fn on_line(places: [F64], limit: NeighborCount) -> Network {
-  link_by_distance(places, (a, b) => (a - b).abs(), limit)
-}
-
-fn on_plane(points: [(F64, F64)], limit: NeighborCount) -> Network {
-  link_by_distance(points, (a, b) => (a.0 - b.0).hypot(a.1 - b.1), limit)
-}
 
 fn pairs(network: Network) -> List<(Int, Int)> { network.links.map(link => (link.a, link.b)) }
 
 test "a weight is exp(-distance² / the product of the two spacings)" {
   // The spacings are 1, 1 and 2.
-  expect on_line([0.0, 1.0, 3.0], 1).links
+  expect link_numbers([0.0, 1.0, 3.0], 1).links
     == [Link { a: 0, b: 1, weight: 367_879_441 }, Link { a: 1, b: 2, weight: 135_335_283 }]
 }
 
 test "the unit of distance doesn't matter" {
   unit = each(1e-300, 1e-3, 1e300)
   places = [0.0, 1.0, 3.0, 7.5, 8.0]
-  expect on_line(places.map(place => place * unit), 2).links == on_line(places, 2).links
+  expect link_numbers(places.map(place => place * unit), 2).links == link_numbers(places, 2).links
 }
 
 test "a stray item keeps a faint link" {
-  expect on_line([0.0, 1e-300, 1e300], 1).links[1] == Link { a: 0, b: 2, weight: 1 }
+  expect link_numbers([0.0, 1e-300, 1e300], 1).links[1] == Link { a: 0, b: 2, weight: 1 }
 }
 
 test "duplicates don't crowd out other neighbors" {
-  network = on_line(List.filled_by(60, item => F64(item / 20)), 2)
+  network = link_numbers(List.filled_by(60, item => F64(item / 20)), 2)
   expect network.pieces().count == 1
   expect network.links.has(Link { a: 20, b: 39, weight: full_weight })
 }
 
 test "a duplicate has its original's neighbors, even those that come after it" {
-  network = on_line([0.0, 1.0, 50.0, 50.0, 51.0], 1)
+  network = link_numbers([0.0, 1.0, 50.0, 50.0, 51.0], 1)
   expect pairs(network) == [(0, 1), (2, 3), (2, 4), (3, 4)]
   expect network.links[2].weight == network.links[3].weight
 }
 
 test "a link of full weight doesn't make its items duplicates" {
-  network = on_line([0.0, 1e-9, 1.0, 2.0, 3.0], 4)
+  network = link_numbers([0.0, 1e-9, 1.0, 2.0, 3.0], 4)
   expect network.links[0].weight == full_weight and network.duplicates().count == 5
 }
 
 test "large groups with few distinct values are only faintly linked" {
   places = List.filled_by(60, item => F64(item / 30 * 100 + item % 3))
-  for link in on_line(places, 10).links {
+  for link in link_numbers(places, 10).links {
     expect (link.weight == 1) == (link.a / 30 != link.b / 30)
   }
 }
@@ -64,13 +57,13 @@ test "repeating scattered points leaves the links among them as they were" (
   })
 
   repeats = once.flat_map(point => List.filled(rng.below(10), point))
-  expect on_plane(once + repeats, limit).links.filter(link => link.b < once.size)
-    == on_plane(once, limit).links
+  expect link_points(once + repeats, limit).links.filter(link => link.b < once.size)
+    == link_points(once, limit).links
 }
 
-expect pairs(on_line([5.0, 5.0, 5.0], 4)) == [(0, 1), (0, 2)]
-expect on_line([], 3).item_count == 0
-expect pairs(on_line([1.0, 2.0], Int.max_value())) == [(0, 1)]
+expect pairs(link_numbers([5.0, 5.0, 5.0], 4)) == [(0, 1), (0, 2)]
+expect link_numbers([], 3).item_count == 0
+expect pairs(link_numbers([1.0, 2.0], Int.max_value())) == [(0, 1)]
 
 test "items at an infinite distance, or with no similarity, aren't linked" {
   expect link_by_distance([1, 2], (_, _) => F64.infinity(), 3).links == []
@@ -81,7 +74,7 @@ test "items at an infinite distance, or with no similarity, aren't linked" {
 test "a similarity gives the links of the distance that it stands for" {
   places = [0.0, 1.0, 3.0, 3.0, 7.5, 8.0]
   expect link_by_similarity(places, (a, b) => (-(a - b) * (a - b)).exp(), 2).links
-    == on_line(places, 2).links
+    == link_numbers(places, 2).links
 }
 
 test "a similarity that was rounded away from 1 counts as 1" {
@@ -157,7 +150,7 @@ test "the links are those that sorting each item's distances gives" (spots: [u8]
     }
   }
 
-  expect pairs(on_line(places, limit)) == expected.keys().sorted()
+  expect pairs(link_numbers(places, limit)) == expected.keys().sorted()
 }
 
 // The distances between up to 24 items. They needn't agree with each other, and often tie.
@@ -251,7 +244,8 @@ test "numbers in tight bunches get the links that the rules give" (limit: SmallC
   (bunches, width, step) = (1 + rng.below(6), 1 + rng.below(5), 5 + rng.below(20))
   places = List.filled_by(rng.below(50), _ => F64(step * rng.below(bunches) + rng.below(width)))
   distances = places.flat_map(a => places.map(b => (a - b).abs()))
-  expect on_line(places, limit).links == Table { size: places.size, distances }.plain_links(limit)
+  expect link_numbers(places, limit).links
+    == Table { size: places.size, distances }.plain_links(limit)
 }
 
 // The similarities of up to 12 items, on both sides of each edge. They needn't agree with each

@@ -1,4 +1,5 @@
 import ./network { Link }
+import ../test/support/links { clumps_of, link }
 import ../test/support/samples {
   RawLink, SmallCount, chain, clique, network_of, ring, small_network,
 }
@@ -38,13 +39,8 @@ test "max_groups is considered, and only pieces go over it" {
 
 // Twelve clumps of five, each joined to the next by a link of this weight.
 fn twelve_clumps(between: u32) -> Network {
-  var links = List<Link>()
-  for b in 1..60 {
-    if b % 5 == 0 { links.push(Link { a: b - 1, b, weight: between }) }
-    for a in b - b % 5..b { links.push(Link { a, b, weight: 1000 }) }
-  }
-
-  network_of(60, links)
+  joins = List.filled_by(11, i => link(5 * i + 4, 5 * i + 5, between))
+  network_of(60, clumps_of(5, 60, 1000) + joins)
 }
 
 test "the text says where the search for a gap stopped" {

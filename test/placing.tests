@@ -3,13 +3,12 @@ import random
 import spectral {
   Accuracy, Cut, Link, Network, Sifted, cluster_and_place, cluster_kept, set_aside_strays,
 }
-import ./support/helpers { clump, link, link_points, noisy_points, range, rings_after_three_strays }
+import ./support/failures { refusal }
+import ./support/links { clump, link, link_numbers, link_points }
 import ./support/plain_strays { PlainRules }
-import ./support/samples { LargerCount, Layout, SmallCount, ring }
-
-// Items 5 and 11 are in neither clump.
-fn two_clumps(more: [Link]) -> Network {
-  Network.new(12, clump(0, 4, 100) + clump(6, 10, 100) + more)
+import ./support/samples {
+  LargerCount, Layout, SmallCount, bridge, noisy_points, range, ring, rings_after_three_strays,
+  two_clumps,
 }
 
 fn sifted_clumps(more: [Link]) -> Sifted {
@@ -18,10 +17,8 @@ fn sifted_clumps(more: [Link]) -> Sifted {
   sifted
 }
 
-fn bridge() -> List<Link> { [link(4, 5, 30), link(5, 6, 40)] }
-
 test "a stray joins the group that it's most strongly linked to" {
-  sifted = sifted_clumps(bridge())
+  sifted = sifted_clumps(bridge(30, 40))
   found = cluster_and_place(sifted, 2)
   expect found.groups == [range(0, 4), range(5, 10)]
   expect found.splits == [] and found.boundaries == []
@@ -42,7 +39,7 @@ test "a stray's links to a group add up, even repeated ones" {
 }
 
 test "placing one stray doesn't help to place another, but a faint link does" {
-  links = bridge() + [link(5, 11, 50)]
+  links = bridge(30, 40) + [link(5, 11, 50)]
   labels = cluster_and_place(sifted_clumps(links), 2).labels
   expect labels[5] == 1 and labels[11] is none
   expect cluster_and_place(sifted_clumps(links + [link(0, 11, 1)]), 2).groups
@@ -67,25 +64,21 @@ test "remote strays are placed too" {
   expect cluster_and_place(sifted, 2).groups == [range(3, 82), range(0, 2) + range(83, 142)]
 }
 
-fn refusal(sifted: Sifted, count: Int) -> Text? {
-  _ = cluster_and_place(sifted, count) catch e { return "{e}" }
-  none
-}
-
 test "grouping fails as it does without placing" {
-  expect refusal(sifted_clumps(bridge()), 11) == "can't divide 10 items into 11 groups"
+  sifted = sifted_clumps(bridge(30, 40))
+  expect refusal(() => cluster_and_place(sifted, 11)) == "can't divide 10 items into 11 groups"
   expect cluster_and_place(set_aside_strays(ring(200), 0, 1), 2, Accuracy {
     max_rounds: 2,
   }) fails spectral.NotConverged { item_count: 200, rounds: 2, .. }
 }
 
 test "if nothing is kept, no item has a group" {
-  found = cluster_and_place(set_aside_strays(two_clumps(bridge()), least_size: 6), 0)
+  found = cluster_and_place(set_aside_strays(two_clumps(bridge(30, 40)), least_size: 6), 0)
   expect found.groups == [] and found.labels == List<Size?>.filled(12, none)
 }
 
 test "with no strays, placing changes nothing" {
-  sifted = set_aside_strays(two_clumps(bridge()), 0, 1)
+  sifted = set_aside_strays(two_clumps(bridge(30, 40)), 0, 1)
   found = cluster_and_place(sifted, 3)
   expect sifted.strays == [] and found.groups == [range(0, 4), range(5, 10), range(11, 11)]
   expect found.splits.size == 1 and found.boundaries.size == 1
@@ -93,8 +86,7 @@ test "with no strays, placing changes nothing" {
 }
 
 fn sifted_numbers(numbers: [Int]) -> Sifted {
-  network = spectral.link_by_distance(numbers, (a, b) => F64((a - b).abs()), neighbors: 2)
-  set_aside_strays(network, least_size: 4)
+  set_aside_strays(link_numbers(numbers.map(number => F64(number)), neighbors: 2), least_size: 4)
 }
 
 test "a stray's copy joins its group, even with no link of its own to a kept item" {

@@ -1,9 +1,14 @@
 // Setting strays aside, as a program that imports the package sees it.
 import random
 import spectral { Accuracy, Cut, Link, Network, cluster_kept, set_aside_strays, suggest_kept_count }
-import ./support/helpers { clump, link, link_points, noisy_points, range, rings_after_three_strays }
+import ./support/failures { refusal }
+import ./support/links { clump, link, link_numbers, link_points }
+import ./support/plain_groups { network_among }
 import ./support/plain_strays { PlainRules }
-import ./support/samples { LargerCount, Layout, RawLink, SmallCount, chain, ring, small_network }
+import ./support/samples {
+  LargerCount, Layout, RawLink, SmallCount, bridge, chain, noisy_points, range, ring,
+  rings_after_three_strays, small_network, two_clumps,
+}
 
 test "a few remote points are strays, though they lie together" {
   network = rings_after_three_strays()
@@ -24,18 +29,13 @@ test "a much-repeated remote row doesn't hide the strays" {
   expect spectral.cluster_and_place(sifted, 3).groups.map(group => group.size) == [80, 63, copies]
 }
 
-// Item 5 joins two clumps, and item 11 has no links.
-fn bridged_clumps(more: [Link]) -> Network {
-  Network.new(12, clump(0, 4, 100) + clump(6, 10, 100) + [link(4, 5, 30), link(5, 6, 30)] + more)
-}
-
 test "an item with weak links is a stray, and so is one with none" {
-  sifted = set_aside_strays(bridged_clumps([]))
+  sifted = set_aside_strays(two_clumps(bridge(30, 30)))
   expect sifted.bar == 160 and sifted.strays == [5, 11]
 }
 
 test "the kept items are counted and grouped by their own positions" {
-  sifted = set_aside_strays(bridged_clumps([]))
+  sifted = set_aside_strays(two_clumps(bridge(30, 30)))
   expect "{suggest_kept_count(sifted)}"
     == "2 groups: the links form 2 pieces, and no clear gap follows"
 
@@ -43,16 +43,11 @@ test "the kept items are counted and grouped by their own positions" {
   expect found.groups == [range(0, 4), range(6, 10)]
   expect found.splits == [] and found.boundaries == []
   expect found.labels == [0, 0, 0, 0, 0, none, 1, 1, 1, 1, 1, none]
-  expect refusal(sifted, 11) == "can't divide 10 items into 11 groups"
-}
-
-fn refusal(sifted: spectral.Sifted, count: Int) -> Text? {
-  _ = cluster_kept(sifted, count) catch e { return "{e}" }
-  none
+  expect refusal(() => cluster_kept(sifted, 11)) == "can't divide 10 items into 11 groups"
 }
 
 test "a stray is in no split, and its links are in no cost" {
-  sifted = set_aside_strays(bridged_clumps([link(3, 7, 7)]))
+  sifted = set_aside_strays(two_clumps(bridge(30, 30) + [link(3, 7, 7)]))
   found = cluster_kept(sifted, 2)
   expect sifted.strays == [5, 11] and found.groups == [range(0, 4), range(6, 10)]
 
@@ -108,8 +103,7 @@ test "a small clump is set aside if only a faint link holds it" {
 }
 
 fn twenty_numbers_then_copies(copies: Size) -> Network {
-  numbers = List.filled_by(20, i => F64(i)) + List.filled(copies, 1000.0)
-  spectral.link_by_distance(numbers, (a, b) => (a - b).abs())
+  link_numbers(List.filled_by(20, i => F64(i)) + List.filled(copies, 1000.0))
 }
 
 test "copies each count toward the least size, and add up their strengths" {
@@ -139,7 +133,7 @@ test "keeping none is like having no items" {
     == "0 groups: the links form 0 pieces, and no clear gap follows"
   expect cluster_kept(more, 0).groups == []
   expect cluster_kept(more, 0).labels == List<Size?>.filled(200, none)
-  expect refusal(more, 1) == "can't divide 0 items into 1 group"
+  expect refusal(() => cluster_kept(more, 1)) == "can't divide 0 items into 1 group"
 }
 
 test "a pattern over the kept items that doesn't converge is reported" {
@@ -228,7 +222,7 @@ test "with the loosest settings, the answers are the whole network's" (
   count: SmallCount,
 ) {
   set_time_limit(120s)
-  linked = spectral.link_by_distance(numbers.first_items(20), (a, b) => F64((a - b).abs()), 3)
+  linked = link_numbers(numbers.first_items(20).map(number => F64(number)), 3)
   for network in [small_network(size, links), linked] {
     sifted = set_aside_strays(network, 0, 1)
     expect sifted.strays == []
@@ -251,10 +245,7 @@ test "the answers are those of a network that's made of only the kept items" (
   network = layout.network(size, edit rng)
   sifted = set_aside_strays(network, rng.below(60), 1 + rng.below(5))
   kept = range(0, size - 1).filter(item => not sifted.strays.has(item))
-  smaller = Network.new(kept.size, network.links.filter_map(each => {
-    Link { ..each, a: try kept.find(each.a), b: try kept.find(each.b) }
-  }))
-
+  smaller = network_among(network, kept)
   expect suggest_kept_count(sifted, 4) == spectral.suggest_count(smaller, 4)
 
   count = min(1 + rng.below(6), kept.size)
