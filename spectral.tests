@@ -1,9 +1,10 @@
 import random
+import ./test/support/expectations { decides, expect_rules_kept, expect_true_spectra, matrix_among }
 import ./test/support/links { clumps_of, link, link_numbers, link_points }
-import ./test/support/plain_groups { network_among }
-import ./test/support/plain_spectrum { Matrix, is_accurate }
+import ./test/support/plain_groups { network_among, pieces_among, plain_pieces, share_lost }
+import ./test/support/plain_spectrum { Matrix }
 import ./test/support/samples {
-  LargerCount, Layout, RawLink, SmallCount, chain, ring, small_network,
+  LargerCount, Layout, RawLink, SmallCount, Spot, chain, ring, runs, small_network,
 }
 
 test "the weakest links are cut first" {
@@ -192,17 +193,6 @@ fn weakness_of(made: Split, network: Network) -> F64 {
   min(between, within)
 }
 
-// How much of the items' volume is in links to other items.
-fn share_lost(items: [Size], network: Network) -> F64 {
-  volumes = network.volumes()
-  volume = items.sum(item => volumes[item])
-  F64(volume - flow(network, items, items)) / F64(volume)
-}
-
-fn pieces_among(network: Network, members: [Size]) -> List<List<Size>> {
-  network_among(network, members).pieces().sets().map(piece => piece.map(at => members[at]))
-}
-
 test "while clumps are still merged, no group is only light leaves" (seed: Int) {
   set_time_limit(120s)
   var rng = random.new(seed)
@@ -276,129 +266,9 @@ test "a larger network's clustering keeps the rules" (
   expect_true_spectra(network, List.filled_by(size, item => item), found)
 }
 
-fn expect_rules_kept(network: Network, count: Int, found: Clustering) {
-  expect found == cluster(network, count)
-  expect found.groups.size == count and found.groups.sum(group => group.size) == network.item_count
-  for label, group in found.groups {
-    expect group.size > 0 and group.all(item => found.labels[item] == label)
-  }
-
-  var groups = plain_pieces(network)
-  if count < groups.size {
-    expect network.links.all(link => found.labels[link.a] == found.labels[link.b])
-    expect found.splits == [] and found.boundaries == []
-
-    // The largest pieces get a group each, and of two that tie, the earlier does.
-    groups.sort_by(piece => (-piece.size, piece[0]))
-    expect groups[..count - 1].all(piece => found.groups.has(piece))
-    return
-  }
-
-  // The groups are what the reported splits make of the pieces.
-  for made in found.splits {
-    expect_best_threshold(network, made)
-    expect groups.has(made.members)
-    groups.retain(group => group != made.members)
-    groups += [made.low_side(), made.high_side()]
-  }
-
-  expect groups.sorted() == found.groups
-  expect_true_boundaries(network, found)
-}
-
-// Compares the suggestion's eigenvalues, and each split's mode, with the whole matrix's. Items are
-// copies if they're equal in `kinds`.
-fn expect_true_spectra<T: Key + Copy + Owned>(network: Network, kinds: [T], found: Clustering) {
-  exact = Matrix(network.links, kinds).eigenvalues()
-  suggested = suggest_count(network)
-  expect suggested == suggest_count(network)
-  expect suggested.eigenvalues.size == min(max(suggested.piece_count, 10) + 1, exact.size)
-  for i, value in suggested.eigenvalues { expect is_accurate(value, exact[i]) }
-
-  for made in found.splits {
-    matrix = matrix_among(network, kinds, made.members)
-    matrix.expect_converged(made.mode, Accuracy {})
-
-    // A pattern is among the slowest of the piece that it cuts, or of the group if it cuts none.
-    high = made.high_side()
-    cut_piece = pieces_among(network, made.members)
-        .first_where(piece => { piece.any(item => high.has(item) != high.has(piece[0])) })
-      else made.members
-    slowest_five = matrix_among(network, kinds, cut_piece).eigenvalues()[1..].first_items(5)
-    expect slowest_five.any(value => is_accurate(made.mode.eigenvalue, value))
-  }
-}
-
-// Copies are merged, unless the members are all copies of one item.
-fn matrix_among<T: Key + Copy + Owned>(network: Network, kinds: [T], members: [Size]) -> Matrix {
-  links = network_among(network, members).links
-  own_kinds = members.map(item => kinds[item])
-  if Set.of(own_kinds).size == 1 { Matrix(links, members) } else { Matrix(links, own_kinds) }
-}
-
-fn expect_true_boundaries(network: Network, found: Clustering) {
-  everything = found.groups.flat_map(group => group)
-  for border in found.boundaries {
-    (a, b) = (found.groups[border.groups.0], found.groups[border.groups.1])
-    expect border.cut.weight == flow(network, a, b)
-    expect border.cut.volumes == (flow(network, a, everything), flow(network, b, everything))
-  }
-
-  expect found.boundaries.sum(border => border.cut.weight)
-    == found.splits.sum(made => made.cut.weight)
-}
-
-fn expect_best_threshold(network: Network, made: Split) {
-  expect made.cut == plain_cut(network, made.low_side(), made.high_side())
-  for threshold in made.mode.pattern {
-    other = Split { ..made, threshold }
-    if other.high_side().is_empty() { continue }
-    expect made.cut.conductance()
-      <= plain_cut(network, other.low_side(), other.high_side()).conductance()
-  }
-}
-
-fn plain_cut(network: Network, low: [Size], high: [Size]) -> Cut {
-  both = low + high
-  Cut {
-    weight: flow(network, low, high),
-    volumes: (flow(network, low, both), flow(network, high, both)),
-  }
-}
-
-// The weight of the links from some items to others, taking each link in both directions.
-fn flow(network: Network, from: [Size], to: [Size]) -> Int {
-  var total = 0
-  for link in network.links {
-    if from.has(link.a) and to.has(link.b) { total += link.weight }
-    if from.has(link.b) and to.has(link.a) { total += link.weight }
-  }
-
-  total
-}
-
-fn plain_pieces(network: Network) -> List<List<Size>> {
-  var pieces = List<List<Size>>()
-  for item in 0..network.item_count {
-    var joined: List<Size> = [item]
-    for piece in pieces.filter(piece => flow(network, piece, [item]) > 0) { joined += piece }
-    pieces.retain(piece => not joined.has(piece[0]))
-    pieces.push(joined.sorted())
-  }
-
-  pieces
-}
-
 // Each of a row's bits is a yes or a no.
 fn link_answers(rows: [Int]) -> Network {
   link_by_distance(rows, (a, b) => F64(u8(a ^ b).count_ones()).sqrt())
-}
-
-// So many copies of each value in turn.
-fn runs<T: Plain>(sizes: [Size], values: [T]) -> List<T> {
-  var items = List<T>()
-  for i, size in sizes { items.grow_by(size, values[i]) }
-  items
 }
 
 test "two values make two groups, however many copies each has" {
@@ -616,14 +486,6 @@ test "a network from my own links has no duplicates" {
   expect suggest_count(Network.new(10, links)).eigenvalues.size == 10
 }
 
-// There are few of these, so that drawn ones often repeat. Islands are infinitely far apart.
-data Spot { island: Bool, step: SmallCount }
-
-fn Spot.distance(self, other: Spot) -> F64 {
-  if @island != other.island { return F64.infinity() }
-  F64(@step.pow(3) - other.step.pow(3)).abs() / 100.0
-}
-
 test "groups divide copies only once each distinct item has its own" (
   drawn: [(Spot, SmallCount)],
   neighbors: SmallCount,
@@ -696,12 +558,5 @@ test "a suggestion tells of its limit just when a higher one would consider more
         expect found.stopped_at is none and not "{found}".contains("considered")
       }
     }
-  }
-}
-
-// Whether items that are equal in the first list are always equal in the second.
-fn decides<A: Equal, B: Equal>(first: [A], second: [B]) -> Bool {
-  every b in 0..first.size {
-    every a in 0..b { first[a] != first[b] or second[a] == second[b] }
   }
 }

@@ -29,13 +29,13 @@ test "no threshold is weaker than the best" (size: SmallCount, links: [RawLink],
     return
   }
 
-  expect best.cut == plain_cut(network, pattern, best.value)
+  expect best.cut == plain_cut_at(network, pattern, best.value)
   for value in pattern.filter(low => pattern.any(high => high > low)) {
-    expect best.cut.conductance() <= plain_cut(network, pattern, value).conductance()
+    expect best.cut.conductance() <= plain_cut_at(network, pattern, value).conductance()
   }
 }
 
-pub fn plain_cut(network: Network, pattern: [F64], threshold: F64) -> Cut {
+fn plain_cut_at(network: Network, pattern: [F64], threshold: F64) -> Cut {
   var weight = 0, low = 0, high = 0
   for link in network.links {
     if (pattern[link.a] <= threshold) != (pattern[link.b] <= threshold) { weight += link.weight }

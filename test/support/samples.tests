@@ -115,3 +115,18 @@ pub fn noisy_points(size: LargerCount, edit rng: random.Rng) -> List<(F64, F64)>
   rng.shuffle(edit points)
   points
 }
+
+// So many copies of each value in turn.
+pub fn runs<T: Plain>(sizes: [Size], values: [T]) -> List<T> {
+  var items = List<T>()
+  for i, size in sizes { items.grow_by(size, values[i]) }
+  items
+}
+
+// There are few of these, so that drawn ones often repeat. Islands are infinitely far apart.
+pub data Spot { island: Bool, step: SmallCount }
+
+pub fn Spot.distance(self, other: Spot) -> F64 {
+  if @island != other.island { return F64.infinity() }
+  F64(@step.pow(3) - other.step.pow(3)).abs() / 100.0
+}
