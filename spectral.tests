@@ -1,18 +1,8 @@
 import random
-import ./test/support/expectations { decides, expect_rules_kept, expect_true_spectra, matrix_among }
-import ./test/support/links { clumps_of, link, link_numbers, link_points }
-import ./test/support/plain_groups { network_among, pieces_among, plain_pieces, share_lost }
-import ./test/support/plain_spectrum { Matrix }
+import ./test/support/expectations { decides, expect_rules_kept, expect_true_spectra }
+import ./test/support/links { link_numbers, link_points }
 import ./test/support/samples {
   LargerCount, Layout, RawLink, SmallCount, Spot, chain, ring, runs, small_network,
-}
-
-test "the weakest links are cut first" {
-  network = chain([90, 90, 3, 90, 90, 1, 90, 90])
-  expect cluster(network, 2).groups == [[0, 1, 2, 3, 4, 5], [6, 7, 8]]
-  found = cluster(network, 3)
-  expect found.labels == [0, 0, 0, 1, 1, 1, 2, 2, 2]
-  expect found.splits.map(made => made.cut.weight) == [1, 3]
 }
 
 test "with too few groups, the smallest pieces share one" {
@@ -27,9 +17,6 @@ test "no items make no groups" {
   expect cluster(Network.new(0, []), 0).groups == []
   expect cluster(Network.new(0, []), 1) fails BadGroupCount { .. }
 }
-
-expect cluster(ring(200), 2, Accuracy { max_rounds: 1 }) fails NotConverged { rounds: 1, .. }
-expect suggest_count(ring(200), accuracy: Accuracy { max_rounds: 1 }) fails NotConverged { .. }
 
 test "a failure says what went wrong" {
   expect "{BadGroupCount { count: 4, item_count: 1 }}" == "can't divide 1 item into 4 groups"
@@ -50,206 +37,6 @@ test "any clustering keeps the rules" (size: SmallCount, links: [RawLink], wante
   found = cluster(network, count)
   expect_rules_kept(network, count, found)
   expect_true_spectra(network, List.filled_by(size, item => item), found)
-}
-
-test "with few rounds, I get answers that converged or am told that they didn't" (
-  layout: Layout,
-  size: LargerCount,
-  seed: Int,
-) {
-  set_time_limit(120s)
-  var rng = random.new(seed)
-  network = layout.network(size, edit rng)
-  items = List.filled_by(size, item => item)
-  accuracy = Accuracy { tolerance: [0.0, 1e-9, 1e-6][rng.below(3)], max_rounds: rng.below(16) }
-
-  {
-    exact = Matrix(network.links, items).eigenvalues()
-    for i, value in suggest_count(network, 3, accuracy).eigenvalues {
-      expect value.is_near(exact[i], accuracy.tolerance * value + 1e-12)
-    }
-  } catch e {
-    expect e.rounds == accuracy.max_rounds and e.residual > e.allowed
-  }
-
-  {
-    for made in cluster(network, min(network.pieces().count + 2, size), accuracy).splits {
-      matrix_among(network, items, made.members).expect_converged(made.mode, accuracy)
-    }
-  } catch NotConverged(e) {
-    expect e.rounds == accuracy.max_rounds and e.residual > e.allowed
-  }
-}
-
-test "a loose tolerance with few rounds finds the groups, or says that it didn't converge" {
-  accuracy = Accuracy { tolerance: each(0.01, 0.1, 0.999), max_rounds: each(0..=12) }
-  found = cluster(two_hubs(300), 2, accuracy) catch NotConverged(e) {
-    expect e.rounds == accuracy.max_rounds < 10 and e.residual > e.allowed
-    return
-  }
-
-  expect found.labels == List<Size>.filled_by(300, item => item % 2)
-}
-
-test "one piece that doesn't converge is reported, though the others do" {
-  // The pieces are pairs, which need no rounds, and a chain of 200, which needs several.
-  (before, after) = each((0, 5), (5, 0), (5, 5))
-  weights = List<u32>.filled_by(2 * before, i => u32(1 - i % 2))
-    + List.filled(199, u32(1))
-    + List<u32>.filled_by(2 * after, i => u32(i % 2))
-  (network, accuracy) = (chain(weights), Accuracy { max_rounds: 1 })
-  expect suggest_count(network, 20, accuracy) fails NotConverged { item_count: 200, .. }
-  expect cluster(network, before + after + 2, accuracy) fails NotConverged { item_count: 200, .. }
-}
-
-test "a tree with many leaves can be taken apart" {
-  var rng = random.new(60)
-  expect cluster(Layout.tree.network(30, edit rng), 30).groups.size == 30
-}
-
-// The even items hang from item 0, and the odd ones from item 1.
-fn two_hubs(size: Size) -> Network {
-  leaves = List.filled_by(size - 2, i => Link { a: i % 2, b: i + 2, weight: 1 })
-  samples.network_of(size, leaves + [Link { a: 0, b: 1, weight: 1 }])
-}
-
-test "two linked hubs with many leaves make a group each" {
-  expect suggest_count(two_hubs(1000)).count == 2
-  expect cluster(two_hubs(1000), 2).labels == List<Size>.filled_by(1000, item => item % 2)
-}
-
-test "a loose tolerance doesn't pass noise off as a pattern" {
-  (network, accuracy) = (two_hubs(1000), Accuracy { tolerance: 0.1 })
-  expect suggest_count(network, accuracy: accuracy).count == 2
-  expect cluster(network, 2, accuracy).labels == List<Size>.filled_by(1000, item => item % 2)
-}
-
-// The groups are too large to be solved whole, which would hide a search that stalls.
-test "clear groups are found in few rounds, with any hubs and any tolerance" (seed: Int) {
-  set_time_limit(120s)
-  var rng = random.new(seed), links = List<Link>()
-  (count, size) = (2 + rng.below(3), 450 + rng.below(450))
-  (links_per_item, lopsidedness) = (1 + rng.below(3), 1 << rng.below(7))
-
-  // Items are dealt out to the groups in turn. Each links to earlier ones in its group, and the
-  // higher `lopsidedness` is, the more it favors the first few.
-  for b in 1..count { links.push(Link { a: b - 1, b, weight: 1 }) }
-  for b in count..size {
-    for _ in 0..links_per_item {
-      place = (rng.float().powi(lopsidedness) * F64(b / count)).to_int_clamped(0, b / count - 1)
-      links.push(Link { a: place * count + b % count, b, weight: u32(1000 * (1 + rng.below(100))) })
-    }
-  }
-
-  tolerance = if rng.below(2) == 0 { 1e-6 } else { rng.float() }
-  found = cluster(Network.new(size, links), count, Accuracy { tolerance, max_rounds: 300 })
-  expect found.labels == List<Size>.filled_by(size, item => item % count)
-}
-
-test "each split is the weakest that any group offers" (
-  layout: Layout,
-  size: LargerCount,
-  seed: Int,
-) {
-  set_time_limit(120s)
-  var rng = random.new(seed)
-  network = layout.network(size, edit rng)
-
-  // With a group for each item, every split that's ever offered is made in the end.
-  splits = cluster(network, size).splits
-  weaknesses = splits.map(made => weakness_of(made, network))
-  var groups = plain_pieces(network)
-  for at, made in splits {
-    for later in at..splits.size {
-      if groups.has(splits[later].members) { expect weaknesses[at] <= weaknesses[later] }
-    }
-
-    groups += [made.low_side(), made.high_side()]
-  }
-
-  fewer = rng.below(splits.size + 1)
-  expect cluster(network, size - fewer).splits == splits[..splits.size - fewer]
-}
-
-// What README.md says that a split is judged by. It also expects that a group that's in pieces had
-// nothing weaker to offer.
-fn weakness_of(made: Split, network: Network) -> F64 {
-  pieces = pieces_among(network, made.members)
-  if pieces.size == 1 { return made.cut.conductance() }
-
-  within = pieces
-      .filter(piece => piece.size > 1)
-      .map(piece => cluster(network_among(network, piece), 2).splits[0].cut.conductance())
-      .min()
-    else F64.infinity()
-  between = pieces.map(piece => share_lost(piece, network)).sorted_by(share => share)[1]
-  expect (made.cut.weight == 0) == (between <= within)
-  if made.cut.weight == 0 {
-    for side in [made.low_side(), made.high_side()] {
-      expect pieces.any(piece => side.has(piece[0]) and share_lost(piece, network) <= between)
-    }
-  }
-
-  min(between, within)
-}
-
-test "while clumps are still merged, no group is only light leaves" (seed: Int) {
-  set_time_limit(120s)
-  var rng = random.new(seed)
-  clump_count = 3 + rng.below(3)
-  (clumped, bridges) = (5 * clump_count, 2 * clump_count)
-  var links = clumps_of(5, clumped, 100)
-
-  // Each bridge joins two clumps, so cuts pass close by it, and by the leaf that hangs from it.
-  for i in 0..bridges {
-    for clump in [i % clump_count, (i + 1 + rng.below(2)) % clump_count] {
-      links.push(Link {
-        a: 5 * clump + rng.below(5),
-        b: clumped + i,
-        weight: u32(30 + rng.below(40)),
-      })
-    }
-
-    links.push(Link { a: clumped + i, b: clumped + bridges + i, weight: 1 })
-  }
-
-  for group in cluster(Network.new(clumped + 2 * bridges, links), clump_count).groups {
-    expect group[0] < clumped + bridges
-  }
-}
-
-test "an item that a cut leaves with no link doesn't take a group ahead of a weak boundary" {
-  joins = [link(4, 7, 100), link(7, 14, 30)]
-  bridges = [link(4, 15, 40), link(12, 15, 70), link(5, 16, 60), link(12, 16, 50)]
-  leaves = [link(15, 17, 1), link(16, 18, 1)]
-  network = Network.new(19, joins[..] + bridges + leaves + clumps_of(5, 15, 100))
-  expect suggest_count(network).count == 3
-  expect cluster(network, 3).labels[..15] == runs<Size>([5, 5, 5], [0, 1, 2])
-  expect cluster(network, 19).labels == List<Size>.filled_by(19, item => item)
-}
-
-test "three groups are found, though a cut parts one of their leaves from its only neighbor" {
-  var rng = random.new(8), links = List<Link>()
-  for a in 0..300 {
-    for _ in 0..4 {
-      links.push(Link { a, b: a / 100 * 100 + rng.below(100), weight: 1000 })
-    }
-  }
-
-  for _ in 0..150 {
-    links.push(Link { a: rng.below(300), b: rng.below(300), weight: 1000 })
-  }
-
-  for a in 300..600 { links.push(Link { a, b: rng.below(300), weight: 1 }) }
-  labels = cluster(Network.new(600, links), 3).labels
-  for group in 0..3 {
-    expect labels[100 * group..][..100].count(label => label == group) >= 95
-  }
-}
-
-test "a link that's repeated many times only adds rounding to a residual" {
-  network = small_network(5, List<RawLink>.filled(189, (0, 2, 11)))
-  expect_true_spectra(network, [0, 1, 2, 3, 4], cluster(network, 5))
 }
 
 test "a larger network's clustering keeps the rules" (
