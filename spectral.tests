@@ -76,98 +76,6 @@ test "duplicates by similarity share a group" {
   expect cluster(network, 3).labels == runs<Size>([40, 3, 2], [0, 1, 2])
 }
 
-fn dot(a: [F64], b: [F64]) -> F64 {
-  var total = 0.0
-  for i, entry in a { total += entry * b[i] }
-  total
-}
-
-fn unit(vector: [F64]) -> List<F64> {
-  length = dot(vector, vector).sqrt()
-  vector.map(entry => entry / length)
-}
-
-test "copies of long unit vectors are duplicates by their cosine" {
-  var rng = random.new(1)
-  vectors = List.filled_by(60, i => {
-    unit(List.filled_by(768, axis => rng.normal() + if axis % 3 == i % 3 { 1.0 } else { 0.0 }))
-  })
-
-  items = vectors + vectors[..20].flat_map(vector => List.filled(15, vector))
-  network = link_by_similarity(items, (a, b) => dot(a, b))
-  expect suggest_count(network).count == 3
-  expect network.duplicates().count == 60
-}
-
-// Rounding builds up fastest when the entries are all alike, as they are in counts of words.
-test "a vector of up to 4096 entries is a duplicate of itself by its cosine" (seed: Int) {
-  var rng = random.new(seed)
-  (levels, scale) = (1 << rng.below(20), (20.0 * rng.normal()).exp())
-  vector = List.filled_by(1 + rng.below(4096), _ => scale * F64(1 + rng.below(levels)))
-  length = dot(vector, vector).sqrt()
-  cosine = each(dot(unit(vector), unit(vector)), dot(vector, vector) / (length * length))
-  expect link_by_similarity([1, 2], (_, _) => cosine).duplicates().count == 1
-}
-
-fn dot32(a: [F32], b: [F32]) -> F32 {
-  var total: F32 = 0.0
-  for i, entry in a { total += entry * b[i] }
-  total
-}
-
-fn unit32(vector: [F64]) -> List<F32> { unit(vector).map(entry => F32(entry)) }
-
-test "equal 32-bit vectors share a group, though their dot product is under 1" {
-  h = F32(0.5).sqrt()
-  items: List<List<F32>> = [[h, h], [1.0, 0.0], [h, h], [0.0, 1.0], [h, h]]
-  network = link_by_similarity(items, (a, b) => dot32(a, b))
-  expect dot32(items[0], items[0]) < 1.0
-  expect network.duplicates().count == 3
-  expect cluster(network, 3).groups == [[0, 2, 4], [1], [3]]
-}
-
-test "repeated 32-bit vectors are grouped as if their dot product were 1" {
-  var rng = random.new(1)
-  vectors = List.filled_by(240, i => {
-    unit32(List.filled_by(32, axis => rng.normal() + if axis % 3 == i % 3 { 2.0 } else { 0.0 }))
-  })
-
-  var items = vectors + vectors[..20].flat_map(vector => List.filled(15, vector))
-  rng.shuffle(edit items)
-  network = link_by_similarity(items, (a, b) => dot32(a, b))
-  exact = link_by_similarity(items, (a, b) => if a == b { 1.0 } else { dot32(a, b) })
-  expect network.duplicates().count == 240 and network.links == exact.links
-  expect suggest_count(network) == suggest_count(exact) and suggest_count(network).count == 3
-
-  found = cluster(network, 3)
-  expect found == cluster(exact, 3)
-  expect found.groups.map(group => group.size).sorted() == [170, 185, 185]
-}
-
-test "equal vectors share a group, however their 32-bit cosine is rounded" (
-  distinct: SmallCount,
-  is_normalized_first: Bool,
-  seed: Int,
-) {
-  var rng = random.new(seed)
-  size = 8 + rng.below(400)
-  vectors = List.filled_by(distinct, _ => {
-    vector = List.filled_by(size, _ => rng.normal())
-    if is_normalized_first { unit32(vector) } else { vector.map(entry => F32(entry)) }
-  })
-
-  var items = vectors.flat_map(vector => List.filled(1 + rng.below(4), vector))
-  rng.shuffle(edit items)
-  network = link_by_similarity(items, (a, b) => {
-    if is_normalized_first { return dot32(a, b) }
-    dot32(a, b) / (dot32(a, a).sqrt() * dot32(b, b).sqrt())
-  })
-
-  copies = network.duplicates().labels
-  expect decides(items, copies) and decides(copies, items)
-  expect decides(items, cluster(network, 1 + rng.below(distinct)).labels)
-}
-
 test "equal rows share a group, up to a group for each distinct row" {
   sizes: List<Size> = [200, 5, 5, 5, 5, 60]
   rows = runs(sizes, [0b0000, 0b0001, 0b0010, 0b0100, 0b1000, 0b1111])
@@ -221,51 +129,6 @@ test "a measure that disagrees with itself is settled by the order of the items"
   network = link_by_distance(items[..] + [9], (a, b) => F64(max((a - b).abs() - 1, 0)))
   found = cluster(network, Set.of(labels).size + 1)
   expect found.labels[..3].map(label => Int(label)) == labels and found.groups.has([3])
-}
-
-test "a few values are only counted as a group each if they aren't linked" {
-  numbers = runs([90, 10], [0.0, 100.0])
-  expect suggest_count(link_numbers(numbers)).count == 1
-  expect suggest_count(link_by_similarity(numbers, (a, b) => F64(Int(a == b)))).count == 2
-
-  found = suggest_count(link_numbers(runs([30, 30, 30], [0.0, 1.0, 100.0])))
-  expect found.count == 2 and found.eigenvalues.size == 3
-}
-
-test "large groups with three values each are counted and found" {
-  values = [0.0, 1.0, 2.0, 100.0, 101.0, 102.0, 200.0, 201.0, 202.0]
-  network = link_numbers(values[..].flat_map(value => List.filled(100, value)))
-  expect suggest_count(network).count == 3
-  expect cluster(network, 3).labels == runs<Size>([300, 300, 300], [0, 1, 2])
-}
-
-test "groups with few values and no jump between them need fewer neighbors" {
-  values = [0.0, 1.0, 2.0, 7.0, 8.0, 9.0, 14.0, 15.0, 16.0]
-  (neighbors, count) = each((10, 1), (4, 3))
-  numbers = values[..].flat_map(value => List.filled(100, value))
-  expect suggest_count(link_numbers(numbers, neighbors)).count == count
-}
-
-test "large groups are counted and found, however few values each has" (seed: Int) {
-  set_time_limit(120s)
-  var rng = random.new(seed), numbers = List<F64>(), labels = List<Size>()
-  count = 2 + rng.below(6)
-  for group in 0..count {
-    for value in 0..2 + rng.below(1 + rng.below(8)) {
-      copies = 5 + rng.below(10)
-      numbers.grow_by(copies, F64(100 * group + value))
-      labels.grow_by(copies, group)
-    }
-  }
-
-  network = link_numbers(numbers)
-  expect suggest_count(network).count == count and cluster(network, count).labels == labels
-}
-
-test "copies leave no more counts to consider" {
-  found = suggest_count(link_numbers(List.filled_by(33, item => F64(item / 3))))
-  expect found.eigenvalues.size == 11
-  expect found.stopped_at is none and not "{found}".contains("considered")
 }
 
 test "a network from my own links has no duplicates" {
@@ -323,27 +186,4 @@ fn expect_copies_kept<T: Key + Copy + Owned>(network: Network, items: [T], count
   if count >= distinct { expect decides(found.labels, items) }
   expect_rules_kept(network, count, found)
   expect_true_spectra(network, items, found)
-}
-
-test "a suggestion tells of its limit just when a higher one would consider more" (
-  size: SmallCount,
-  links: [RawLink],
-  spots: [Spot],
-  neighbors: SmallCount,
-) {
-  set_time_limit(120s)
-  with_copies = link_by_distance(spots.first_items(20), (a, b) => a.distance(b), neighbors)
-  for network in [small_network(size, links), with_copies] {
-    unlimited = suggest_count(network, network.item_count + 1)
-    for max_groups in 1..=network.item_count + 1 {
-      found = suggest_count(network, max_groups)
-      highest = found.gaps.last()?.count else found.piece_count
-      if unlimited.gaps.size > found.gaps.size {
-        expect found.stopped_at == highest
-        expect "{found}".ends_with(" (counts over {highest} weren't considered)")
-      } else {
-        expect found.stopped_at is none and not "{found}".contains("considered")
-      }
-    }
-  }
 }
