@@ -1,62 +1,12 @@
+// Copies share a group, until there are more groups than distinct items.
 import random
-import ./test/support/expectations { decides, expect_rules_kept, expect_true_spectra }
-import ./test/support/links { link_numbers, link_points }
-import ./test/support/samples {
-  LargerCount, Layout, RawLink, SmallCount, Spot, chain, ring, runs, small_network,
+import spectral {
+  BadGroupCount, Boundary, Cut, Network, cluster, full_weight, link_by_distance, link_by_similarity,
+  suggest_count,
 }
-
-test "with too few groups, the smallest pieces share one" {
-  expect cluster(chain([0, 1, 1, 0, 1]), 2).groups == [[0, 4, 5], [1, 2, 3]]
-}
-
-test "a count that can't be met is refused" {
-  expect cluster(ring(3), each(-1, 0, 4)) fails BadGroupCount { item_count: 3, .. }
-}
-
-test "no items make no groups" {
-  expect cluster(Network.new(0, []), 0).groups == []
-  expect cluster(Network.new(0, []), 1) fails BadGroupCount { .. }
-}
-
-test "a failure says what went wrong" {
-  expect "{BadGroupCount { count: 4, item_count: 1 }}" == "can't divide 1 item into 4 groups"
-  expect "{UnknownItem { link: Link { a: 0, b: 7, weight: 1 }, item_count: 3 }}"
-    == "can't link items 0 and 7: there are 3, numbered from 0"
-  expect "{BadDistance { a: 1, b: 2, value: -0.5 }}"
-    == "the distance between items 1 and 2 is -0.5, but has to be 0 or more"
-  expect "{BadSimilarity { a: 1, b: 2, value: 1.5 }}"
-    == "the similarity of items 1 and 2 is 1.5, but has to be 1 or less"
-  expect "{NotConverged { item_count: 9, rounds: 2, residual: 0.5, allowed: 0.25 }}"
-    == "a pattern over 9 items didn't converge in max_rounds (2): "
-      + "its residual is 0.5, and 0.25 is allowed"
-}
-
-test "any clustering keeps the rules" (size: SmallCount, links: [RawLink], wanted: u8) {
-  network = small_network(size, links)
-  count = 1 + Int(wanted) % size
-  found = cluster(network, count)
-  expect_rules_kept(network, count, found)
-  expect_true_spectra(network, List.filled_by(size, item => item), found)
-}
-
-test "a larger network's clustering keeps the rules" (
-  layout: Layout,
-  size: LargerCount,
-  seed: Int,
-) {
-  set_time_limit(120s)
-  var rng = random.new(seed)
-  network = layout.network(size, edit rng)
-  count = 1 + rng.below(min(size, network.pieces().count + 8))
-  found = cluster(network, count)
-  expect_rules_kept(network, count, found)
-  expect_true_spectra(network, List.filled_by(size, item => item), found)
-}
-
-// Each of a row's bits is a yes or a no.
-fn link_answers(rows: [Int]) -> Network {
-  link_by_distance(rows, (a, b) => F64(u8(a ^ b).count_ones()).sqrt())
-}
+import ./support/expectations { decides, expect_rules_kept, expect_true_spectra }
+import ./support/links { link_numbers, link_points }
+import ./support/samples { LargerCount, SmallCount, Spot, runs }
 
 test "two values make two groups, however many copies each has" {
   expect cluster(link_numbers(runs([90, 10], [0.0, 100.0])), 2).labels
@@ -74,6 +24,11 @@ test "duplicates by similarity share a group" {
   letters = runs<Char>([40, 3, 2], ['A', 'B', 'C'])
   network = link_by_similarity(letters, (a, b) => if a == b { 1.0 } else { 0.2 })
   expect cluster(network, 3).labels == runs<Size>([40, 3, 2], [0, 1, 2])
+}
+
+// Each of a row's bits is a yes or a no.
+fn link_answers(rows: [Int]) -> Network {
+  link_by_distance(rows, (a, b) => F64(u8(a ^ b).count_ones()).sqrt())
 }
 
 test "equal rows share a group, up to a group for each distinct row" {
