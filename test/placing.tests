@@ -1,4 +1,4 @@
-// Placing strays, as a program that imports the package sees it.
+// Which group each stray joins, when strays are placed.
 import random
 import spectral {
   Accuracy, Cut, Link, Network, Sifted, cluster_and_place, cluster_kept, set_aside_strays,

@@ -50,3 +50,21 @@ pub fn flow(network: Network, from: [Size], to: [Size]) -> Int {
 
   total
 }
+
+// The groups, when there are enough for the whole network's pieces but not for the kept items'.
+pub fn plain_pools(
+  kept_pieces: [List<Size>],
+  whole_pieces: [Size],
+  count: Size,
+) -> List<List<Size>> {
+  var groups = kept_pieces
+    .group_by(piece => whole_pieces[piece[0]])
+    .map((_, own) => own.flat_map(piece => piece))
+  for piece in kept_pieces.sorted_by(each => (-each.size, each[0])) {
+    if groups.size == count or groups.has(piece) { continue }
+    for edit group in groups { group.retain(item => not piece.has(item)) }
+    groups.push(piece)
+  }
+
+  groups.map(group => group.sorted()).sorted()
+}

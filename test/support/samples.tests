@@ -6,6 +6,7 @@ import ./links { clump, clumps_of, link, link_points }
 
 // Few items, so that generated links often meet or repeat.
 pub type SmallCount = Int where 1 <= it <= 12
+pub type FewItems = Int where 1 <= it <= 8
 pub type RawLink = (u8, u8, u32)
 
 pub fn small_network(item_count: SmallCount, links: [RawLink]) -> Network {
