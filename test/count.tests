@@ -1,8 +1,8 @@
 // The suggested count of linked items, and its limit.
 import random
 import spectral { cluster, link_by_distance, link_by_similarity, suggest_count }
-import ./support/links { link_numbers }
-import ./support/samples { RawLink, SmallCount, Spot, runs, small_network }
+import ./support/links { link_numbers, link_points }
+import ./support/samples { RawLink, SmallCount, Spot, range, runs, small_network }
 
 test "a few values are only counted as a group each if they aren't linked" {
   numbers = runs([90, 10], [0.0, 100.0])
@@ -11,6 +11,15 @@ test "a few values are only counted as a group each if they aren't linked" {
 
   found = suggest_count(link_numbers(runs([30, 30, 30], [0.0, 1.0, 100.0])))
   expect found.count == 2 and found.eigenvalues.size == 3
+}
+
+test "tight groups of four are only told apart with fewer neighbors" {
+  points = List.filled_by(12, item => (10.0 * F64(item / 4) + 0.001 * F64(item % 4), 0.0))
+  expect suggest_count(link_points(points)).count == 1
+
+  network = link_points(points, neighbors: 6)
+  expect suggest_count(network).count == 3
+  expect cluster(network, 3).groups == [range(0, 3), range(4, 7), range(8, 11)]
 }
 
 test "large groups with three values each are counted and found" {

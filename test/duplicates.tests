@@ -86,6 +86,25 @@ test "a measure that disagrees with itself is settled by the order of the items"
   expect found.labels[..3].map(label => Int(label)) == labels and found.groups.has([3])
 }
 
+test "the overlap coefficient can part equal sets" {
+  sets: List<List<Int>> = [[1, 2], [1, 2, 3, 4], [3, 4], [1, 2, 3, 4]]
+  network = link_by_similarity(sets, (a, b) => {
+    F64(a.count(member => b.has(member))) / F64(min(a.size, b.size))
+  })
+
+  expect network.duplicates().count == 2 and network.pieces().count == 2
+  expect cluster(network, 2).labels == [0, 0, 1, 1]
+}
+
+test "a distance that skips what's missing can make all rows copies of an empty one" {
+  rows: List<F64?> = [none, 0.0, 50.0, 100.0]
+  network = link_by_distance(rows, (a, b) => {
+    if a is some(x) and b is some(y) { (x - y).abs() } else { 0.0 }
+  })
+
+  expect network.duplicates().count == 1
+}
+
 test "a network from my own links has no duplicates" {
   links = link_numbers(runs([9, 1], [0.0, 100.0])).links
   expect suggest_count(Network.new(10, links)).eigenvalues.size == 10

@@ -1,9 +1,11 @@
 // The groups that `cluster` makes of any network, and the counts that it refuses.
 import random
 import spectral {
-  BadDistance, BadGroupCount, BadSimilarity, Link, Network, NotConverged, UnknownItem, cluster,
+  BadDistance, BadGroupCount, BadSimilarity, Cut, Link, Network, NotConverged, UnknownItem, cluster,
+  suggest_count,
 }
 import ./support/expectations { expect_rules_kept, expect_true_spectra }
+import ./support/links { link }
 import ./support/samples { LargerCount, Layout, RawLink, SmallCount, chain, ring, small_network }
 
 test "with too few groups, the smallest pieces share one" {
@@ -17,6 +19,17 @@ test "a count that can't be met is refused" {
 test "no items make no groups" {
   expect cluster(Network.new(0, []), 0).groups == []
   expect cluster(Network.new(0, []), 1) fails BadGroupCount { .. }
+}
+
+test "repeated links add up, beyond what one link can weigh" {
+  network = Network.new(2, [link(0, 1, 4_294_967_295), link(1, 0, 4_294_967_295)])
+  expect suggest_count(network).count == 1
+
+  found = cluster(network, 2)
+  cut = Cut { weight: 8_589_934_590, volumes: (8_589_934_590, 8_589_934_590) }
+  expect found.splits.map(made => made.cut) == [cut]
+  expect found.boundaries.map(border => border.cut) == [cut]
+  expect cut.conductance() == 1.0
 }
 
 test "a failure says what went wrong" {

@@ -59,6 +59,20 @@ test "each piece with a kept item starts as a group, and then the largest kept p
   expect cluster_kept(sifted, 4).groups == [a, b, c, d]
 }
 
+test "the largest kept piece is passed over if it's already alone" {
+  clumps = clump(0, 7, 100) + clump(8, 13, 100) + clump(15, 19, 100) + clump(21, 25, 100)
+  bridges = [link(14, 13, 30), link(14, 15, 30), link(20, 19, 30), link(20, 21, 30)]
+  sifted = set_aside_strays(Network.new(26, clumps + bridges))
+  expect sifted.bar == 200 and sifted.strays == [14, 20]
+
+  found = cluster_kept(sifted, 3)
+  expect found.groups == [range(0, 7), range(8, 13), range(15, 19) + range(21, 25)]
+  expect found.splits == [] and found.boundaries == []
+
+  labels = spectral.cluster_and_place(sifted, 3).labels
+  expect labels[14] == 1 and labels[20] == 2
+}
+
 test "keeping none is like having no items" {
   network = chain(List<u32>.filled(199, 1))
   (half, more) = (set_aside_strays(network, 50), set_aside_strays(network, 51))

@@ -1,6 +1,9 @@
 // Which items are set aside as strays.
 import random
-import spectral { Network, cluster_kept, set_aside_strays, suggest_kept_count }
+import spectral {
+  Network, cluster, cluster_kept, link_by_distance, set_aside_strays, suggest_count,
+  suggest_kept_count,
+}
 import ./support/links { clump, link, link_numbers, link_points }
 import ./support/plain_strays { PlainRules }
 import ./support/samples {
@@ -48,6 +51,29 @@ test "a small clump is set aside if only a faint link holds it" {
 
   again = each(link(5, 6, 5), link(6, 5, 5))
   expect set_aside_strays(Network.new(9, clumps + [link(5, 6, 5), again])).strays == []
+}
+
+test "a whole group is set aside if it's small beside the rest" {
+  network = Network.new(40, clump(0, 29, 100) + clump(30, 39, 100) + [link(29, 30, 1)])
+  expect suggest_count(network).count == 2
+  expect cluster(network, 2).groups == [range(0, 29), range(30, 39)]
+
+  sifted = set_aside_strays(network)
+  expect sifted.bar == 1160 and sifted.strays == range(30, 39)
+  expect suggest_kept_count(sifted).count == 1
+
+  placed = spectral.cluster_and_place(sifted, 1)
+  expect placed.groups == [range(0, 30)] and placed.labels[31..].all(label => label is none)
+}
+
+test "an item whose only link is to its copy doesn't count in the median strength" {
+  values = [0, 1, 3, 10, 10, 11, 11, 12, 12, 13, 13]
+  network = link_by_distance(values, (a, b) => {
+    if a == b or max(a, b) < 10 { F64((a - b).abs()) } else { F64.infinity() }
+  }, neighbors: 1)
+
+  sifted = set_aside_strays(network, least_size: 2)
+  expect sifted.bar == 147_151_777 and sifted.strays == [2]
 }
 
 fn twenty_numbers_then_copies(copies: Size) -> Network {

@@ -1,6 +1,6 @@
 // Equal vectors are duplicates, though rounding takes their cosine away from 1.
 import random
-import spectral { cluster, link_by_similarity, suggest_count }
+import spectral { BadSimilarity, cluster, link_by_similarity, suggest_count }
 import ./support/expectations { decides }
 import ./support/samples { SmallCount }
 
@@ -52,6 +52,12 @@ test "equal 32-bit vectors share a group, though their dot product is under 1" {
   expect dot32(items[0], items[0]) < 1.0
   expect network.duplicates().count == 3
   expect cluster(network, 3).groups == [[0, 2, 4], [1], [3]]
+}
+
+test "long 32-bit vectors of equal entries can round too far to be duplicates" {
+  (over, under) = (unit32(List.filled(2000, 1.0)), unit32(List.filled(3000, 1.0)))
+  expect link_by_similarity([over, over], (a, b) => dot32(a, b)) fails BadSimilarity { .. }
+  expect link_by_similarity([under, under], (a, b) => dot32(a, b)).duplicates().count == 2
 }
 
 test "repeated 32-bit vectors are grouped as if their dot product were 1" {
