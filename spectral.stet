@@ -195,10 +195,10 @@ pub fn set_aside_strays(network: Network, percentage: Int = 40, least_size: Int 
 
   // Duplicates are all kept, or all set aside.
   claim if succeeds {
-    kinds = network.duplicates().labels
+    duplicates = network.duplicates().labels
     every a in result.strays {
-      every b, kind in kinds {
-        if kind == kinds[a] { result.strays.has(b) }
+      every b, distinct in duplicates {
+        if distinct == duplicates[a] { result.strays.has(b) }
       }
     }
   }
@@ -342,10 +342,10 @@ pub fn cluster_and_place(
 
   claim every whole: Network {
     if succeeds and sifted.remembers(whole) {
-      kinds = whole.duplicates().labels
+      duplicates = whole.duplicates().labels
       every a in sifted.strays {
         every b in sifted.strays {
-          if kinds[a] == kinds[b] { result.labels[a] == result.labels[b] }
+          if duplicates[a] == duplicates[b] { result.labels[a] == result.labels[b] }
         }
       }
     }

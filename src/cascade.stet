@@ -19,26 +19,27 @@ data Arc { to: Size, weight: u32, is_faint: Bool }
 
 type Remaining { is_kept: List<Bool>, strengths: List<Int> }
 
-// Each kind's arcs, and how many items it has.
+// Each distinct item's arcs, and how many times it's listed.
 type Adjacency { arcs: List<List<Arc>>, sizes: List<Int> }
 
 // Searches are numbered from 1, and those of one batch have the same budget.
 type Searches {
-  latest_to_reach: List<Size>,  // For each kind.
+  latest_to_reach: List<Size>,  // For each distinct item.
   count: Size = 0,
   before_batch: Size = 0,
 }
   claim every latest in @latest_to_reach { latest <= @count }
 
 type Finding =
-  | too_small(List<Size>)  // These kinds are a whole piece.
+  | too_small(List<Size>)  // These distinct items are a whole piece.
   | large_enough
   | already_searched  // An earlier search of this batch answers for the piece.
   | over_budget
 
-// Removes the failing kinds, and every kind that comes to fail without them.
+// Removes the distinct items that are failing, and every other that comes to fail without them.
 pub fn kept_after_losing(criteria: Criteria, is_kept: [Bool], failing: [Size]) -> List<Bool> {
-  proved require criteria.justifies(is_kept) and every kind in failing { criteria.rules_out(kind) }
+  proved require criteria.justifies(is_kept)
+    and every distinct in failing { criteria.rules_out(distinct) }
 
   claim criteria.justifies(result)
 
@@ -54,17 +55,23 @@ pub fn kept_after_losing(criteria: Criteria, is_kept: [Bool], failing: [Size]) -
 
     if level + 1 == suspects.size { suspects.push([]) }
     searches.before_batch = searches.count
-    for kind in replace(edit suspects[level], []) {
-      if not remaining.is_kept[kind] { continue }
-      if remaining.strengths[kind] < criteria.bar {
-        proof too_weak_is_ruled_out(criteria, remaining.is_kept, kind)
-        remaining.remove_all([kind], adjacency, criteria, edit suspects[0])
+    for distinct in replace(edit suspects[level], []) {
+      if not remaining.is_kept[distinct] { continue }
+      if remaining.strengths[distinct] < criteria.bar {
+        proof too_weak_is_ruled_out(criteria, remaining.is_kept, distinct)
+        remaining.remove_all([distinct], adjacency, criteria, edit suspects[0])
         continue
       }
 
-      match searches.search(kind, first_budget << level, remaining.is_kept, adjacency, criteria) {
+      match searches.search(
+        distinct,
+        first_budget << level,
+        remaining.is_kept,
+        adjacency,
+        criteria,
+      ) {
         :too_small(piece) => remaining.remove_all(piece, adjacency, criteria, edit suspects[0])
-        :over_budget => suspects[level + 1].push(kind)
+        :over_budget => suspects[level + 1].push(distinct)
         :large_enough | :already_searched => {}
       }
     }
@@ -76,14 +83,14 @@ pub fn kept_after_losing(criteria: Criteria, is_kept: [Bool], failing: [Size]) -
 fn Adjacency.new(criteria: Criteria) -> Adjacency {
   claim result.is_of(criteria)
 
-  var sizes = List.filled(criteria.kinds.count, 0)
-  for item, kind in criteria.kinds.labels {
-    invariant are_sizes_of(sizes, criteria.kinds.labels[..item])
+  var sizes = List.filled(criteria.duplicates.count, 0)
+  for item, distinct in criteria.duplicates.labels {
+    invariant are_sizes_of(sizes, criteria.duplicates.labels[..item])
 
-    sizes[kind] += 1
+    sizes[distinct] += 1
   }
 
-  var arcs = List.filled(criteria.kinds.count, List<Arc>())
+  var arcs = List.filled(criteria.duplicates.count, List<Arc>())
   for tie in criteria.ties {
     arcs[tie.a].push(Arc { to: tie.b, weight: tie.weight, is_faint: tie.is_faint })
     arcs[tie.b].push(Arc { to: tie.a, weight: tie.weight, is_faint: tie.is_faint })
@@ -94,39 +101,39 @@ fn Adjacency.new(criteria: Criteria) -> Adjacency {
 
 fn Remaining.remove_all(
   edit self,
-  kinds: [Size],
+  lost: [Size],
   adjacency: Adjacency,
   criteria: Criteria,
   edit suspects: List<Size>,
 ) {
   proved require adjacency.is_of(criteria) and @is_sound(criteria)
-  proved require every kind in kinds { criteria.rules_out(kind) }
+  proved require every distinct in lost { criteria.rules_out(distinct) }
 
   claim @is_sound(criteria)
 
-  for kind in kinds {
+  for distinct in lost {
     invariant @is_sound(criteria)
 
-    if not @is_kept[kind] { continue }
+    if not @is_kept[distinct] { continue }
     spec before = @is_kept
-    @remove(kind, adjacency.arcs[kind], edit suspects)
+    @remove(distinct, adjacency.arcs[distinct], edit suspects)
     prove every other in 0..@is_kept.size {
       if @is_kept[other] {
         @strengths[other] == strength_of(other, criteria.ties, @is_kept)
       }
     } by {
-      a_loss_takes_its_arcs(criteria.ties, before, @is_kept, kind, other)
+      a_loss_takes_its_arcs(criteria.ties, before, @is_kept, distinct, other)
     }
   }
 }
 
-fn Remaining.remove(edit self, kind: Size, arcs: [Arc], edit suspects: List<Size>) {
-  claim @is_kept == (old @is_kept).with_item_at(kind, false)
+fn Remaining.remove(edit self, distinct: Size, arcs: [Arc], edit suspects: List<Size>) {
+  claim @is_kept == (old @is_kept).with_item_at(distinct, false)
   claim @strengths.size == (old @strengths).size and every other, strength in @strengths {
     strength == (old @strengths)[other] - weight_to(other, arcs)
   }
 
-  @is_kept[kind] = false
+  @is_kept[distinct] = false
   for arc in arcs {
     @strengths[arc.to] -= arc.weight
     if @is_kept[arc.to] { suspects.push(arc.to) }
@@ -148,7 +155,7 @@ fn Searches.search(
 
   claim @latest_to_reach.size == is_kept.size
   claim if result is :too_small(piece) {
-    every kind in piece { criteria.rules_out(kind) }
+    every distinct in piece { criteria.rules_out(distinct) }
   }
 
   if @latest_to_reach[start] > @before_batch { return :already_searched }
@@ -158,7 +165,7 @@ fn Searches.search(
   var piece: List<Size> = [start], size = adjacency.sizes[start], at = 0, steps = 0
   while size < criteria.least_size {
     invariant @has_reached(piece)
-      and size == items_on(@count, @latest_to_reach, criteria.kinds.labels)
+      and size == items_on(@count, @latest_to_reach, criteria.duplicates.labels)
 
     if at == piece.size {
       proof a_small_piece_is_ruled_out(self, piece, is_kept, adjacency, criteria)
@@ -168,7 +175,7 @@ fn Searches.search(
     from = piece[at]
     for next, arc in adjacency.arcs[from] {
       invariant @has_reached(piece)
-        and size == items_on(@count, @latest_to_reach, criteria.kinds.labels)
+        and size == items_on(@count, @latest_to_reach, criteria.duplicates.labels)
       invariant every done in 0..at { @has_followed(adjacency.arcs[piece[done]], is_kept) }
       invariant @has_followed(adjacency.arcs[from][..next], is_kept)
 

@@ -1,52 +1,53 @@
-// Why a cascade only removes kinds that are in no set that passes.
+// Why a cascade only removes distinct items that are in no set that passes.
 part of cascade
 
-// Whether only kinds that are ruled out have gone, and the strengths of the rest are up to date.
+// Whether only distinct items that are ruled out have gone, and the strengths of the rest are up to
+// date.
 spec fn Remaining.is_sound(self, criteria: Criteria) -> Bool {
   criteria.justifies(@is_kept)
     and @strengths.size == @is_kept.size
-    and every kind in 0..@is_kept.size {
-      if @is_kept[kind] {
-        @strengths[kind] == strength_of(kind, criteria.ties, @is_kept)
+    and every distinct in 0..@is_kept.size {
+      if @is_kept[distinct] {
+        @strengths[distinct] == strength_of(distinct, criteria.ties, @is_kept)
       }
     }
 }
 
 spec fn Adjacency.is_of(self, criteria: Criteria) -> Bool {
-  @sizes.size == @arcs.size == criteria.kinds.count
-    and are_sizes_of(@sizes, criteria.kinds.labels)
-    and every kind, own in @arcs { own == arcs_of(kind, criteria.ties) }
+  @sizes.size == @arcs.size == criteria.duplicates.count
+    and are_sizes_of(@sizes, criteria.duplicates.labels)
+    and every distinct, own in @arcs { own == arcs_of(distinct, criteria.ties) }
 }
 
-spec fn are_sizes_of(sizes: [Int], kinds: [Size]) -> Bool {
-  every kind, size in sizes { size == kinds.count(each => each == kind) }
+spec fn are_sizes_of(sizes: [Int], duplicates: [Size]) -> Bool {
+  every distinct, size in sizes { size == duplicates.count(each => each == distinct) }
 }
 
-spec fn arcs_of(kind: Int, ties: [Tie]) -> [Arc] {
+spec fn arcs_of(distinct: Int, ties: [Tie]) -> [Arc] {
   tie = ties.last() else return []
-  arcs_of(kind, ties[..ties.size - 1])
-    + (if tie.a == kind { [arc_to(tie.b, tie)] } else { [] })
-    + if tie.b == kind { [arc_to(tie.a, tie)] } else { [] }
+  arcs_of(distinct, ties[..ties.size - 1])
+    + (if tie.a == distinct { [arc_to(tie.b, tie)] } else { [] })
+    + if tie.b == distinct { [arc_to(tie.a, tie)] } else { [] }
 }
 
 spec fn arc_to(to: Size, tie: Tie) -> Arc { Arc { to, weight: tie.weight, is_faint: tie.is_faint } }
 
-spec fn weight_to(kind: Int, arcs: [Arc]) -> Int {
-  arcs.sum(arc => if arc.to == kind { Int(arc.weight) } else { 0 })
+spec fn weight_to(distinct: Int, arcs: [Arc]) -> Int {
+  arcs.sum(arc => if arc.to == distinct { Int(arc.weight) } else { 0 })
 }
 
-// Whether the latest search has reached just these kinds.
+// Whether the latest search has reached just these distinct items.
 spec fn Searches.has_reached(self, piece: [Size]) -> Bool {
-  (every kind in piece { @latest_to_reach.get(kind) == @count })
-    and every kind, latest in @latest_to_reach {
+  (every distinct in piece { @latest_to_reach.get(distinct) == @count })
+    and every distinct, latest in @latest_to_reach {
       latest <= @count
         and if latest == @count {
-          any each in piece { each == kind }
+          any each in piece { each == distinct }
         }
     }
 }
 
-// Whether it has reached every kept kind that these arcs lead to, unless they're faint.
+// Whether it has reached every kept distinct item that these arcs lead to, unless they're faint.
 spec fn Searches.has_followed(self, arcs: [Arc], is_kept: [Bool]) -> Bool {
   every arc in arcs {
     if not arc.is_faint and is_kept.get(arc.to) == true { @latest_to_reach.get(arc.to) == @count }
@@ -82,11 +83,11 @@ proof fn a_small_piece_is_ruled_out(
 ) {
   require adjacency.is_of(criteria), criteria.justifies(is_kept)
   require searches.latest_to_reach.size == is_kept.size, searches.has_reached(piece)
-  require every kind in piece { searches.has_followed(adjacency.arcs[kind], is_kept) }
-  require items_on(searches.count, searches.latest_to_reach, criteria.kinds.labels)
+  require every distinct in piece { searches.has_followed(adjacency.arcs[distinct], is_kept) }
+  require items_on(searches.count, searches.latest_to_reach, criteria.duplicates.labels)
     < criteria.least_size
 
-  claim every kind in piece { criteria.rules_out(kind) }
+  claim every distinct in piece { criteria.rules_out(distinct) }
 
   sides = searches.latest_to_reach.map(latest => Size(Int(latest == searches.count)))
   each_tie_has_two_arcs(criteria.ties)

@@ -9,46 +9,47 @@ const faint_ratio = 100
 
 pub type Percentage = Int where 0 <= it <= 100
 
-// A link, with its ends named by their kinds. One between two copies has the same kind at both.
+// A link between distinct items. One between two copies has the same at both ends.
 pub data Tie { a: Size, b: Size, weight: u32, is_faint: Bool }
 
-// An item and its copies are one kind, and pass or fail together.
+// An item and its copies pass or fail together, as one distinct item. That's named by the number
+// of its set in `duplicates`, here and in cascade.stet.
 pub type Criteria {
-  pub readonly kinds: Partition,
+  pub readonly duplicates: Partition,
   pub readonly ties: List<Tie>,
   pub readonly bar: Int,
   pub readonly least_size: Int,
 }
-  claim every tie in @ties { tie.a < @kinds.count and tie.b < @kinds.count }
+  claim every tie in @ties { tie.a < @duplicates.count and tie.b < @duplicates.count }
 
 pub fn Criteria.new(network: Network, percentage: Percentage, least_size: Int) -> Criteria {
-  claim identical(result.kinds, network.duplicates()) and result.least_size == least_size
+  claim identical(result.duplicates, network.duplicates()) and result.least_size == least_size
   claim result.ties.size == network.links.size and every at, link in network.links {
-    (tie, kinds) = (result.ties[at], result.kinds.labels)
-    tie.a == kinds[link.a] and tie.b == kinds[link.b] and tie.weight == link.weight
+    (tie, duplicates) = (result.ties[at], result.duplicates.labels)
+    tie.a == duplicates[link.a] and tie.b == duplicates[link.b] and tie.weight == link.weight
   }
 
-  kinds = network.duplicates()
+  duplicates = network.duplicates()
   totals = pair_totals(network.links)
-  medians = Medians.new(totals, kinds)
+  medians = Medians.new(totals, duplicates)
   bar = medians.strength.mul_div(percentage, 100, :ceiling) else panic("a share exceeds its whole")
   least_firm_weight = medians.link.ceil_div(faint_ratio)
   ties = network.links.map(link => Tie {
-    a: kinds.labels[link.a],
-    b: kinds.labels[link.b],
+    a: duplicates.labels[link.a],
+    b: duplicates.labels[link.b],
     weight: link.weight,
     is_faint: totals[pair_of(link)] < least_firm_weight,
   })
 
-  Criteria { kinds, ties, bar, least_size }
+  Criteria { duplicates, ties, bar, least_size }
 }
 
 data Medians { strength: Int, link: Int }
 
 // They leave out each item's later copies, and their links. Otherwise one much-repeated item would
 // set the standard for all the rest.
-fn Medians.new(totals: Map<(Int, Int), Int>, kinds: Partition) -> Medians {
-  is_first = kinds.firsts()
+fn Medians.new(totals: Map<(Int, Int), Int>, duplicates: Partition) -> Medians {
+  is_first = duplicates.firsts()
   var strengths = List.filled(is_first.size, 0), weights = List<Int>()
   for (a, b), weight in totals {
     if not (is_first[a] and is_first[b]) { continue }
@@ -86,43 +87,43 @@ test lower_median {
   [9, 1, 5, 3] => 3
 }
 
-// The kept kinds that fail a test, counting only the links between kept kinds.
+// The kept distinct items that fail a test, counting only the links between kept ones.
 pub fn Criteria.failing_among(self, is_kept: [Bool]) -> List<Size> {
   proved require @justifies(is_kept)
 
   claim if result.is_empty() { @are_met_by(is_kept) }
-  claim every kind in result { @rules_out(kind) }
+  claim every distinct in result { @rules_out(distinct) }
 
   strengths = @strengths_among(is_kept)
   pieces = @firm_pieces_among(is_kept)
   sizes = @sizes_by(pieces.labels, pieces.count)
   var failing = List<Size>()
-  for kind in 0..@kinds.count {
+  for distinct in 0..@duplicates.count {
     invariant if failing.is_empty() {
-      every done in 0..kind {
+      every done in 0..distinct {
         if is_kept[done] { @passes(done, is_kept) }
       }
     }
 
-    if not is_kept[kind] { continue }
-    if strengths[kind] < @bar {
-      proof too_weak_is_ruled_out(self, is_kept, kind)
-      failing.push(kind)
-    } else if sizes[pieces.labels[kind]] < @least_size {
-      proof too_small_is_ruled_out(self, is_kept, pieces.labels, kind)
-      failing.push(kind)
+    if not is_kept[distinct] { continue }
+    if strengths[distinct] < @bar {
+      proof too_weak_is_ruled_out(self, is_kept, distinct)
+      failing.push(distinct)
+    } else if sizes[pieces.labels[distinct]] < @least_size {
+      proof too_small_is_ruled_out(self, is_kept, pieces.labels, distinct)
+      failing.push(distinct)
     }
   }
 
   failing
 }
 
-// The total strength of each kind's items.
+// The strength of each distinct item, together with its copies.
 pub fn Criteria.strengths_among(self, is_kept: [Bool]) -> List<Int> {
-  claim result.size == @kinds.count
-  claim every kind, strength in result { strength == strength_of(kind, @ties, is_kept) }
+  claim result.size == @duplicates.count
+  claim every distinct, strength in result { strength == strength_of(distinct, @ties, is_kept) }
 
-  var strengths = List.filled(@kinds.count, 0)
+  var strengths = List.filled(@duplicates.count, 0)
   for tie in @ties {
     if is_kept[tie.a] and is_kept[tie.b] {
       strengths[tie.a] += tie.weight
@@ -133,7 +134,7 @@ pub fn Criteria.strengths_among(self, is_kept: [Bool]) -> List<Int> {
   strengths
 }
 
-// The sets of kinds that are connected by links that aren't faint.
+// The sets of distinct items that are connected by links that aren't faint.
 fn Criteria.firm_pieces_among(self, is_kept: [Bool]) -> Partition {
   claim @is_uncut_by(result.labels, is_kept)
   claim every sides: List<Size> {
@@ -159,71 +160,74 @@ fn Criteria.firm_pieces_among(self, is_kept: [Bool]) -> Partition {
     }
   }
 
-  network = Network.new(@kinds.count, links) catch _ { panic("a tie's end isn't a kind") }
+  network = Network.new(@duplicates.count, links) catch _ {
+    panic("a tie's end isn't a distinct item")
+  }
+
   network.pieces()
 }
 
-// How many items are on each side, given the side of each kind.
+// How many items are on each side, given the side of each distinct item.
 fn Criteria.sizes_by(self, sides: [Size], side_count: Size) -> List<Int> {
   claim result.size == side_count
-  claim every side, size in result { size == items_on(side, sides, @kinds.labels) }
+  claim every side, size in result { size == items_on(side, sides, @duplicates.labels) }
 
   var sizes = List.filled(side_count, 0)
-  for kind in @kinds.labels { sizes[sides[kind]] += 1 }
+  for distinct in @duplicates.labels { sizes[sides[distinct]] += 1 }
 
   sizes
 }
 
-// Whether every kept kind passes both tests.
+// Whether every kept distinct item passes both tests.
 pub spec fn Criteria.are_met_by(self, is_kept: [Bool]) -> Bool {
-  is_kept.size == @kinds.count and every kind in 0..@kinds.count {
-    if is_kept[kind] { @passes(kind, is_kept) }
+  is_kept.size == @duplicates.count and every distinct in 0..@duplicates.count {
+    if is_kept[distinct] { @passes(distinct, is_kept) }
   }
 }
 
-// A kind is connected to enough items if its side has that many, however the kinds are divided
+// It's connected to enough items if its side has that many, however the distinct items are divided
 // without cutting a link that isn't faint.
-spec fn Criteria.passes(self, kind: Int, is_kept: [Bool]) -> Bool {
-  strength_of(kind, @ties, is_kept) >= @bar and every sides: List<Size> {
-    if @is_uncut_by(sides, is_kept) and sides.get(kind) is some(side) {
-      items_on(side, sides, @kinds.labels) >= @least_size
+spec fn Criteria.passes(self, distinct: Int, is_kept: [Bool]) -> Bool {
+  strength_of(distinct, @ties, is_kept) >= @bar and every sides: List<Size> {
+    if @is_uncut_by(sides, is_kept) and sides.get(distinct) is some(side) {
+      items_on(side, sides, @duplicates.labels) >= @least_size
     }
   }
 }
 
-// Whether the kind is in no set that meets the criteria.
-pub spec fn Criteria.rules_out(self, kind: Int) -> Bool {
+// Whether the distinct item is in no set that meets the criteria.
+pub spec fn Criteria.rules_out(self, distinct: Int) -> Bool {
   opaque
-  0 <= kind < @kinds.count and every others: List<Bool> {
-    if @are_met_by(others) { not others[kind] }
+  0 <= distinct < @duplicates.count and every others: List<Bool> {
+    if @are_met_by(others) { not others[distinct] }
   }
 }
 
-// Whether every kind that's left out is in no set that meets the criteria.
+// Whether every distinct item that's left out is in no set that meets the criteria.
 pub spec fn Criteria.justifies(self, is_kept: [Bool]) -> Bool {
-  is_kept.size == @kinds.count
-    and every kind in 0..@kinds.count { is_kept[kind] or @rules_out(kind) }
+  is_kept.size == @duplicates.count
+    and every distinct in 0..@duplicates.count { is_kept[distinct] or @rules_out(distinct) }
 }
 
 pub spec fn Criteria.is_uncut_by(self, sides: [Size], is_kept: [Bool]) -> Bool {
-  sides.size == @kinds.count and every tie in @ties {
+  sides.size == @duplicates.count and every tie in @ties {
     if tie.is_between(is_kept) and not tie.is_faint { sides.get(tie.a) == sides.get(tie.b) }
   }
 }
 
-pub spec fn strength_of(kind: Int, ties: [Tie], is_kept: [Bool]) -> Int {
-  ties.sum(tie => tie.share_of(kind, is_kept))
+pub spec fn strength_of(distinct: Int, ties: [Tie], is_kept: [Bool]) -> Int {
+  ties.sum(tie => tie.share_of(distinct, is_kept))
 }
 
-pub spec fn Tie.share_of(self, kind: Int, is_kept: [Bool]) -> Int {
+pub spec fn Tie.share_of(self, distinct: Int, is_kept: [Bool]) -> Int {
   weight = if @is_between(is_kept) { Int(@weight) } else { 0 }
-  (if @a == kind { weight } else { 0 }) + if @b == kind { weight } else { 0 }
+  (if @a == distinct { weight } else { 0 }) + if @b == distinct { weight } else { 0 }
 }
 
 pub spec fn Tie.is_between(self, is_kept: [Bool]) -> Bool {
   is_kept.get(@a) == true and is_kept.get(@b) == true
 }
 
-pub spec fn items_on(side: Int, sides: [Size], kinds: [Size]) -> Int {
-  kinds.count(kind => sides.get(kind) is some(own) and own == side)
+pub spec fn items_on(side: Int, sides: [Size], duplicates: [Size]) -> Int {
+  duplicates.count(distinct => sides.get(distinct) is some(own) and own == side)
 }

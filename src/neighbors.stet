@@ -46,7 +46,7 @@ data Neighborhood {
   nearest: Heap<Neighbor> = Heap(),  // The farthest is on top.
   reach: F64 = F64.max_value(),      // A new neighbor can't be farther than this.
   original: Size? = none,            // An earlier item that this one is no distance from.
-  duplicates: Size = 0,              // How many items have this one as their original.
+  copy_count: Size = 0,              // How many items have this one as their original.
 }
 
 pub fn link_by_distance<T: Any, E>(
@@ -175,7 +175,7 @@ fn find_neighborhoods<E>(
     }
 
     if own.original is some(original) {
-      neighborhoods[original].duplicates += 1
+      neighborhoods[original].copy_count += 1
       continue
     }
 
@@ -230,7 +230,7 @@ fn Neighborhood.spacing(self, neighborhoods: [Neighborhood]) -> Spacing {
   Spacing { full, short: full }
 }
 
-fn Neighborhood.times_listed(self) -> Int { 1 + @duplicates }
+fn Neighborhood.times_listed(self) -> Int { 1 + @copy_count }
 
 // By its full spacing, a large group with few distinct values would seem spread out. But in any
 // scatter, some pairs lie close by chance, and their short spacings would cut them off. So an item

@@ -13,7 +13,7 @@ pub fn place_strays(sifted: Sifted, take kept: KeptClustering) -> KeptClustering
   claim only_adds_to(result, kept) and are_groups_by(result.groups, result.labels)
   claim if kept.groups.size > kept_network(sifted).duplicates().count { identical(result, kept) }
   claim if kept.groups.size <= kept_network(sifted).duplicates().count {
-    are_placed(result.labels, kept, sifted.whole.links, sifted.kinds.labels)
+    are_placed(result.labels, kept, sifted.whole.links, sifted.duplicates.labels)
   }
 
   claim every sides: List<Size> {
@@ -23,41 +23,47 @@ pub fn place_strays(sifted: Sifted, take kept: KeptClustering) -> KeptClustering
   // Once copies are divided, no group may hold two different items, as it would with a stray.
   if kept.groups.size > kept_network(sifted).duplicates().count { return kept }
 
-  // An item and its copies are one kind. Their links can differ, but their group mustn't.
-  kinds = sifted.kinds
-  closest = closest_groups(pulls_by_kind(sifted.whole.links, kinds, kept.labels), kept.groups.size)
-  labels =
-    List.filled_by(kept.labels.size, item => kept.labels[item] else closest[kinds.labels[item]])
+  // An item's links can differ from those of its copies, but their group mustn't.
+  duplicates = sifted.duplicates
+  closest =
+    closest_groups(pulls_on_strays(sifted.whole.links, duplicates, kept.labels), kept.groups.size)
+  labels = List.filled_by(
+    kept.labels.size,
+    item => kept.labels[item] else closest[duplicates.labels[item]],
+  )
   prove every sides: List<Size> {
     if sifted.whole.is_uncut_by(sides) { stay_on_their_sides(labels, kept.labels, sides) }
   } by {
-    placing_follows_links(labels, kept, sifted.whole, kinds.labels, sides)
+    placing_follows_links(labels, kept, sifted.whole, duplicates.labels, sides)
   }
 
   groups = groups_by(labels, kept.groups.size)
   KeptClustering { ..kept, labels, groups }
 }
 
-// The links from each kind of stray to the kept items, which are those with a label.
-fn pulls_by_kind(links: [Link], kinds: Partition, labels: [Size?]) -> List<List<Pull>> {
-  claim result.size == kinds.count
-  claim every kind, own in result {
+// For each distinct item that's a stray, its links to the kept items, which are those with a label.
+fn pulls_on_strays(links: [Link], duplicates: Partition, labels: [Size?]) -> List<List<Pull>> {
+  claim result.size == duplicates.count
+  claim every distinct, own in result {
     every group: Size {
-      total_for(group, own) == weight_between(kind, group, links, kinds.labels, labels)
+      total_for(group, own) == weight_between(distinct, group, links, duplicates.labels, labels)
     }
   }
 
-  var pulls = List.filled(kinds.count, List<Pull>())
+  var pulls = List.filled(duplicates.count, List<Pull>())
   for at, link in links {
-    invariant every kind, own in pulls {
+    invariant every distinct, own in pulls {
       every group: Size {
-        total_for(group, own) == weight_between(kind, group, links[..at], kinds.labels, labels)
+        total_for(group, own)
+          == weight_between(distinct, group, links[..at], duplicates.labels, labels)
       }
     }
 
     match (labels[link.a], labels[link.b]) {
-      (none, some(group)) => pulls[kinds.labels[link.a]].push(Pull { group, weight: link.weight })
-      (some(group), none) => pulls[kinds.labels[link.b]].push(Pull { group, weight: link.weight })
+      (none, some(group)) =>
+        pulls[duplicates.labels[link.a]].push(Pull { group, weight: link.weight })
+      (some(group), none) =>
+        pulls[duplicates.labels[link.b]].push(Pull { group, weight: link.weight })
       else => {}
     }
   }
@@ -67,7 +73,7 @@ fn pulls_by_kind(links: [Link], kinds: Partition, labels: [Size?]) -> List<List<
 
 fn closest_groups(pulls: [List<Pull>], group_count: Size) -> List<Size?> {
   claim result.size == pulls.size
-  claim every kind, group in result { is_strongest(group, pulls[kind]) }
+  claim every distinct, group in result { is_strongest(group, pulls[distinct]) }
 
   var totals = List.filled(group_count, 0), closest = List<Size?>()
   for own in pulls { closest.push(closest_group(own, edit totals)) }
@@ -130,24 +136,28 @@ pub spec fn are_placed(
   labels: [Size?],
   kept: KeptClustering,
   links: [Link],
-  kinds: [Size],
+  duplicates: [Size],
 ) -> Bool {
-  labels.size == kinds.size and kept.labels.size == kinds.size and every item, kind in kinds {
-    if kept.labels[item] is none { is_closest(labels[item], kind, links, kinds, kept.labels) }
-  }
+  labels.size == duplicates.size
+    and kept.labels.size == duplicates.size
+    and every item, distinct in duplicates {
+      if kept.labels[item] is none {
+        is_closest(labels[item], distinct, links, duplicates, kept.labels)
+      }
+    }
 }
 
 spec fn is_closest(
   label: Size?,
-  kind: Size,
+  distinct: Size,
   links: [Link],
-  kinds: [Size],
+  duplicates: [Size],
   labels: [Size?],
 ) -> Bool {
   every other: Size {
-    rival = weight_between(kind, other, links, kinds, labels)
+    rival = weight_between(distinct, other, links, duplicates, labels)
     if label is some(group) {
-      own = weight_between(kind, group, links, kinds, labels)
+      own = weight_between(distinct, group, links, duplicates, labels)
       own > 0 and (own > rival or (own == rival and group <= other))
     } else {
       rival == 0
@@ -155,25 +165,32 @@ spec fn is_closest(
   }
 }
 
-// The total weight of the links between one kind's strays and one group's kept items.
+// The total weight of the links between a stray, with its copies, and one group's kept items.
 spec fn weight_between(
-  kind: Int,
+  distinct: Int,
   group: Int,
   links: [Link],
-  kinds: [Size],
+  duplicates: [Size],
   labels: [Size?],
 ) -> Int {
   links.sum(link => {
-    is_between = leads(link.a, link.b, kind, group, kinds, labels)
-      or leads(link.b, link.a, kind, group, kinds, labels)
+    is_between = leads(link.a, link.b, distinct, group, duplicates, labels)
+      or leads(link.b, link.a, distinct, group, duplicates, labels)
     if is_between { Int(link.weight) } else { 0 }
   })
 }
 
-spec fn leads(from: Int, to: Int, kind: Int, group: Int, kinds: [Size], labels: [Size?]) -> Bool {
-  0 <= from < min(kinds.size, labels.size)
+spec fn leads(
+  from: Int,
+  to: Int,
+  distinct: Int,
+  group: Int,
+  duplicates: [Size],
+  labels: [Size?],
+) -> Bool {
+  0 <= from < min(duplicates.size, labels.size)
     and 0 <= to < labels.size
-    and kinds[from] == kind
+    and duplicates[from] == distinct
     and labels[from] is none
     and labels[to] is some(own)
     and own == group
@@ -207,12 +224,12 @@ proof fn placing_follows_links(
   labels: [Size?],
   kept: KeptClustering,
   whole: Network,
-  kinds: [Size],
+  duplicates: [Size],
   sides: [Size],
 ) {
-  require are_placed(labels, kept, whole.links, kinds)
+  require are_placed(labels, kept, whole.links, duplicates)
   require every item, label in kept.labels { label is none or labels[item] == label }
-  require whole.is_uncut_by(sides), refines(kinds, sides)
+  require whole.is_uncut_by(sides), refines(duplicates, sides)
 
   claim stay_on_their_sides(labels, kept.labels, sides)
 
@@ -220,8 +237,8 @@ proof fn placing_follows_links(
     label is none or any other, own in kept.labels { own == label and sides[other] == sides[item] }
   } by {
     if kept.labels[item] is none and label is some(group) {
-      kind = kinds[item]
-      prove weight_between(kind, group, whole.links, kinds, kept.labels) > 0
+      distinct = duplicates[item]
+      prove weight_between(distinct, group, whole.links, duplicates, kept.labels) > 0
     }
   }
 }

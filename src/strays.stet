@@ -15,17 +15,17 @@ pub type Sifted {
   pub readonly strays: List<Size>,  // In rising order.
   pub readonly bar: Int,  // The strength that a kept item reaches, together with its copies.
   kept: Region,
-  internal readonly whole: Network,    // It has the strays' links, for placing them.
-  internal readonly kinds: Partition,  // The whole network's duplicates.
+  internal readonly whole: Network,         // It has the strays' links, for placing them.
+  internal readonly duplicates: Partition,  // Those of the whole network.
 }
   claim is_rising(@strays) and is_rising(@kept.members)
   claim (@strays + @kept.members).all(item => item < @item_count)
   claim every item in 0..@item_count { @strays.has(item) != @kept.members.has(item) }
   claim @strays.size + @kept.members.size == @item_count
   claim @kept.is_part_of(@whole)
-  claim @whole.item_count == @item_count and @kinds.labels.size == @item_count
+  claim @whole.item_count == @item_count and @duplicates.labels.size == @item_count
   claim every sides: List<Size> {
-    if @whole.keeps_duplicates(sides) { refines(@kinds.labels, sides) }
+    if @whole.keeps_duplicates(sides) { refines(@duplicates.labels, sides) }
   }
 
 // A `Clustering` of the kept items, which names each by its position in the whole list.
@@ -56,7 +56,7 @@ pub fn set_aside_strays(network: Network, percentage: Int, least_size: Int) -> S
 
   criteria = Criteria.new(network, share, least_size)
   is_kept = largest_passing(criteria)
-  sift(network, criteria.kinds, is_kept, criteria.bar)
+  sift(network, criteria.duplicates, is_kept, criteria.bar)
 }
 
 fn sift(network: Network, duplicates: Partition, is_kept: [Bool], bar: Int) -> Sifted {
@@ -66,22 +66,22 @@ fn sift(network: Network, duplicates: Partition, is_kept: [Bool], bar: Int) -> S
   }
 
   claim result.is_from(network) and result.bar == bar
-  claim identical(result.whole, network) and identical(result.kinds, duplicates)
-  claim every item, kind in duplicates.labels {
-    kind < is_kept.size and result.strays.has(item) != is_kept[kind]
+  claim identical(result.whole, network) and identical(result.duplicates, duplicates)
+  claim every item, distinct in duplicates.labels {
+    distinct < is_kept.size and result.strays.has(item) != is_kept[distinct]
   }
 
-  kinds = duplicates.labels
+  distinct_of = duplicates.labels
   var kept = List<Size>(), strays = List<Size>()
-  for item, kind in kinds {
-    invariant every done in kept { done < item and is_kept[kinds[done]] }
-    invariant every done in strays { done < item and not is_kept[kinds[done]] }
+  for item, distinct in distinct_of {
+    invariant every done in kept { done < item and is_kept[distinct_of[done]] }
+    invariant every done in strays { done < item and not is_kept[distinct_of[done]] }
     invariant every done in 0..item {
-      kinds[done] < is_kept.size
-        and if is_kept[kinds[done]] { kept.has(done) } else { strays.has(done) }
+      distinct_of[done] < is_kept.size
+        and if is_kept[distinct_of[done]] { kept.has(done) } else { strays.has(done) }
     }
 
-    if is_kept[kind] { kept.push(item) } else { strays.push(item) }
+    if is_kept[distinct] { kept.push(item) } else { strays.push(item) }
   }
 
   whole = Region.whole(network)
@@ -94,16 +94,17 @@ fn sift(network: Network, duplicates: Partition, is_kept: [Bool], bar: Int) -> S
     bar,
     kept: region,
     whole: whole.network,
-    kinds: duplicates,
+    duplicates,
   }
 }
 
-// Whether each kind is kept. One that fails would still fail among fewer, so none has to come back.
-// The cascade should leave none failing, but the answer rests on the plain test that follows it.
+// Whether each distinct item is kept. One that fails would still fail among fewer, so none has to
+// come back. The cascade should leave none failing, but the answer rests on the plain test that
+// follows it.
 fn largest_passing(criteria: Criteria) -> List<Bool> {
   claim criteria.are_met_by(result) and criteria.justifies(result)
 
-  var is_kept = List.filled(criteria.kinds.count, true)
+  var is_kept = List.filled(criteria.duplicates.count, true)
   loop {
     // Every set that passes lies inside what's left, so once that passes, it's the largest.
     invariant criteria.justifies(is_kept)
@@ -199,7 +200,7 @@ pub spec fn Sifted.is_from(self, network: Network) -> Bool {
 
 // Whether it has all of this network's links and duplicates, for placing its strays.
 pub spec fn Sifted.remembers(self, network: Network) -> Bool {
-  identical(@whole, network) and identical(@kinds, network.duplicates())
+  identical(@whole, network) and identical(@duplicates, network.duplicates())
 }
 
 // How many sets have a kept item, given the set of each item in the whole list.
@@ -222,11 +223,11 @@ pub spec fn Sifted.is_largest_in(self, network: Network, percentage: Int, least_
 
 spec fn Sifted.is_largest_by(self, criteria: Criteria) -> Bool {
   @bar == criteria.bar and any is_kept: List<Bool> {
-    criteria.are_met_by(is_kept) and every item, kind in criteria.kinds.labels {
-      if is_kept[kind] {
+    criteria.are_met_by(is_kept) and every item, distinct in criteria.duplicates.labels {
+      if is_kept[distinct] {
         not @strays.has(item)
       } else {
-        @strays.has(item) and criteria.rules_out(kind)
+        @strays.has(item) and criteria.rules_out(distinct)
       }
     }
   }

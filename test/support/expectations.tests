@@ -55,17 +55,17 @@ fn expect_true_boundaries(network: Network, found: Clustering) {
     == found.splits.sum(made => made.cut.weight)
 }
 
-// Compares the suggestion's eigenvalues, and each split's mode, with the whole matrix's. Items are
-// copies if they're equal in `kinds`.
-pub fn expect_true_spectra<T: Key + Copy + Owned>(network: Network, kinds: [T], found: Clustering) {
-  exact = Matrix(network.links, kinds).eigenvalues()
+// Compares the suggestion's eigenvalues, and each split's mode, with the whole matrix's. Items that
+// are equal are copies.
+pub fn expect_true_spectra<T: Key + Copy + Owned>(network: Network, items: [T], found: Clustering) {
+  exact = Matrix(network.links, items).eigenvalues()
   suggested = suggest_count(network)
   expect suggested == suggest_count(network)
   expect suggested.eigenvalues.size == min(max(suggested.piece_count, 10) + 1, exact.size)
   for i, value in suggested.eigenvalues { expect is_accurate(value, exact[i]) }
 
   for made in found.splits {
-    matrix = matrix_among(network, kinds, made.members)
+    matrix = matrix_among(network, items, made.members)
     matrix.expect_converged(made.mode, Accuracy {})
 
     // A pattern is among the slowest of the piece that it cuts, or of the group if it cuts none.
@@ -73,7 +73,7 @@ pub fn expect_true_spectra<T: Key + Copy + Owned>(network: Network, kinds: [T], 
     cut_piece = pieces_among(network, made.members)
         .first_where(piece => { piece.any(item => high.has(item) != high.has(piece[0])) })
       else made.members
-    slowest_five = matrix_among(network, kinds, cut_piece).eigenvalues()[1..].first_items(5)
+    slowest_five = matrix_among(network, items, cut_piece).eigenvalues()[1..].first_items(5)
     expect slowest_five.any(value => is_accurate(made.mode.eigenvalue, value))
   }
 }
@@ -81,12 +81,12 @@ pub fn expect_true_spectra<T: Key + Copy + Owned>(network: Network, kinds: [T], 
 // Copies are merged, unless the members are all copies of one item.
 pub fn matrix_among<T: Key + Copy + Owned>(
   network: Network,
-  kinds: [T],
+  items: [T],
   members: [Size],
 ) -> Matrix {
   links = network_among(network, members).links
-  own_kinds = members.map(item => kinds[item])
-  if Set.of(own_kinds).size == 1 { Matrix(links, members) } else { Matrix(links, own_kinds) }
+  own_items = members.map(item => items[item])
+  if Set.of(own_items).size == 1 { Matrix(links, members) } else { Matrix(links, own_items) }
 }
 
 // Whether items that are equal in the first list are always equal in the second.

@@ -3,13 +3,13 @@ import ../../src/dense { Vector }
 import ../../src/diffusion { Accuracy, Mode }
 import ../../src/network { Link }
 
-// A normalized Laplacian with a row for each kind of item. Copies are items of the same kind.
+// A normalized Laplacian with a row for each distinct item.
 pub type Matrix { row_of_item: List<Size>, roots: Vector, rows: List<Vector>, rounding: F64 }
 
-// `kinds` has a value for each item.
-pub fn Matrix.new<T: Key + Copy + Owned>(links: [Link], kinds: [T]) -> Matrix {
-  distinct = Set.of(kinds).keys()
-  row_of_item = kinds.map(kind => Size(distinct.find(kind) else panic("a kind was lost")))
+// Items that are equal are copies.
+pub fn Matrix.new<T: Key + Copy + Owned>(links: [Link], items: [T]) -> Matrix {
+  distinct = Set.of(items).keys()
+  row_of_item = items.map(item => Size(distinct.find(item) else panic("an item was lost")))
   size = distinct.size
   var sums = List.filled(size, List.filled(size, 0)), volumes = List.filled(size, 0)
   for link in links {

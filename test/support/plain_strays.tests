@@ -4,7 +4,7 @@ import ../../src/network { Link }
 
 pub type PlainRules {
   weights: List<List<Int>>,
-  kinds: List<Size>,  // Copies are items of the same kind.
+  duplicates: List<Size>,  // Copies have the same number here.
   pub readonly bar: Int,
   median_link: Int,
   least_size: Int,
@@ -12,23 +12,25 @@ pub type PlainRules {
 
 pub fn PlainRules.new(
   links: [Link],
-  kinds: [Size],
+  duplicates: [Size],
   percentage: Int,
   least_size: Int,
 ) -> PlainRules {
-  var weights = List.filled(kinds.size, List.filled(kinds.size, 0))
+  var weights = List.filled(duplicates.size, List.filled(duplicates.size, 0))
   for link in links {
     weights[link.a][link.b] += link.weight
     weights[link.b][link.a] += link.weight
   }
 
   // The medians come from a table with no row or column for a later copy.
-  firsts = List.filled_by(kinds.size, item => item).filter(a => not kinds[..a].has(kinds[a]))
+  firsts = List
+    .filled_by(duplicates.size, item => item)
+    .filter(a => not duplicates[..a].has(duplicates[a]))
   rows = firsts.map(a => firsts.map(b => weights[a][b]))
   var pairs = List<Int>()
   for a, row in rows { pairs += row[..a] }
   bar = (percentage * median_above_zero(rows.map(row => row.sum())) + 99) / 100
-  PlainRules { weights, kinds, bar, median_link: median_above_zero(pairs), least_size }
+  PlainRules { weights, duplicates, bar, median_link: median_above_zero(pairs), least_size }
 }
 
 fn median_above_zero(values: [Int]) -> Int {
@@ -38,8 +40,8 @@ fn median_above_zero(values: [Int]) -> Int {
 
 // Whether an item passes both tests, among the kept items.
 pub fn PlainRules.passes(self, item: Size, kept: [Size]) -> Bool {
-  copies = kept.filter(other => @kinds[other] == @kinds[item])
-  if copies.size < @kinds.count(kind => kind == @kinds[item]) { return false }
+  copies = kept.filter(other => @duplicates[other] == @duplicates[item])
+  if copies.size < @duplicates.count(other => other == @duplicates[item]) { return false }
   if copies.sum(a => kept.sum(b => @weights[a][b])) < @bar { return false }
 
   var reached: List<Size> = [item], at = 0
@@ -57,7 +59,7 @@ pub fn PlainRules.passes(self, item: Size, kept: [Size]) -> Bool {
 
 // Drops one failing item at a time.
 pub fn PlainRules.strays(self) -> List<Size> {
-  items = List<Size>.filled_by(@kinds.size, item => item)
+  items = List<Size>.filled_by(@duplicates.size, item => item)
   var kept = copy items
   while kept.find_where(item => not @passes(item, kept)) is some(at) { kept.remove(at) }
   items.filter(item => not kept.has(item))
@@ -65,11 +67,12 @@ pub fn PlainRules.strays(self) -> List<Size> {
 
 // The group that a stray joins. Its copies' links only count if they wouldn't all choose the same.
 pub fn PlainRules.group_for(self, stray: Size, groups: [List<Size>]) -> Size? {
-  distinct_kept = Set.of(groups.flat_map(group => group.map(item => @kinds[item]))).size
+  distinct_kept = Set.of(groups.flat_map(group => group.map(item => @duplicates[item]))).size
   if groups.size > distinct_kept { return none }
 
-  copies =
-    List<Size>.filled_by(@kinds.size, item => item).filter(item => @kinds[item] == @kinds[stray])
+  copies = List<Size>
+    .filled_by(@duplicates.size, item => item)
+    .filter(item => @duplicates[item] == @duplicates[stray])
   own = @closest([stray], groups)
   if copies.all(other => @closest([other], groups) == own) { own } else { @closest(copies, groups) }
 }
