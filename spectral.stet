@@ -229,7 +229,7 @@ pub fn suggest_kept_count(
 pub fn cluster_kept(sifted: Sifted, count: Int, accuracy: Accuracy = Accuracy {}) -> KeptClustering
     fails BadGroupCount | NotConverged uses nothing {
   spec is_pooled =
-    strays.origins(sifted).count <= count < strays.kept_network(sifted).pieces().count
+    strays.kept_by_whole_piece(sifted).count <= count < strays.kept_network(sifted).pieces().count
   claim if succeeds and not is_pooled {
     cluster(strays.kept_network(sifted), count, accuracy) returns plain
       and result.renames(plain, sifted)

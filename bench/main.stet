@@ -40,11 +40,11 @@ fn measure<T: Any>(name: Str, items: [T], between: fn(T, T) -> F64, truth: [Size
   found = spectral.cluster(network, Set.of(truth).size)
   clustered = Clock.monotonic()
 
-  strays = found.groups.sum(group => outside_majority(group.map(item => truth[item])))
+  misplaced = found.groups.sum(group => outside_majority(group.map(item => truth[item])))
   Console.print(
     "{name}: link {linked - start}, suggest {suggested - linked}, cluster {clustered - suggested}"
   )
-  Console.print("  {suggestion}; {strays} misplaced")
+  Console.print("  {suggestion}; {misplaced} misplaced")
 }
 
 fn outside_majority(labels: [Size]) -> Int {

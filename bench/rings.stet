@@ -7,7 +7,7 @@ import spectral { Link, Network, Split }
 const ring_count = 2
 const ring_size = 50_000
 
-// Each ring's items are linked to the next two along it, and faintly to their like in the next
+// Each ring's items are linked to the next two along it, and lightly to their like in the next
 // ring.
 fn stacked_rings() -> Network {
   var links = List<Link>()
@@ -76,7 +76,7 @@ fn main() {
   insist(found.labels == rings, "each ring to be a group")
   insist(
     found.boundaries.map(border => border.cut.weight) == [2 * ring_size],
-    "only the faint links to be cut",
+    "only the light links to be cut",
   )
   for split in found.splits {
     residual = true_residual(network, split)

@@ -8,12 +8,12 @@ test "each shape's groups are counted and found" {
   network = spectral.link_by_distance(points, distance)
   expect spectral.suggest_count(network).count == shape.group_count
   for item, label in spectral.cluster(network, shape.group_count).labels {
-    expect label == points[item].group or has_strayed_into(label, points[item], points)
+    expect label == points[item].group or has_drifted_into(label, points[item], points)
   }
 }
 
 // Noise can carry a point into another group, so that most of its neighbors belong to that one.
-fn has_strayed_into(group: Size, point: Point, points: [Point]) -> Bool {
+fn has_drifted_into(group: Size, point: Point, points: [Point]) -> Bool {
   nearest = points.sorted_by(other => distance(point, other))
   nearest[1..=10].count(other => other.group == group) >= 8
 }

@@ -8,13 +8,13 @@
 part cascade_proofs
 
 import ./criteria {
-  Criteria, Tie, items_on, strength_of, too_small_is_ruled_out, too_weak_is_ruled_out,
+  Criteria, MergedLink, items_on, strength_of, too_small_is_ruled_out, too_weak_is_ruled_out,
 }
 
 // How many links a suspect's first search may look at.
 const first_budget = 16
 
-// A tie, as it's seen from one of its ends.
+// A merged link, as it's seen from one of its ends.
 data Arc { to: Size, weight: u32, is_faint: Bool }
 
 type Remaining { is_kept: List<Bool>, strengths: List<Int> }
@@ -91,9 +91,9 @@ fn Adjacency.new(criteria: Criteria) -> Adjacency {
   }
 
   var arcs = List.filled(criteria.duplicates.count, List<Arc>())
-  for tie in criteria.ties {
-    arcs[tie.a].push(Arc { to: tie.b, weight: tie.weight, is_faint: tie.is_faint })
-    arcs[tie.b].push(Arc { to: tie.a, weight: tie.weight, is_faint: tie.is_faint })
+  for link in criteria.links {
+    arcs[link.a].push(Arc { to: link.b, weight: link.weight, is_faint: link.is_faint })
+    arcs[link.b].push(Arc { to: link.a, weight: link.weight, is_faint: link.is_faint })
   }
 
   Adjacency { arcs, sizes }
@@ -119,10 +119,10 @@ fn Remaining.remove_all(
     @remove(distinct, adjacency.arcs[distinct], edit suspects)
     prove every other in 0..@is_kept.size {
       if @is_kept[other] {
-        @strengths[other] == strength_of(other, criteria.ties, @is_kept)
+        @strengths[other] == strength_of(other, criteria.links, @is_kept)
       }
     } by {
-      a_loss_takes_its_arcs(criteria.ties, before, @is_kept, distinct, other)
+      a_loss_takes_its_arcs(criteria.links, before, @is_kept, distinct, other)
     }
   }
 }

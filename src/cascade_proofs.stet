@@ -8,7 +8,7 @@ spec fn Remaining.is_sound(self, criteria: Criteria) -> Bool {
     and @strengths.size == @is_kept.size
     and every distinct in 0..@is_kept.size {
       if @is_kept[distinct] {
-        @strengths[distinct] == strength_of(distinct, criteria.ties, @is_kept)
+        @strengths[distinct] == strength_of(distinct, criteria.links, @is_kept)
       }
     }
 }
@@ -16,21 +16,23 @@ spec fn Remaining.is_sound(self, criteria: Criteria) -> Bool {
 spec fn Adjacency.is_of(self, criteria: Criteria) -> Bool {
   @sizes.size == @arcs.size == criteria.duplicates.count
     and are_sizes_of(@sizes, criteria.duplicates.labels)
-    and every distinct, own in @arcs { own == arcs_of(distinct, criteria.ties) }
+    and every distinct, own in @arcs { own == arcs_of(distinct, criteria.links) }
 }
 
 spec fn are_sizes_of(sizes: [Int], duplicates: [Size]) -> Bool {
   every distinct, size in sizes { size == duplicates.count(each => each == distinct) }
 }
 
-spec fn arcs_of(distinct: Int, ties: [Tie]) -> [Arc] {
-  tie = ties.last() else return []
-  arcs_of(distinct, ties[..ties.size - 1])
-    + (if tie.a == distinct { [arc_to(tie.b, tie)] } else { [] })
-    + if tie.b == distinct { [arc_to(tie.a, tie)] } else { [] }
+spec fn arcs_of(distinct: Int, links: [MergedLink]) -> [Arc] {
+  link = links.last() else return []
+  arcs_of(distinct, links[..links.size - 1])
+    + (if link.a == distinct { [arc_to(link.b, link)] } else { [] })
+    + if link.b == distinct { [arc_to(link.a, link)] } else { [] }
 }
 
-spec fn arc_to(to: Size, tie: Tie) -> Arc { Arc { to, weight: tie.weight, is_faint: tie.is_faint } }
+spec fn arc_to(to: Size, link: MergedLink) -> Arc {
+  Arc { to, weight: link.weight, is_faint: link.is_faint }
+}
 
 spec fn weight_to(distinct: Int, arcs: [Arc]) -> Int {
   arcs.sum(arc => if arc.to == distinct { Int(arc.weight) } else { 0 })
@@ -54,24 +56,31 @@ spec fn Searches.has_followed(self, arcs: [Arc], is_kept: [Bool]) -> Bool {
   }
 }
 
-proof fn a_loss_takes_its_arcs(ties: [Tie], before: [Bool], after: [Bool], lost: Size, other: Int) {
+proof fn a_loss_takes_its_arcs(
+  links: [MergedLink],
+  before: [Bool],
+  after: [Bool],
+  lost: Size,
+  other: Int,
+) {
   require lost < before.size, before[lost], after == before.with_item_at(lost, false)
   require after.get(other) == true
 
-  claim strength_of(other, ties, after)
-    == strength_of(other, ties, before) - weight_to(other, arcs_of(lost, ties))
+  claim strength_of(other, links, after)
+    == strength_of(other, links, before) - weight_to(other, arcs_of(lost, links))
 
-  if ties.size > 0 {
-    a_loss_takes_its_arcs(ties[..ties.size - 1], before, after, lost, other)
+  if links.size > 0 {
+    a_loss_takes_its_arcs(links[..links.size - 1], before, after, lost, other)
   }
 }
 
-proof fn each_tie_has_two_arcs(ties: [Tie]) {
-  claim every tie in ties {
-    arcs_of(tie.a, ties).has(arc_to(tie.b, tie)) and arcs_of(tie.b, ties).has(arc_to(tie.a, tie))
+proof fn each_link_has_two_arcs(links: [MergedLink]) {
+  claim every link in links {
+    arcs_of(link.a, links).has(arc_to(link.b, link))
+      and arcs_of(link.b, links).has(arc_to(link.a, link))
   }
 
-  if ties.size > 0 { each_tie_has_two_arcs(ties[..ties.size - 1]) }
+  if links.size > 0 { each_link_has_two_arcs(links[..links.size - 1]) }
 }
 
 proof fn a_small_piece_is_ruled_out(
@@ -90,6 +99,6 @@ proof fn a_small_piece_is_ruled_out(
   claim every distinct in piece { criteria.rules_out(distinct) }
 
   sides = searches.latest_to_reach.map(latest => Size(Int(latest == searches.count)))
-  each_tie_has_two_arcs(criteria.ties)
+  each_link_has_two_arcs(criteria.links)
   prove criteria.is_uncut_by(sides, is_kept)
 }

@@ -10,23 +10,25 @@ const faint_ratio = 100
 pub type Percentage = Int where 0 <= it <= 100
 
 // A link between distinct items. One between two copies has the same at both ends.
-pub data Tie { a: Size, b: Size, weight: u32, is_faint: Bool }
+pub data MergedLink { a: Size, b: Size, weight: u32, is_faint: Bool }
 
 // An item and its copies pass or fail together, as one distinct item. That's named by the number
 // of its set in `duplicates`, here and in cascade.stet.
 pub type Criteria {
   pub readonly duplicates: Partition,
-  pub readonly ties: List<Tie>,
+  pub readonly links: List<MergedLink>,
   pub readonly bar: Int,
   pub readonly least_size: Int,
 }
-  claim every tie in @ties { tie.a < @duplicates.count and tie.b < @duplicates.count }
+  claim every link in @links { link.a < @duplicates.count and link.b < @duplicates.count }
 
 pub fn Criteria.new(network: Network, percentage: Percentage, least_size: Int) -> Criteria {
   claim identical(result.duplicates, network.duplicates()) and result.least_size == least_size
-  claim result.ties.size == network.links.size and every at, link in network.links {
-    (tie, duplicates) = (result.ties[at], result.duplicates.labels)
-    tie.a == duplicates[link.a] and tie.b == duplicates[link.b] and tie.weight == link.weight
+  claim result.links.size == network.links.size and every at, link in network.links {
+    (merged, duplicates) = (result.links[at], result.duplicates.labels)
+    merged.a == duplicates[link.a]
+      and merged.b == duplicates[link.b]
+      and merged.weight == link.weight
   }
 
   duplicates = network.duplicates()
@@ -34,14 +36,14 @@ pub fn Criteria.new(network: Network, percentage: Percentage, least_size: Int) -
   medians = Medians.new(totals, duplicates)
   bar = medians.strength.mul_div(percentage, 100, :ceiling) else panic("a share exceeds its whole")
   least_firm_weight = medians.link.ceil_div(faint_ratio)
-  ties = network.links.map(link => Tie {
+  links = network.links.map(link => MergedLink {
     a: duplicates.labels[link.a],
     b: duplicates.labels[link.b],
     weight: link.weight,
     is_faint: totals[pair_of(link)] < least_firm_weight,
   })
 
-  Criteria { duplicates, ties, bar, least_size }
+  Criteria { duplicates, links, bar, least_size }
 }
 
 data Medians { strength: Int, link: Int }
@@ -121,13 +123,13 @@ pub fn Criteria.failing_among(self, is_kept: [Bool]) -> List<Size> {
 // The strength of each distinct item, together with its copies.
 pub fn Criteria.strengths_among(self, is_kept: [Bool]) -> List<Int> {
   claim result.size == @duplicates.count
-  claim every distinct, strength in result { strength == strength_of(distinct, @ties, is_kept) }
+  claim every distinct, strength in result { strength == strength_of(distinct, @links, is_kept) }
 
   var strengths = List.filled(@duplicates.count, 0)
-  for tie in @ties {
-    if is_kept[tie.a] and is_kept[tie.b] {
-      strengths[tie.a] += tie.weight
-      strengths[tie.b] += tie.weight
+  for link in @links {
+    if is_kept[link.a] and is_kept[link.b] {
+      strengths[link.a] += link.weight
+      strengths[link.b] += link.weight
     }
   }
 
@@ -141,27 +143,27 @@ fn Criteria.firm_pieces_among(self, is_kept: [Bool]) -> Partition {
     if @is_uncut_by(sides, is_kept) { refines(result.labels, sides) }
   }
 
-  var links = List<Link>()
-  for at, tie in @ties {
-    invariant every done in @ties[..at] {
+  var firm = List<Link>()
+  for at, link in @links {
+    invariant every done in @links[..at] {
       if done.is_between(is_kept) and not done.is_faint {
-        links.has(Link { a: done.a, b: done.b, weight: 1 })
+        firm.has(Link { a: done.a, b: done.b, weight: 1 })
       }
     }
 
     invariant every sides: List<Size> {
       if @is_uncut_by(sides, is_kept) {
-        every link in links { sides.get(link.a) == sides.get(link.b) }
+        every each in firm { sides.get(each.a) == sides.get(each.b) }
       }
     }
 
-    if is_kept[tie.a] and is_kept[tie.b] and not tie.is_faint {
-      links.push(Link { a: tie.a, b: tie.b, weight: 1 })
+    if is_kept[link.a] and is_kept[link.b] and not link.is_faint {
+      firm.push(Link { a: link.a, b: link.b, weight: 1 })
     }
   }
 
-  network = Network.new(@duplicates.count, links) catch _ {
-    panic("a tie's end isn't a distinct item")
+  network = Network.new(@duplicates.count, firm) catch _ {
+    panic("a link's end isn't a distinct item")
   }
 
   network.pieces()
@@ -188,7 +190,7 @@ pub spec fn Criteria.are_met_by(self, is_kept: [Bool]) -> Bool {
 // It's connected to enough items if its side has that many, however the distinct items are divided
 // without cutting a link that isn't faint.
 spec fn Criteria.passes(self, distinct: Int, is_kept: [Bool]) -> Bool {
-  strength_of(distinct, @ties, is_kept) >= @bar and every sides: List<Size> {
+  strength_of(distinct, @links, is_kept) >= @bar and every sides: List<Size> {
     if @is_uncut_by(sides, is_kept) and sides.get(distinct) is some(side) {
       items_on(side, sides, @duplicates.labels) >= @least_size
     }
@@ -210,21 +212,21 @@ pub spec fn Criteria.justifies(self, is_kept: [Bool]) -> Bool {
 }
 
 pub spec fn Criteria.is_uncut_by(self, sides: [Size], is_kept: [Bool]) -> Bool {
-  sides.size == @duplicates.count and every tie in @ties {
-    if tie.is_between(is_kept) and not tie.is_faint { sides.get(tie.a) == sides.get(tie.b) }
+  sides.size == @duplicates.count and every link in @links {
+    if link.is_between(is_kept) and not link.is_faint { sides.get(link.a) == sides.get(link.b) }
   }
 }
 
-pub spec fn strength_of(distinct: Int, ties: [Tie], is_kept: [Bool]) -> Int {
-  ties.sum(tie => tie.share_of(distinct, is_kept))
+pub spec fn strength_of(distinct: Int, links: [MergedLink], is_kept: [Bool]) -> Int {
+  links.sum(link => link.share_of(distinct, is_kept))
 }
 
-pub spec fn Tie.share_of(self, distinct: Int, is_kept: [Bool]) -> Int {
+pub spec fn MergedLink.share_of(self, distinct: Int, is_kept: [Bool]) -> Int {
   weight = if @is_between(is_kept) { Int(@weight) } else { 0 }
   (if @a == distinct { weight } else { 0 }) + if @b == distinct { weight } else { 0 }
 }
 
-pub spec fn Tie.is_between(self, is_kept: [Bool]) -> Bool {
+pub spec fn MergedLink.is_between(self, is_kept: [Bool]) -> Bool {
   is_kept.get(@a) == true and is_kept.get(@b) == true
 }
 

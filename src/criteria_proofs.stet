@@ -4,7 +4,7 @@ part of criteria
 // A set that passes lies inside what's left, so it can't make the distinct item any stronger.
 pub proof fn too_weak_is_ruled_out(criteria: Criteria, is_kept: [Bool], distinct: Size) {
   require criteria.justifies(is_kept), distinct < is_kept.size
-  require strength_of(distinct, criteria.ties, is_kept) < criteria.bar
+  require strength_of(distinct, criteria.links, is_kept) < criteria.bar
 
   claim criteria.rules_out(distinct)
 }

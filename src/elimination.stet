@@ -5,30 +5,31 @@ import math
 import random
 import ./network { Network }
 
-data Tie { item: Size, weight: F64 }
+// A link as one of its ends has it. Removals make new ones, whose weights aren't whole numbers.
+data Coupling { item: Size, weight: F64 }
 
 // One item's removal. Each of its neighbors then takes a share of its load.
-data Step { item: Size, pivot: F64, shares: List<Tie> }
+data Step { item: Size, pivot: F64, shares: List<Coupling> }
 
 pub type Elimination { steps: List<Step> }
 
 // An item that's waiting to be removed, and how many neighbors it had when it joined the queue.
 data Turn { neighbor_count: Size, item: Size }
 
-// The items that are left. `ties` has each one's neighbors, with their weights. An item joins
+// The items that are left. `couplings` has each one's neighbors, with their weights. An item joins
 // `queue` again whenever those change, which leaves its earlier turns out of date.
-type Remainder { ties: List<Map<Size, F64>>, is_removed: List<Bool>, queue: Heap<Turn> }
+type Remainder { couplings: List<Map<Size, F64>>, is_removed: List<Bool>, queue: Heap<Turn> }
 
 // A Laplacian has no inverse, so `shift` times each item's volume is added to its diagonal.
 pub fn Elimination.new(network: Network, shift: F64, edit rng: random.Rng) -> Elimination {
   var remainder = Remainder.new(network)
   var leaks = network.volumes().map(volume => shift * F64(volume)), steps = List<Step>()
   while remainder.next_item() is some(item) {
-    ties = remainder.remove(item)
-    pivot = leaks[item] + math.sum(ties.map(tie => tie.weight))
-    remainder.reconnect(ties, pivot, edit rng)
-    for tie in ties { remainder.enqueue(tie.item) }
-    shares = ties.map(tie => Tie { ..tie, weight: tie.weight / pivot })
+    couplings = remainder.remove(item)
+    pivot = leaks[item] + math.sum(couplings.map(coupling => coupling.weight))
+    remainder.reconnect(couplings, pivot, edit rng)
+    for coupling in couplings { remainder.enqueue(coupling.item) }
+    shares = couplings.map(coupling => Coupling { ..coupling, weight: coupling.weight / pivot })
     for share in shares { leaks[share.item] += share.weight * leaks[item] }
     steps.push(Step { item, pivot, shares })
   }
@@ -52,59 +53,59 @@ pub fn Elimination.solve(self, edit vector: [F64]) {
 
 fn Remainder.new(network: Network) -> Remainder {
   var remainder = Remainder {
-    ties: List.filled(network.item_count, Map<Size, F64>()),
+    couplings: List.filled(network.item_count, Map<Size, F64>()),
     is_removed: List.filled(network.item_count, false),
     queue: Heap(),
   }
 
-  for link in network.links { remainder.tie(link.a, link.b, F64(link.weight)) }
+  for link in network.links { remainder.couple(link.a, link.b, F64(link.weight)) }
   for item in 0..network.item_count { remainder.enqueue(item) }
   remainder
 }
 
 fn Remainder.enqueue(edit self, item: Size) {
-  @queue.push(Turn { neighbor_count: @ties[item].size, item }, is_sooner)
+  @queue.push(Turn { neighbor_count: @couplings[item].size, item }, is_sooner)
 }
 
 fn is_sooner(a: Turn, b: Turn) -> Bool { (a.neighbor_count, a.item) < (b.neighbor_count, b.item) }
 
 // The item with the fewest neighbors. Removing one with up to two is exact, while removing a hub
-// before its leaves would leave them tied to each other at random, and stall the search.
+// before its leaves would leave them coupled to each other at random, and stall the search.
 fn Remainder.next_item(edit self) -> Size? {
   while @queue.pop(is_sooner) is some(turn) {
-    if @is_removed[turn.item] or turn.neighbor_count != @ties[turn.item].size { continue }
+    if @is_removed[turn.item] or turn.neighbor_count != @couplings[turn.item].size { continue }
     return turn.item
   }
 
   none
 }
 
-fn Remainder.tie(edit self, a: Size, b: Size, weight: F64) {
-  @ties[a].get_or_insert(b, 0.0) += weight
-  @ties[b].get_or_insert(a, 0.0) += weight
+fn Remainder.couple(edit self, a: Size, b: Size, weight: F64) {
+  @couplings[a].get_or_insert(b, 0.0) += weight
+  @couplings[b].get_or_insert(a, 0.0) += weight
 }
 
-// Removes an item, and returns its ties, lightest first.
-fn Remainder.remove(edit self, item: Size) -> List<Tie> {
+// Removes an item, and returns its couplings, lightest first.
+fn Remainder.remove(edit self, item: Size) -> List<Coupling> {
   @is_removed[item] = true
-  var ties =
-    replace(edit @ties[item], Map()).map((neighbor, weight) => Tie { item: neighbor, weight })
-  for tie in ties { _ = @ties[tie.item].swap_remove(item) }
-  ties.sort_by(tie => tie.weight)
-  ties
+  var couplings = replace(edit @couplings[item], Map())
+    .map((neighbor, weight) => Coupling { item: neighbor, weight })
+  for coupling in couplings { _ = @couplings[coupling.item].swap_remove(item) }
+  couplings.sort_by(coupling => coupling.weight)
+  couplings
 }
 
-// Exact elimination would tie every pair of a removed item's neighbors. This ties each to just one
-// heavier one, at random, which has the same effect on average.
-fn Remainder.reconnect(edit self, ties: [Tie], pivot: F64, edit rng: random.Rng) {
-  var totals = ties.map(tie => tie.weight)
+// Exact elimination would couple every pair of a removed item's neighbors. This couples each to
+// just one heavier one, at random, which has the same effect on average.
+fn Remainder.reconnect(edit self, couplings: [Coupling], pivot: F64, edit rng: random.Rng) {
+  var totals = couplings.map(coupling => coupling.weight)
   for i in 1..totals.size { totals[i] += totals[i - 1] }
 
-  last = ties.size - 1
+  last = couplings.size - 1
   for i in 0..last {
     heavier = totals[last] - totals[i]
     drawn = totals[i] + rng.float() * heavier
     partner = i + 1 + totals[i + 1..last].partition_point(total => total <= drawn)
-    @tie(ties[i].item, ties[partner].item, ties[i].weight * heavier / pivot)
+    @couple(couplings[i].item, couplings[partner].item, couplings[i].weight * heavier / pivot)
   }
 }

@@ -31,6 +31,6 @@ test "it's exact on any tree, however many links an item has" (size: LargerCount
   expect resistance(tree, seed).is_near(expected, 1e-6)
 }
 
-test "it's close on a clique, where it leaves out most ties" {
+test "it's close on a clique, where it leaves out most couplings" {
   expect resistance(clique(40), each(0..10)).is_near(2.0 / 40.0, 0.02)
 }

@@ -299,7 +299,7 @@ fn without_repeats(item_count: Size, take links: List<Link>) -> Network {
   Network.new(item_count, links) catch _ { panic("a neighbor isn't one of the items") }
 }
 
-// It's never 0, or a stray item would be a piece by itself, and use up one of the groups.
+// It's never 0, or a remote item would be a piece by itself, and use up one of the groups.
 fn weight_for(distance: F64, spacing_a: F64, spacing_b: F64) -> u32 {
   // This is distance² / (spacing_a * spacing_b), by logarithms so that no step overflows.
   exponent = (2.0 * distance.ln() - (spacing_a.ln() + spacing_b.ln())).exp()

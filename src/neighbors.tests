@@ -17,7 +17,7 @@ test "the unit of distance doesn't matter" {
   expect link_numbers(places.map(place => place * unit), 2).links == link_numbers(places, 2).links
 }
 
-test "a stray item keeps a faint link" {
+test "a remote item keeps a link, with the least weight" {
   expect link_numbers([0.0, 1e-300, 1e300], 1).links[1] == Link { a: 0, b: 2, weight: 1 }
 }
 
@@ -38,7 +38,7 @@ test "a link of full weight doesn't make its items duplicates" {
   expect network.links[0].weight == full_weight and network.duplicates().count == 5
 }
 
-test "large groups with few distinct values are only faintly linked" {
+test "large groups with few distinct values have the least weight between them" {
   places = List.filled_by(60, item => F64(item / 30 * 100 + item % 3))
   for link in link_numbers(places, 10).links {
     expect (link.weight == 1) == (link.a / 30 != link.b / 30)

@@ -3,7 +3,7 @@ test "a link to an item that isn't there is refused" {
   expect Network.new(3, [link]) fails UnknownItem { item_count: 3, .. }
 }
 
-test "the faintest link joins two pieces, but one with no weight doesn't" {
+test "the lightest link joins two pieces, but one with no weight doesn't" {
   network = Network.new(5, [
     Link { a: 4, b: 0, weight: 1 },
     Link { a: 1, b: 2, weight: 0 },

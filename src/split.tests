@@ -20,7 +20,7 @@ test "a chain is split at its weak link" {
 
 expect split_of(ring(40)).cut == Cut { weight: 2, volumes: (40, 40) }
 
-test "a ladder with faint rungs is split lengthwise, though its slowest pattern runs along it" {
+test "a ladder with light rungs is split lengthwise, though its slowest pattern runs along it" {
   rails = chain(List<u32>.filled_by(39, i => if i == 19 { 0 } else { 100 }))
   rungs = List.filled_by(20, a => Link { a, b: a + 20, weight: 2 })
   ladder = network_of(40, rails.links + rungs)

@@ -123,7 +123,7 @@ pub fn kept_network(sifted: Sifted) -> read Network { sifted.kept.network }
 // those stay apart. Otherwise it returns none.
 pub fn pool_broken_pieces(sifted: Sifted, count: Int) -> Clustering? {
   claim (result is not none)
-    == (origins(sifted).count <= count < sifted.kept.network.pieces().count)
+    == (kept_by_whole_piece(sifted).count <= count < sifted.kept.network.pieces().count)
   claim result is none or 1 <= count <= sifted.kept.members.size
   claim if result is some(found) {
     found.groups.size == count and found.only_pools(sifted.kept.network)
@@ -141,13 +141,13 @@ pub fn pool_broken_pieces(sifted: Sifted, count: Int) -> Clustering? {
   pieces = sifted.kept.network.pieces()
   if count >= pieces.count { return none }
 
-  starts = origins(sifted)
+  starts = kept_by_whole_piece(sifted)
   if count < starts.count { return none }
   pool(sifted.kept.network, pieces, starts, count)
 }
 
 // The kept items, in sets by the piece of the whole network that each is from.
-pub fn origins(sifted: Sifted) -> Partition {
+pub fn kept_by_whole_piece(sifted: Sifted) -> Partition {
   claim sifted.kept.network.is_uncut_by(result.labels)
   claim if sifted.whole.pieces() returns pieces {
     result.count == sifted.kept_set_count(pieces.labels)

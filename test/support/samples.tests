@@ -47,7 +47,7 @@ pub type LargerCount = Int where 13 <= it <= 60
 
 // With more than about 20 items, the solver can no longer search the whole space at once.
 pub type Layout =
-  | blocks     // Five groups, with a few faint links between them.
+  | blocks     // Five groups, with a few light links between them.
   | scattered  // Links at random, which may leave pieces.
   | tree
   | twins  // Equal chains that hang from one item, so that eigenvalues repeat.
