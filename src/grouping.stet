@@ -8,6 +8,7 @@ import ./partition {
   Partition, are_sets_of, finer_has_more_sets, is_numbered_in_order, is_one_set, is_rising, refines,
   uses_labels,
 }
+import ./pooling
 import ./region { Region, are_disjoint, inner_links_are_kept, is_closed }
 import ./split { Split, halves }
 import ./waiting { Candidate, Waiting, holder_count, is_group }
@@ -39,7 +40,8 @@ pub fn cluster(network: Network, count: Int, accuracy: Accuracy) -> Clustering
   duplicates = network.duplicates()
   proof finer_has_more_sets(duplicates.labels, duplicates.count, pieces.labels, pieces.count)
   if count <= pieces.count {
-    return pool(network, pieces, Partition.by_key(List.filled(item_count, 0)), count)
+    // Any two pieces may share a group, so they all start in the same one.
+    return cluster_by_pooling(network, pieces, Partition.one_set(item_count), count)
   }
 
   (keys, splits) = split_pieces(network, pieces, duplicates, count, accuracy)
@@ -47,7 +49,12 @@ pub fn cluster(network: Network, count: Int, accuracy: Accuracy) -> Clustering
 }
 
 // Makes groups of whole pieces, so that none holds items from two of the sets in `starts`.
-pub fn pool(network: Network, pieces: Partition, starts: Partition, count: Size) -> Clustering {
+pub fn cluster_by_pooling(
+  network: Network,
+  pieces: Partition,
+  starts: Partition,
+  count: Size,
+) -> Clustering {
   proved require network.is_uncut_by(pieces.labels) and refines(pieces.labels, starts.labels)
   proved require starts.count <= count <= pieces.count
 
@@ -56,7 +63,7 @@ pub fn pool(network: Network, pieces: Partition, starts: Partition, count: Size)
   claim refines(pieces.labels, result.labels) and refines(result.labels, starts.labels)
   claim if count == pieces.count { refines(result.labels, pieces.labels) }
 
-  keys = pool_smallest(pieces, starts, count)
+  keys = pooling.group_of_each_item(pieces, starts, count)
   proof finer_has_more_sets(pieces.labels, pieces.count, keys, count)
   found = clustering_by(keys, [], network)
   proof uncut_groups_have_no_boundary(found.boundaries, network, found.labels)
@@ -71,71 +78,6 @@ fn clustering_by(keys: [Size], take splits: List<Split>, network: Network) -> Cl
     splits,
     boundaries: boundaries(network, groups),
   }
-}
-
-// Each set in `starts` begins as a group. Then pieces leave for groups of their own, largest first,
-// until there are enough. The last of each set is alone by its turn, so it stays. Returns each
-// item's group.
-fn pool_smallest(pieces: Partition, starts: Partition, count: Size) -> List<Size> {
-  proved require refines(pieces.labels, starts.labels) and starts.count <= count <= pieces.count
-
-  claim uses_labels(result, count)
-  claim refines(pieces.labels, result) and refines(result, starts.labels)
-
-  start_of = pieces.sets().map(piece => starts.labels[piece[0]])
-  prove every item, piece in pieces.labels { start_of[piece] == starts.labels[item] }
-  group_of = groups_of_pieces(pieces.largest_first(), start_of, starts.count, count)
-  pieces.labels.map(piece => group_of[piece])
-}
-
-// The same for pieces alone, given the order of their turns and the set that each starts in.
-fn groups_of_pieces(order: [Size], start_of: [Size], start_count: Size, count: Size) -> List<Size> {
-  proved require uses_labels(order, start_of.size) and order.all_distinct(piece => piece)
-  proved require uses_labels(start_of, start_count) and start_count <= count <= start_of.size
-
-  claim uses_labels(result, count) and refines(result, start_of)
-
-  var last_in = List<Size>.filled(start_count, 0)
-  for at, piece in order {
-    invariant last_in.size == start_count and every done in order[..at] {
-      last_in[start_of[done]] < start_of.size
-        and start_of[last_in[start_of[done]]] == start_of[done]
-    }
-
-    last_in[start_of[piece]] = piece
-  }
-
-  var group_of = copy start_of, group_count = start_count
-  for at, piece in order {
-    invariant uses_labels(group_of, group_count) and refines(group_of, start_of)
-    invariant every start, last in last_in { last < group_of.size and group_of[last] == start }
-    invariant every later in order[at..] { group_of[later] == start_of[later] }
-    invariant if group_count < count {
-      every done in order[..at] {
-        done == last_in[start_of[done]] or group_of[done] >= start_count
-      }
-    }
-
-    invariant every a, group in group_of {
-      every b, other in group_of {
-        if group == other and group >= start_count { a == b }
-      }
-    }
-
-    if group_count < count and last_in[start_of[piece]] != piece {
-      group_of[piece] = group_count
-      group_count += 1
-    }
-  }
-
-  // Otherwise every piece would be alone, and there are at least `count` of them.
-  prove group_count == count by {
-    if group_count < count {
-      pigeonhole_in_range(group_of, group => group, 0, group_count)
-    }
-  }
-
-  group_of
 }
 
 // Starts with a group for each piece, and keeps making the weakest split that any group offers.

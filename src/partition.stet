@@ -61,6 +61,11 @@ pub fn Partition.by_key(keys: [Size]) -> Partition {
   Partition { labels, count }
 }
 
+// Puts all the items in the same set. With no items, there's no set.
+internal fn Partition.one_set(item_count: Size) -> Partition {
+  Partition.by_key(List.filled(item_count, 0))
+}
+
 // The items of each set, in rising order.
 pub fn Partition.sets(self) -> List<List<Size>> {
   claim result.size == @count and are_sets_of(result, @labels)

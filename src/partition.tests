@@ -5,6 +5,7 @@ test "sets are numbered in the order of their first items" {
 }
 
 expect Partition.by_key([]).count == 0
+expect Partition.one_set(3).sets() == [[0, 1, 2]] and Partition.one_set(0).count == 0
 expect Partition.by_key([0, 1, 2, 2]).largest_first() == [2, 0, 1]
 
 expect Partition.by_key([2, 2, 0, 2, 1, 0]).firsts() == [true, false, true, false, true, false]

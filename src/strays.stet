@@ -3,7 +3,7 @@ import ./boundary { Boundary }
 import ./cascade { kept_after_losing }
 import ./criteria { Criteria, Percentage }
 import ./diffusion { Accuracy }
-import ./grouping { Clustering, pool }
+import ./grouping { Clustering, cluster_by_pooling }
 import ./network { Network }
 import ./partition { Partition, are_sets_of, different_count, is_rising, refines }
 import ./region { Region, is_closed, links_among_stay_uncut, narrowing_twice }
@@ -143,7 +143,7 @@ pub fn pool_broken_pieces(sifted: Sifted, count: Int) -> Clustering? {
 
   starts = kept_by_whole_piece(sifted)
   if count < starts.count { return none }
-  pool(sifted.kept.network, pieces, starts, count)
+  cluster_by_pooling(sifted.kept.network, pieces, starts, count)
 }
 
 // The kept items, in sets by the piece of the whole network that each is from.
