@@ -13,8 +13,9 @@ import ./src/diffusion
 import ./src/grouping { are_made_by, each_divides_a_group }
 import ./src/neighbors as linking
 import ./src/network as networks
-import ./src/partition { are_sets_of, is_numbered_in_order, refines }
-import ./src/placing { are_groups_by, are_placed, only_adds_to }
+import ./src/partition { are_groups_by, are_sets_of, is_numbered_in_order, refines }
+import ./src/placing { are_placed, only_adds_to }
+import ./src/renaming
 import ./src/split
 import ./src/strays
 import ./src/suggestion
@@ -36,7 +37,7 @@ pub type Suggestion = suggestion.Suggestion
 pub type Reason = suggestion.Reason
 pub type Gap = suggestion.Gap
 pub type Sifted = strays.Sifted
-pub type KeptClustering = strays.KeptClustering
+pub type KeptClustering = renaming.KeptClustering
 
 pub type UnknownItem = networks.UnknownItem
 pub type BadDistance = linking.BadDistance
@@ -274,15 +275,15 @@ pub fn cluster_kept(sifted: Sifted, count: Int, accuracy: Accuracy = Accuracy {}
 
   found = strays.pool_broken_pieces(sifted, count)
     else cluster(strays.kept_network(sifted), count, accuracy)
-  renamed = strays.in_whole_list(sifted, found)
-  proof strays.renamed_splits_are_sound(renamed, found, sifted, accuracy)
+  renamed = renaming.in_whole_list(sifted, found)
+  proof renaming.renamed_splits_are_sound(renamed, found, sifted, accuracy)
   prove every whole: Network {
     if sifted.remembers(whole) and whole.pieces() returns pieces {
       if count >= sifted.kept_set_count(pieces.labels) { renamed.keeps_apart(pieces.labels) }
     }
   } by {
     if whole.pieces() returns pieces {
-      strays.renamed_groups_keep_apart(renamed, found, sifted, pieces.labels)
+      renaming.renamed_groups_keep_apart(renamed, found, sifted, pieces.labels)
     }
   }
 

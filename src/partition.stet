@@ -172,6 +172,16 @@ pub spec fn are_sets_of(sets: [List<Size>], labels: [Size]) -> Bool {
     }
 }
 
+// The same for groups that may leave some items out, whose labels are none.
+pub spec fn are_groups_by(groups: [List<Size>], labels: [Size?]) -> Bool {
+  (every item, label in labels {
+    if label is some(own) { own < groups.size and groups[own].has(item) }
+  })
+    and every label, group in groups {
+      is_rising(group) and every item in group { item < labels.size and labels[item] == label }
+    }
+}
+
 pub spec fn is_rising(items: [Size]) -> Bool {
   every j in 0..items.size {
     every i in 0..j { items[i] < items[j] }

@@ -1,7 +1,8 @@
 // Puts strays in the groups that they're most strongly linked to.
 import ./network { Link, Network }
-import ./partition { Partition, is_rising, refines }
-import ./strays { KeptClustering, Sifted, kept_network }
+import ./partition { Partition, are_groups_by, refines }
+import ./renaming { KeptClustering }
+import ./strays { Sifted, kept_network }
 
 // A link from a stray to one of a group's kept items.
 data Pull { group: Size, weight: u32 } where weight > 0
@@ -118,16 +119,6 @@ pub spec fn only_adds_to(found: KeptClustering, kept: KeptClustering) -> Bool {
     and found.groups.size == kept.groups.size
     and identical(found.splits, kept.splits)
     and found.boundaries == kept.boundaries
-}
-
-// Whether each item is in the group that its label names, once, and in no other.
-pub spec fn are_groups_by(groups: [List<Size>], labels: [Size?]) -> Bool {
-  (every item, label in labels {
-    if label is some(own) { own < groups.size and groups[own].has(item) }
-  })
-    and every label, group in groups {
-      is_rising(group) and every item in group { item < labels.size and labels[item] == label }
-    }
 }
 
 // Whether each stray is in the group that it and its copies are most strongly linked to, or the

@@ -1,20 +1,17 @@
 // Sets aside the items that belong to no group, and groups the rest.
-import ./boundary { Boundary }
 import ./cascade { kept_after_losing }
 import ./criteria { Criteria, Percentage }
-import ./diffusion { Accuracy }
 import ./grouping { Clustering, cluster_by_pooling }
 import ./network { Network }
-import ./partition { Partition, are_sets_of, different_count, is_rising, refines }
-import ./region { Region, is_closed, links_among_stay_uncut, narrowing_twice }
-import ./split { Split }
+import ./partition { Partition, different_count, is_rising, refines }
+import ./region { Region, is_closed, links_among_stay_uncut }
 
 // A network whose strays have been set aside.
 pub type Sifted {
   pub readonly item_count: Size,  // With the strays.
   pub readonly strays: List<Size>,  // In rising order.
   pub readonly bar: Int,  // The strength that a kept item reaches, together with its copies.
-  kept: Region,
+  internal readonly kept: Region,
   internal readonly whole: Network,         // It has the strays' links, for placing them.
   internal readonly duplicates: Partition,  // Those of the whole network.
 }
@@ -27,14 +24,6 @@ pub type Sifted {
   claim every sides: List<Size> {
     if @whole.keeps_duplicates(sides) { refines(@duplicates.labels, sides) }
   }
-
-// A `Clustering` of the kept items, which names each by its position in the whole list.
-pub data KeptClustering {
-  labels: List<Size?>,  // Each item's group, or none for a stray that hasn't been placed.
-  groups: List<List<Size>>,
-  splits: List<Split>,
-  boundaries: List<Boundary>,
-}
 
 // The setting that was refused, with its value.
 pub type BadStraySetting = percentage(Int) | least_size(Int)
@@ -160,39 +149,6 @@ pub fn kept_by_whole_piece(sifted: Sifted) -> Partition {
   Partition.by_key(keys)
 }
 
-// Takes a clustering of the kept network, and gives its items their positions in the whole list.
-pub fn in_whole_list(sifted: Sifted, found: Clustering) -> KeptClustering {
-  claim result.renames(found, sifted)
-  claim if found.labels.size == sifted.kept.members.size
-      and are_sets_of(found.groups, found.labels) {
-    result.holds_each_once(sifted.strays)
-  }
-
-  members = sifted.kept.members
-  var labels = List<Size?>.filled(sifted.item_count, none)
-  for place, item in members {
-    invariant every stray in sifted.strays { labels[stray] is none }
-
-    labels[item] = found.labels[place]
-  }
-
-  KeptClustering {
-    labels,
-    groups: found.groups.map(group => positions(group, members)),
-    splits: found.splits.map(split => Split {
-      ..split,
-      members: positions(split.members, members),
-    }),
-    boundaries: found.boundaries,
-  }
-}
-
-fn positions(places: [Size], members: [Size]) -> List<Size> {
-  claim are_positions(result, places, members)
-
-  places.map(place => members[place])
-}
-
 // Whether the kept network has just this one's links among the kept items, and the same copies.
 pub spec fn Sifted.is_from(self, network: Network) -> Bool {
   @item_count == network.item_count and @kept.is_part_of(network) and @kept.has_all_copies(network)
@@ -231,92 +187,4 @@ spec fn Sifted.is_largest_by(self, criteria: Criteria) -> Bool {
       }
     }
   }
-}
-
-// Whether it only differs from a clustering of the kept network in how it names the items.
-pub spec fn KeptClustering.renames(self, found: Clustering, sifted: Sifted) -> Bool {
-  members = sifted.kept.members
-  @labels.size == sifted.item_count
-    and (every stray in sifted.strays { @labels[stray] is none })
-    and (every place, item in members {
-      place < found.labels.size and @labels[item] == found.labels[place]
-    })
-    and @groups.size == found.groups.size
-    and (every label, group in @groups { are_positions(group, found.groups[label], members) })
-    and @splits.size == found.splits.size
-    and (every at, split in @splits {
-      are_positions(split.members, found.splits[at].members, members)
-        and identical(Split { ..split, members: found.splits[at].members }, found.splits[at])
-    })
-    and @boundaries == found.boundaries
-}
-
-// Whether each stray is in no group, and each other item is in just the one that its label names.
-pub spec fn KeptClustering.holds_each_once(self, strays: [Size]) -> Bool {
-  (every item, label in @labels { (label is none) == strays.any(stray => stray == item) })
-    and (every item, label in @labels {
-      if label is some(own) { own < @groups.size and @groups[own].has(item) }
-    })
-    and every label, group in @groups {
-      is_rising(group) and every item in group { item < @labels.size and @labels[item] == label }
-    }
-}
-
-// Whether items that share a group are always in the same set.
-pub spec fn KeptClustering.keeps_apart(self, sets: [Size]) -> Bool {
-  @labels.size == sets.size and every a, label in @labels {
-    every b, other in @labels {
-      if label is not none and label == other { sets[a] == sets[b] }
-    }
-  }
-}
-
-spec fn are_positions(items: [Size], places: [Size], members: [Size]) -> Bool {
-  items.size == places.size
-    and every i, place in places { place < members.size and items[i] == members[place] }
-}
-
-// The links among a split's members are the same in the kept network as in the whole one.
-pub proof fn renamed_splits_are_sound(
-  renamed: KeptClustering,
-  found: Clustering,
-  sifted: Sifted,
-  accuracy: Accuracy,
-) {
-  require renamed.renames(found, sifted)
-  require every split in found.splits { split.is_sound(sifted.kept.network, accuracy) }
-
-  claim every whole: Network {
-    if sifted.is_from(whole) {
-      every split in renamed.splits { split.is_sound(whole, accuracy) }
-    }
-  }
-
-  prove every whole: Network {
-    every at, split in renamed.splits {
-      if sifted.is_from(whole) { split.is_sound(whole, accuracy) }
-    }
-  } by {
-    narrowing_twice(whole.links, sifted.kept.members, found.splits[at].members, split.members)
-  }
-}
-
-// Each of the kept items' pieces lies within one of the whole network's.
-pub proof fn renamed_groups_keep_apart(
-  renamed: KeptClustering,
-  found: Clustering,
-  sifted: Sifted,
-  pieces: [Size],
-) {
-  require renamed.renames(found, sifted), sifted.whole.is_uncut_by(pieces)
-
-  claim sifted.kept.network.is_uncut_by(sifted.sets_of_kept(pieces))
-  claim if refines(found.labels, sifted.sets_of_kept(pieces)) { renamed.keeps_apart(pieces) }
-
-  links_among_stay_uncut(
-    sifted.whole.links,
-    sifted.kept.members,
-    pieces,
-    sifted.sets_of_kept(pieces),
-  )
 }
