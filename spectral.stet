@@ -11,6 +11,7 @@ import ./src/boundary { are_boundaries_of }
 import ./src/cut
 import ./src/diffusion
 import ./src/grouping { are_made_by, each_divides_a_group }
+import ./src/kept as kept_items
 import ./src/neighbors as linking
 import ./src/network as networks
 import ./src/partition { are_groups_by, are_sets_of, is_numbered_in_order, refines }
@@ -189,7 +190,12 @@ pub fn cluster(network: Network, count: Int, accuracy: Accuracy = Accuracy {}) -
 pub fn set_aside_strays(network: Network, percentage: Int = 40, least_size: Int = 5) -> Sifted
     fails BadStraySetting uses nothing {
   claim fails == not (0 <= percentage <= 100 and least_size >= 1)
-  claim if succeeds { result.is_from(network) and result.remembers(network) }
+
+  // The kept items have just this network's links among them, and the same copies.
+  claim if succeeds { result.is_from(network) }
+
+  // The rest of the network isn't lost, so later claims can speak of the strays' links too.
+  claim if succeeds { result.remembers(network) }
 
   // Every kept item passes both tests, and no strays could be put back so that they pass too.
   claim if succeeds { result.is_largest_in(network, percentage, least_size) }
@@ -229,8 +235,9 @@ pub fn suggest_kept_count(
 // and the largest of the kept items' pieces then take groups of their own.
 pub fn cluster_kept(sifted: Sifted, count: Int, accuracy: Accuracy = Accuracy {}) -> KeptClustering
     fails BadGroupCount | NotConverged uses nothing {
-  spec is_pooled =
-    strays.kept_by_whole_piece(sifted).count <= count < strays.kept_network(sifted).pieces().count
+  spec is_pooled = kept_items.kept_by_whole_piece(sifted).count
+    <= count
+    < strays.kept_network(sifted).pieces().count
   claim if succeeds and not is_pooled {
     cluster(strays.kept_network(sifted), count, accuracy) returns plain
       and result.renames(plain, sifted)
@@ -273,21 +280,7 @@ pub fn cluster_kept(sifted: Sifted, count: Int, accuracy: Accuracy = Accuracy {}
   spec kept_count = sifted.item_count - sifted.strays.size
   claim (fails BadGroupCount) == not (1 <= count <= kept_count or count == kept_count)
 
-  found = strays.pool_broken_pieces(sifted, count)
-    else cluster(strays.kept_network(sifted), count, accuracy)
-  renamed = renaming.in_whole_list(sifted, found)
-  proof renaming.renamed_splits_are_sound(renamed, found, sifted, accuracy)
-  prove every whole: Network {
-    if sifted.remembers(whole) and whole.pieces() returns pieces {
-      if count >= sifted.kept_set_count(pieces.labels) { renamed.keeps_apart(pieces.labels) }
-    }
-  } by {
-    if whole.pieces() returns pieces {
-      renaming.renamed_groups_keep_apart(renamed, found, sifted, pieces.labels)
-    }
-  }
-
-  renamed
+  kept_items.cluster_kept(sifted, count, accuracy)
 }
 
 // What `cluster_kept` gives, but then each stray joins the group whose kept items it's most

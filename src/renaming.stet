@@ -4,7 +4,7 @@ import ./diffusion { Accuracy }
 import ./grouping { Clustering }
 import ./network { Network }
 import ./partition { are_groups_by, are_sets_of, refines }
-import ./region { links_among_stay_uncut, narrowing_twice }
+import ./region { narrowing_twice }
 import ./split { Split }
 import ./strays { Sifted }
 
@@ -22,6 +22,12 @@ pub fn in_whole_list(sifted: Sifted, found: Clustering) -> KeptClustering {
   claim if found.labels.size == sifted.kept.members.size
       and are_sets_of(found.groups, found.labels) {
     result.holds_each_once(sifted.strays)
+  }
+
+  claim every sets: List<Size> {
+    if sets.size == sifted.item_count and refines(found.labels, sifted.sets_of_kept(sets)) {
+      result.keeps_apart(sets)
+    }
   }
 
   members = sifted.kept.members
@@ -110,24 +116,4 @@ pub proof fn renamed_splits_are_sound(
   } by {
     narrowing_twice(whole.links, sifted.kept.members, found.splits[at].members, split.members)
   }
-}
-
-// Each of the kept items' pieces lies within one of the whole network's.
-pub proof fn renamed_groups_keep_apart(
-  renamed: KeptClustering,
-  found: Clustering,
-  sifted: Sifted,
-  pieces: [Size],
-) {
-  require renamed.renames(found, sifted), sifted.whole.is_uncut_by(pieces)
-
-  claim sifted.kept.network.is_uncut_by(sifted.sets_of_kept(pieces))
-  claim if refines(found.labels, sifted.sets_of_kept(pieces)) { renamed.keeps_apart(pieces) }
-
-  links_among_stay_uncut(
-    sifted.whole.links,
-    sifted.kept.members,
-    pieces,
-    sifted.sets_of_kept(pieces),
-  )
 }

@@ -1,10 +1,9 @@
-// Sets aside the items that belong to no group, and groups the rest.
+// Sets aside the items that belong to no group.
 import ./cascade { kept_after_losing }
 import ./criteria { Criteria, Percentage }
-import ./grouping { Clustering, cluster_by_pooling }
 import ./network { Network }
 import ./partition { Partition, different_count, is_rising, refines }
-import ./region { Region, is_closed, links_among_stay_uncut }
+import ./region { Region, is_closed }
 
 // A network whose strays have been set aside.
 pub type Sifted {
@@ -107,54 +106,14 @@ fn largest_passing(criteria: Criteria) -> List<Bool> {
 // It numbers the kept items from 0. This isn't a method, so that callers never meet those numbers.
 pub fn kept_network(sifted: Sifted) -> read Network { sifted.kept.network }
 
-// Losing a stray can break a piece in two. If `count` is then too few for the kept items' pieces,
-// but enough for the whole network's that have a kept item, this clusters the kept network so that
-// those stay apart. Otherwise it returns none.
-pub fn pool_broken_pieces(sifted: Sifted, count: Int) -> Clustering? {
-  claim (result is not none)
-    == (kept_by_whole_piece(sifted).count <= count < sifted.kept.network.pieces().count)
-  claim result is none or 1 <= count <= sifted.kept.members.size
-  claim if result is some(found) {
-    found.groups.size == count and found.only_pools(sifted.kept.network)
-  }
-
-  // A count that's enough for the whole network's pieces keeps them apart, or needs no pooling.
-  claim if sifted.whole.pieces() returns whole_pieces
-      and count >= sifted.kept_set_count(whole_pieces.labels) {
-    match result {
-      some(found) => refines(found.labels, sifted.sets_of_kept(whole_pieces.labels))
-      none => count >= sifted.kept.network.pieces().count
-    }
-  }
-
-  pieces = sifted.kept.network.pieces()
-  if count >= pieces.count { return none }
-
-  starts = kept_by_whole_piece(sifted)
-  if count < starts.count { return none }
-  cluster_by_pooling(sifted.kept.network, pieces, starts, count)
-}
-
-// The kept items, in sets by the piece of the whole network that each is from.
-pub fn kept_by_whole_piece(sifted: Sifted) -> Partition {
-  claim sifted.kept.network.is_uncut_by(result.labels)
-  claim if sifted.whole.pieces() returns pieces {
-    result.count == sifted.kept_set_count(pieces.labels)
-      and refines(result.labels, sifted.sets_of_kept(pieces.labels))
-  }
-
-  pieces = sifted.whole.pieces()
-  keys = sifted.kept.members.map(item => pieces.labels[item])
-  proof links_among_stay_uncut(sifted.whole.links, sifted.kept.members, pieces.labels, keys)
-  Partition.by_key(keys)
-}
-
 // Whether the kept network has just this one's links among the kept items, and the same copies.
+// It leaves the strays' own links open, so it suits a claim that those make no difference to.
 pub spec fn Sifted.is_from(self, network: Network) -> Bool {
   @item_count == network.item_count and @kept.is_part_of(network) and @kept.has_all_copies(network)
 }
 
-// Whether it has all of this network's links and duplicates, for placing its strays.
+// Whether this is the very network that was sifted. A claim that depends on the strays' links, as
+// one about placing or the whole network's pieces does, needs this and not `is_from`.
 pub spec fn Sifted.remembers(self, network: Network) -> Bool {
   identical(@whole, network) and identical(@duplicates, network.duplicates())
 }
