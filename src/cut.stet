@@ -2,22 +2,26 @@
 part cut_proofs
 
 import ./network { Link, Network }
+import ./share { Share }
 
 // `weight` is the total of the links between two sides. A side's volume adds up the links of each
 // of its items, so a link within the side counts twice.
 pub data Cut { weight: Int, volumes: (Int, Int) }
 
 // The share of the lighter side's volume that crosses the cut, from 0 to 1. Lower is weaker.
-pub fn Cut.conductance(self) -> F64 { F64(@weight) / F64(@lighter_volume()) }
+pub fn Cut.conductance(self) -> F64 {
+  share = @share()
+  F64(share.part) / F64(share.whole)
+}
 
-// A side with no links counts as 1, so that cutting it off has a conductance of 0, and not 0 / 0.
-fn Cut.lighter_volume(self) -> Int { max(min(@volumes.0, @volumes.1), 1) }
+// The conductance, with no rounding.
+internal fn Cut.share(self) -> Share { Share(@weight, min(@volumes.0, @volumes.1)) }
 
 // Compares conductances exactly.
 pub fn Cut.is_weaker_than(self, other: Cut) -> Bool {
   claim result == not other.conducts_no_more_than(self)
 
-  i128(@weight) * other.lighter_volume() < i128(other.weight) * @lighter_volume()
+  @share().is_less_than(other.share())
 }
 
 pub spec fn Cut.conducts_no_more_than(self, other: Cut) -> Bool {

@@ -10,8 +10,8 @@ import ./partition {
 }
 import ./pooling
 import ./region { Region, are_disjoint, inner_links_are_kept, is_closed }
-import ./split { Split, halves }
-import ./waiting { Candidate, Waiting, holder_count, is_group }
+import ./split { Offer, Split, halves }
+import ./waiting { Waiting, holder_count, is_group }
 
 // Groups are numbered from 0, in the order of their first items.
 pub data Clustering {

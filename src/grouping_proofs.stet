@@ -80,12 +80,11 @@ proof fn disjoint_regions_hold_once(regions: [Region]) {
   if regions.size > 0 { disjoint_regions_hold_once(regions[..regions.size - 1]) }
 }
 
-proof fn high_side_has_all_copies(candidate: Candidate, network: Network) {
-  require candidate.region.has_all_copies(network),
-    candidate.split.members == candidate.region.members
-  require candidate.split.mode.keeps_duplicates(candidate.region.network)
+proof fn high_side_has_all_copies(offer: Offer, network: Network) {
+  require offer.region.has_all_copies(network), offer.split.members == offer.region.members
+  require offer.split.mode.keeps_duplicates(offer.region.network)
 
-  claim is_closed(candidate.split.high_side(), network.duplicate_links)
+  claim is_closed(offer.split.high_side(), network.duplicate_links)
 
-  inner_links_are_kept(network.duplicate_links, candidate.region.members)
+  inner_links_are_kept(network.duplicate_links, offer.region.members)
 }

@@ -4,6 +4,7 @@ import ./diffusion { Accuracy, Mode, NotConverged, slowest_modes }
 import ./network { Link, Network }
 import ./partition { Partition, is_rising }
 import ./region { Region, are_disjoint, inner_links_are_kept, links_among }
+import ./share { Share }
 
 // The weakest boundary needn't lie along the very slowest pattern. In two rings that lie close
 // together, the patterns that run around both can be slower than the one that runs between them.
@@ -56,24 +57,24 @@ fn Split.side(self, is_high: Bool) -> List<Size> {
   items
 }
 
-// The split that a group would get. The lower the conductance of `weakness`, the sooner it's made.
-pub data Offer { split: Split, weakness: Cut }
+// The split that a group would get. The lower its `conductance`, the sooner it's made. That's
+// its cut's, unless the group is in pieces.
+pub data Offer { region: Region, split: Split, conductance: Share }
 
 // `volumes` has each item's volume in the whole network.
-pub fn best_offer(region: Region, volumes: [Int], accuracy: Accuracy) -> Offer fails NotConverged {
+pub fn best_offer(take region: Region, volumes: [Int], accuracy: Accuracy) -> Offer
+    fails NotConverged {
   require region.network.distinct_count() >= 2
 
   claim if succeeds {
-    result.split.is_of(region) and result.split.mode.has_converged(accuracy)
+    identical(result.region, old region) and result.is_best(accuracy)
   }
-
-  claim if succeeds { result.split.mode.keeps_duplicates(region.network) }
 
   pieces = region.network.pieces()
   if pieces.count > 1 { return offer_from_pieces(region, pieces, volumes, accuracy) }
 
   split = best_split(region, accuracy)
-  Offer { weakness: split.cut, split }
+  Offer { conductance: split.cut.share(), split, region }
 }
 
 // Finds the best threshold along each of a connected region's slowest patterns, and takes the
@@ -103,44 +104,45 @@ fn split_along(region: Region, mode: Mode) -> Split {
 // An earlier cut can leave a group in pieces. Parting them cuts no more links, but a piece that has
 // lost most of its links is no group. So that split is judged by the boundaries that the pieces
 // already have, and one within a piece goes first if it's weaker.
-fn offer_from_pieces(region: Region, pieces: Partition, volumes: [Int], accuracy: Accuracy) -> Offer
-    fails NotConverged {
+fn offer_from_pieces(
+  take region: Region,
+  pieces: Partition,
+  volumes: [Int],
+  accuracy: Accuracy,
+) -> Offer fails NotConverged {
   proved require region.network.is_uncut_by(pieces.labels)
 
   claim if succeeds {
-    result.split.is_of(region) and result.split.mode.has_converged(accuracy)
+    identical(result.region, old region) and result.is_best(accuracy)
   }
-
-  claim if succeeds { result.split.mode.keeps_duplicates(region.network) }
 
   parts = Region.whole(region.network).divide(pieces)
   prove region.network.keeps_duplicates(pieces.labels)
   prove every piece in parts { piece.has_all_copies(region.network) }
-  edges =
-    parts.map(each => edge_of(each.network, each.members.sum(at => volumes[region.members[at]])))
+  losses =
+    parts.map(each => share_lost(each.network, each.members.sum(at => volumes[region.members[at]])))
   var order = pieces.largest_first()
-  order.sort_with((a, b) => edges[a].is_weaker_than(edges[b]))
+  order.sort_with((a, b) => losses[a].is_less_than(losses[b]))
 
   // Each side gets one of the first two pieces, so the second is the one to judge by.
-  var mode = mode_between(pieces, order, region.network), weakness = edges[order[1]]
+  var mode = mode_between(pieces, order, region.network), conductance = losses[order[1]]
   for piece in parts {
     invariant mode.has_converged(accuracy) and mode.keeps_duplicates(region.network)
 
     if piece.network.distinct_count() < 2 { continue }
     within = best_split(piece, accuracy)
-    if within.cut.is_weaker_than(weakness) {
+    if within.cut.share().is_less_than(conductance) {
       mode = widened(within.mode, piece, region.network)
-      weakness = within.cut
+      conductance = within.cut.share()
     }
   }
 
-  Offer { split: split_along(region, mode), weakness }
+  Offer { split: split_along(region, mode), conductance, region }
 }
 
-// The links that a piece has lost, given the volume that it had with them. Its conductance is their
-// share of that volume.
-fn edge_of(piece: Network, volume: Int) -> Cut {
-  Cut { weight: volume - 2 * piece.links.sum(link => Int(link.weight)), volumes: (volume, volume) }
+// The share of a piece's volume that earlier cuts took, given the volume that it had before them.
+fn share_lost(piece: Network, volume: Int) -> Share {
+  Share(volume - 2 * piece.links.sum(link => Int(link.weight)), volume)
 }
 
 // A pattern that's constant on each piece never fades. Dealing the pieces out in order keeps the
@@ -233,4 +235,11 @@ internal spec fn Split.is_of(self, region: Region) -> Bool {
 spec fn Split.is_best_for(self, links: [Link]) -> Bool {
   @mode.pattern.size == @members.size
     and is_best(Threshold { value: @threshold, cut: @cut }, links, @mode.pattern)
+}
+
+pub spec fn Offer.is_best(self, accuracy: Accuracy) -> Bool {
+  opaque
+  @split.is_of(@region)
+    and @split.mode.has_converged(accuracy)
+    and @split.mode.keeps_duplicates(@region.network)
 }

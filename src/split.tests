@@ -50,7 +50,7 @@ test "pieces are parted once their boundaries are as weak as any within them" {
   var volumes = network.volumes()
   volumes[5] += lost
   offer = best_offer(Region.whole(network), volumes, Accuracy {})
-  expect offer.weakness.conductance() == 1.0 / 19.0 and offer.split.cut.weight == lost - 1
+  expect offer.conductance == Share(1, 19) and offer.split.cut.weight == lost - 1
   expect offer.split.sides().any(side => side.has(0) and side.has(2)) == (lost == 1)
 }
 

@@ -1,16 +1,12 @@
 // The groups that may yet be split, with the weakest split ready to take.
-import ./cut { Cut }
 import ./diffusion { Accuracy, NotConverged }
 import ./network { Network }
 import ./partition { is_one_set }
 import ./region { Region }
-import ./split { Split, best_offer }
-
-// A group, with the split that it offers and what that's judged by.
-pub data Candidate { region: Region, split: Split, weakness: Cut }
+import ./split { Offer, best_offer }
 
 // The `uniform` groups each hold one item's copies, and offer no split.
-pub data Waiting { candidates: Heap<Candidate> = Heap(), uniform: List<Region> = [] }
+pub data Waiting { offers: Heap<Offer> = Heap(), uniform: List<Region> = [] }
 
 // Adds some groups, and finds the splits that they offer. A single item is left out. `volumes` has
 // each item's volume in the whole network.
@@ -25,8 +21,8 @@ pub fn Waiting.examine(edit self, take regions: List<Region>, volumes: [Int], ac
   }
 
   claim if succeeds {
-    every each in @candidates.items() {
-      (any earlier in old @candidates.items() { identical(each, earlier) })
+    every each in @offers.items() {
+      (any earlier in old @offers.items() { identical(each, earlier) })
         or (each.is_best(accuracy) and any region in given { identical(each.region, region) })
     }
   }
@@ -48,14 +44,13 @@ pub fn Waiting.examine(edit self, take regions: List<Region>, volumes: [Int], ac
       continue
     }
 
-    offer = best_offer(region, volumes, accuracy)
-    @candidates.push(Candidate { region, split: offer.split, weakness: offer.weakness }, is_weaker)
+    @offers.push(best_offer(region, volumes, accuracy), is_weaker)
   }
 }
 
 // Takes out the uniform groups, and returns them and `others` with each copy as a distinct item.
 pub fn Waiting.with_copies_distinct(edit self, take others: List<Region>) -> List<Region> {
-  claim identical(@candidates, old @candidates) and @uniform.size == 0
+  claim identical(@offers, old @offers) and @uniform.size == 0
   claim every item: Size {
     holder_count(result, item) == holder_count(old @uniform + old others, item)
   }
@@ -69,20 +64,20 @@ pub fn Waiting.with_copies_distinct(edit self, take others: List<Region>) -> Lis
   (replace(edit @uniform, []) + others).map(region => region.with_copies_distinct())
 }
 
-pub fn Waiting.take_weakest(edit self) -> Candidate {
+pub fn Waiting.take_weakest(edit self) -> Offer {
   claim identical(@uniform, old @uniform)
-  claim every each in @candidates.items() + [result] {
-    any earlier in old @candidates.items() { identical(each, earlier) }
+  claim every each in @offers.items() + [result] {
+    any earlier in old @offers.items() { identical(each, earlier) }
   }
 
   claim every item: Size {
     @times_held(item) + Int(result.region.members.has(item)) == (old self).times_held(item)
   }
 
-  @candidates.pop(is_weaker) else panic("there are more groups than items")
+  @offers.pop(is_weaker) else panic("there are more groups than items")
 }
 
-fn is_weaker(a: Candidate, b: Candidate) -> Bool { a.weakness.is_weaker_than(b.weakness) }
+fn is_weaker(a: Offer, b: Offer) -> Bool { a.conductance.is_less_than(b.conductance) }
 
 // How many of the regions have this item.
 pub spec fn holder_count(regions: [Region], item: Size) -> Int {
@@ -90,7 +85,7 @@ pub spec fn holder_count(regions: [Region], item: Size) -> Int {
 }
 
 pub spec fn Waiting.times_held(self, item: Size) -> Int {
-  @candidates.items().count(each => each.region.members.has(item)) + holder_count(@uniform, item)
+  @offers.items().count(each => each.region.members.has(item)) + holder_count(@uniform, item)
 }
 
 // Whether the region is all the items that have some key, with the network's links among them.
@@ -99,19 +94,11 @@ pub spec fn is_group(region: Region, network: Network, keys: [Size]) -> Bool {
 }
 
 pub spec fn Waiting.is_sound(self, network: Network, keys: [Size], accuracy: Accuracy) -> Bool {
-  (every region in @uniform { is_group(region, network, keys) })
-    and every each in @candidates.items() {
-      is_group(each.region, network, keys) and each.is_best(accuracy)
-    }
+  (every region in @uniform { is_group(region, network, keys) }) and every each in @offers.items() {
+    is_group(each.region, network, keys) and each.is_best(accuracy)
+  }
 }
 
 pub spec fn Waiting.keeps_duplicates(self, network: Network) -> Bool {
-  every each in @candidates.items() { each.region.has_all_copies(network) }
-}
-
-pub spec fn Candidate.is_best(self, accuracy: Accuracy) -> Bool {
-  opaque
-  @split.is_of(@region)
-    and @split.mode.has_converged(accuracy)
-    and @split.mode.keeps_duplicates(@region.network)
+  every each in @offers.items() { each.region.has_all_copies(network) }
 }
