@@ -4,13 +4,14 @@ part grouping_proofs
 import ./boundary { Boundary, are_boundaries_of, boundaries, uncut_groups_have_no_boundary }
 import ./diffusion { Accuracy, NotConverged }
 import ./network { Network }
+import ./offer { Offer }
 import ./partition {
   Partition, are_sets_of, finer_has_more_sets, is_numbered_in_order, is_one_set, is_rising, refines,
   uses_labels,
 }
 import ./pooling
 import ./region { Region, are_disjoint, inner_links_are_kept, is_closed }
-import ./split { Offer, Split, halves }
+import ./split { Split, halves }
 import ./waiting { Waiting, holder_count, is_group }
 
 // Groups are numbered from 0, in the order of their first items.

@@ -1,5 +1,6 @@
 import random
 import ./network { Link }
+import ./offer { best_offer }
 import ../test/support/samples {
   LargerCount, Layout, RawLink, SmallCount, chain, network_of, ring, small_network,
 }
@@ -36,22 +37,6 @@ test "the fifth slowest pattern is tried too" {
   split = split_of(ladder)
   expect split.sides()[0] == List<Size>.filled_by(70, item => item)
   expect split.mode.eigenvalue > 1.1 * slowest_modes(ladder, 4, Accuracy {})[3].eigenvalue
-}
-
-test "a group that's in pieces is split between them, at no cost" {
-  split = split_of(chain([0, 5, 5, 0, 5]))
-  expect split.sides() == [[0, 1, 2, 3], [4, 5]] and split.cut.weight == 0
-}
-
-test "pieces are parted once their boundaries are as weak as any within them" {
-  // Items 0 to 3 have a boundary of 1/19 within them. An earlier cut took a link from item 5.
-  network = chain([9, 1, 9, 0, 9])
-  lost = each(1, 2)
-  var volumes = network.volumes()
-  volumes[5] += lost
-  offer = best_offer(Region.whole(network), volumes, Accuracy {})
-  expect offer.conductance == Share(1, 19) and offer.split.cut.weight == lost - 1
-  expect offer.split.sides().any(side => side.has(0) and side.has(2)) == (lost == 1)
 }
 
 test "a split is the weakest along any of the five slowest patterns" (

@@ -1,9 +1,9 @@
 // The groups that may yet be split, with the weakest split ready to take.
 import ./diffusion { Accuracy, NotConverged }
 import ./network { Network }
+import ./offer { Offer, best_offer }
 import ./partition { is_one_set }
 import ./region { Region }
-import ./split { Offer, best_offer }
 
 // The `uniform` groups each hold one item's copies, and offer no split.
 pub data Waiting { offers: Heap<Offer> = Heap(), uniform: List<Region> = [] }
