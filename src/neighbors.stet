@@ -3,6 +3,7 @@
 part neighbors_proofs
 
 import ./network { Link, Network }
+import ./spacing { spacings_of }
 
 // The weight of a link between two items that are no distance apart.
 pub const full_weight = 1_000_000_000
@@ -17,10 +18,6 @@ const least_copy_similarity = 1.0 - 1e-12
 // From here up, a similarity may be a copy's that was rounded as an F32. It is if each item gets
 // just the same with itself, since equal items are rounded alike.
 const least_rounded_similarity = 0.99999
-
-// There's a jump where an item's next neighbor is at least this many times as far as the one
-// before.
-const jump_ratio = 4.0
 
 pub type NeighborCount = Int where it >= 1
 
@@ -40,9 +37,9 @@ pub BadSimilarity is Shown {
   }
 }
 
-data Neighbor { item: Size, distance: F64 }
+pub data Neighbor { item: Size, distance: F64 }
 
-data Neighborhood {
+pub data Neighborhood {
   nearest: Heap<Neighbor> = Heap(),  // The farthest is on top.
   reach: F64 = F64.max_value(),      // A new neighbor can't be farther than this.
   original: Size? = none,            // An earlier item that this one is no distance from.
@@ -192,6 +189,8 @@ fn find_neighborhoods<E>(
   neighborhoods
 }
 
+pub fn Neighborhood.times_listed(self) -> Int { 1 + @copy_count }
+
 inline fn Neighborhood.offer(edit self, neighbor: Neighbor, limit: NeighborCount) {
   if neighbor.distance <= @reach { @admit(neighbor, limit) }
 }
@@ -208,47 +207,6 @@ fn Neighborhood.admit(edit self, neighbor: Neighbor, limit: NeighborCount) {
 
 fn is_farther(a: Neighbor, b: Neighbor) -> Bool {
   a.distance > b.distance or (a.distance == b.distance and a.item > b.item)
-}
-
-// `full` is the distance that takes in half of an item's neighbors, or 0 if it has none. `short`
-// stops at an earlier jump, if that takes in as many items once their copies are counted.
-data Spacing { full: F64, short: F64 }
-
-fn Neighborhood.spacing(self, neighborhoods: [Neighborhood]) -> Spacing {
-  nearer_half =
-    @nearest.unordered().sorted_by(each => each.distance).first_items(max(@nearest.size / 2, 1))
-  full = nearer_half.last()?.distance else 0.0
-  var reached = 0
-  for at in 1..nearer_half.size {
-    (neighbor, next) = (nearer_half[at - 1], nearer_half[at])
-    reached += neighborhoods[neighbor.item].times_listed()
-    if reached >= nearer_half.size and next.distance >= jump_ratio * neighbor.distance {
-      return Spacing { full, short: neighbor.distance }
-    }
-  }
-
-  Spacing { full, short: full }
-}
-
-fn Neighborhood.times_listed(self) -> Int { 1 + @copy_count }
-
-// By its full spacing, a large group with few distinct values would seem spread out. But in any
-// scatter, some pairs lie close by chance, and their short spacings would cut them off. So an item
-// only gets its short one if three quarters of its neighbors, with their copies, are packed tightly
-// too.
-fn spacings_of(neighborhoods: [Neighborhood]) -> List<F64> {
-  spacings = neighborhoods.map(neighborhood => neighborhood.spacing(neighborhoods))
-  List.filled_by(spacings.size, item => {
-    own = spacings[item]
-    var tight = 0, total = 0
-    for other in neighborhoods[item].nearest.unordered() {
-      listed = neighborhoods[other.item].times_listed()
-      total += listed
-      if jump_ratio * spacings[other.item].short <= own.full { tight += listed }
-    }
-
-    if 4 * tight >= 3 * total { own.short } else { own.full }
-  })
 }
 
 // Links two items if either is among the other's neighbors. A duplicate has its original's.

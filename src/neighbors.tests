@@ -1,6 +1,7 @@
 import random
 import ./partition { Partition }
-import ../test/support/links { link_numbers, link_points }
+import ../test/support/links { link_numbers }
+import ../test/support/plain_links { Similarities, Table }
 import ../test/support/samples { SmallCount }
 
 fn pairs(network: Network) -> List<(Int, Int)> { network.links.map(link => (link.a, link.b)) }
@@ -36,29 +37,6 @@ test "a duplicate has its original's neighbors, even those that come after it" {
 test "a link of full weight doesn't make its items duplicates" {
   network = link_numbers([0.0, 1e-9, 1.0, 2.0, 3.0], 4)
   expect network.links[0].weight == full_weight and network.duplicates().count == 5
-}
-
-test "large groups with few distinct values have the least weight between them" {
-  places = List.filled_by(60, item => F64(item / 30 * 100 + item % 3))
-  for link in link_numbers(places, 10).links {
-    expect (link.weight == 1) == (link.a / 30 != link.b / 30)
-  }
-}
-
-test "repeating scattered points leaves the links among them as they were" (
-  width: SmallCount,
-  limit: SmallCount,
-  seed: Int,
-) {
-  // Each point has a square of a grid, and is somewhere near its middle.
-  var rng = random.new(seed)
-  once = List.filled_by(6 * width, i => {
-    (F64(i / 6) + 0.4 * rng.float(), F64(i % 6) + 0.4 * rng.float())
-  })
-
-  repeats = once.flat_map(point => List.filled(rng.below(10), point))
-  expect link_points(once + repeats, limit).links.filter(link => link.b < once.size)
-    == link_points(once, limit).links
 }
 
 expect pairs(link_numbers([5.0, 5.0, 5.0], 4)) == [(0, 1), (0, 2)]
@@ -153,77 +131,6 @@ test "the links are those that sorting each item's distances gives" (spots: [u8]
   expect pairs(link_numbers(places, limit)) == expected.keys().sorted()
 }
 
-// The distances between up to 24 items. They needn't agree with each other, and often tie.
-data Table { size: Size, distances: List<F64> }
-
-fn Table.drawn(edit rng: random.Rng) -> Table {
-  (size, odds_of_copy) = (rng.below(25), 2 + rng.below(30))
-  distances = List.filled_by(size * size, _ => {
-    if rng.below(odds_of_copy) == 0 { return 0.0 }
-    [0.5, 1.0, 1.5, 2.0, 3.0, 7.0, 40.0, F64.infinity()][rng.below(8)]
-  })
-
-  Table { size, distances }
-}
-
-fn Table.distance(self, a: Size, b: Size) -> F64 { @distances[min(a, b) * @size + max(a, b)] }
-
-// The latest earlier item that each is the same as, leaving out copies, or else the item itself.
-fn Table.originals(self) -> List<Size> {
-  var originals = List<Size>()
-  for b in 0..@size {
-    same = List.filled_by(b, a => a).filter(a => originals[a] == a and @distance(a, b) == 0.0)
-    originals.push(same.last() else b)
-  }
-
-  originals
-}
-
-// Follows the rules in README.md and NOTES.md, one at a time.
-fn Table.plain_links(self, limit: NeighborCount) -> List<Link> {
-  originals = @originals()
-  distinct = Set.of(originals).keys()
-  nearest = originals.map(a => {
-    others = distinct.filter(b => b != a and @distance(a, b).is_finite())
-    copy others.sorted_by(b => @distance(a, b)).first_items(limit)
-  })
-
-  with_copies = nearest.map(own => own.flat_map(b => originals.filter(original => original == b)))
-  full = List.filled_by(@size, item => {
-    nearest[item].get(max(nearest[item].size / 2, 1) - 1).map(b => @distance(originals[item], b))
-      else 0.0
-  })
-
-  short = List.filled_by(@size, item => {
-    distances = with_copies[item].map(b => @distance(originals[item], b))
-    distances.first_where(reach => {
-      reach < full[item]
-        and distances.count(other => other <= reach) >= nearest[item].size / 2
-        and not distances.any(other => reach < other < 4.0 * reach)
-    }) else full[item]
-  })
-
-  spacings = List.filled_by(@size, item => {
-    tight = with_copies[item].count(b => short[b] <= full[item] / 4.0)
-    if F64(tight) >= 0.75 * F64(with_copies[item].size) { short[item] } else { full[item] }
-  })
-
-  var links = List<Link>()
-  for a in 0..@size {
-    for b in a + 1..@size {
-      if originals[b] == a {
-        links.push(Link { a, b, weight: 1_000_000_000 })
-      } else if nearest[a].has(b) or nearest[b].has(a) {
-        distance = @distance(originals[a], originals[b])
-        weight = 1e9 * (-distance * distance / (spacings[a] * spacings[b])).exp()
-        links.push(Link { a, b, weight: u32(weight.round().to_int_clamped(1, 1_000_000_000)) })
-      }
-    }
-  }
-
-  links
-}
-
 test "links, weights and copies are those that the rules give" (limit: SmallCount, seed: Int) {
   var rng = random.new(seed), asked = Set<(Size, Size)>()
   measure = Table.drawn(edit rng)
@@ -236,50 +143,6 @@ test "links, weights and copies are those that the rules give" (limit: SmallCoun
 
   expect network.links == measure.plain_links(limit)
   expect network.duplicates().labels == Partition.by_key(measure.originals()).labels
-}
-
-// A table's distances seldom have the jumps that give an item its short spacing.
-test "numbers in tight bunches get the links that the rules give" (limit: SmallCount, seed: Int) {
-  var rng = random.new(seed)
-  (bunches, width, step) = (1 + rng.below(6), 1 + rng.below(5), 5 + rng.below(20))
-  places = List.filled_by(rng.below(50), _ => F64(step * rng.below(bunches) + rng.below(width)))
-  distances = places.flat_map(a => places.map(b => (a - b).abs()))
-  expect link_numbers(places, limit).links
-    == Table { size: places.size, distances }.plain_links(limit)
-}
-
-// The similarities of up to 12 items, on both sides of each edge. They needn't agree with each
-// other, and an item's with itself needn't be in range.
-data Similarities { size: Size, values: List<F64> }
-
-fn Similarities.drawn(size: SmallCount, edit rng: random.Rng) -> Similarities {
-  apart: List<F64> = [-0.5, 0.3, 0.9, 0.99998, F64(0.99999).nextafter(0.0)]
-  nearly_one = [0.99999, 0.999999, F64(0.999999).nextafter(1.0), 1.0 - 1.001e-12]
-  in_range = apart + nearly_one + [1.0 - 1e-12, 1.0, 1.00001]
-  anything = in_range + [0.0, 7.0, F64.nan()]
-
-  // One value is drawn far more often than the rest, so that pairs often match their items.
-  usual = in_range[rng.below(in_range.size)]
-  values = List.filled_by(size * size, at => {
-    choices = if at / size == at % size { anything } else { in_range }
-    if rng.below(2) == 0 { usual } else { choices[rng.below(choices.size)] }
-  })
-
-  Similarities { size, values }
-}
-
-fn Similarities.between(self, a: Size, b: Size) -> F64 { @values[min(a, b) * @size + max(a, b)] }
-
-fn Similarities.is_nearly_one(self, a: Size, b: Size) -> Bool {
-  a != b and 0.99999 <= @between(a, b) < 1.0 - 1e-12
-}
-
-// Follows the rules in README.md and NOTES.md.
-fn Similarities.plain_distance(self, a: Size, b: Size) -> F64 {
-  value = @between(a, b)
-  if value >= 1.0 - 1e-12 { return 0.0 }
-  if value >= 0.99999 and value == @between(a, a) and value == @between(b, b) { return 0.0 }
-  if value > 0.0 { (-value.ln()).sqrt() } else { F64.infinity() }
 }
 
 test "similarities give the links and copies that the rules do, and are only asked for as promised" (
