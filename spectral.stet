@@ -12,7 +12,9 @@ import ./src/cut
 import ./src/diffusion
 import ./src/grouping { are_made_by, each_divides_a_group }
 import ./src/kept as kept_items
-import ./src/neighbors as linking
+import ./src/linking
+import ./src/measure
+import ./src/neighbors as nearest
 import ./src/network as networks
 import ./src/partition { are_groups_by, are_sets_of, is_numbered_in_order, refines }
 import ./src/placing { are_placed, only_adds_to }
@@ -23,7 +25,7 @@ import ./src/suggestion
 
 pub type Link = networks.Link
 pub type Network = networks.Network
-pub type NeighborCount = linking.NeighborCount
+pub type NeighborCount = nearest.NeighborCount
 pub type GroupLimit = suggestion.GroupLimit
 pub type Accuracy = diffusion.Accuracy
 pub type Tolerance = diffusion.Tolerance
@@ -41,8 +43,8 @@ pub type Sifted = strays.Sifted
 pub type KeptClustering = renaming.KeptClustering
 
 pub type UnknownItem = networks.UnknownItem
-pub type BadDistance = linking.BadDistance
-pub type BadSimilarity = linking.BadSimilarity
+pub type BadDistance = measure.BadDistance
+pub type BadSimilarity = measure.BadSimilarity
 pub type BadGroupCount = grouping.BadGroupCount
 pub type BadStraySetting = strays.BadStraySetting
 pub type NotConverged = diffusion.NotConverged
@@ -71,7 +73,7 @@ pub fn link_by_distance<T: Any, E>(
     result.has_copies_by((a, b) => distance(items[a], items[b]) returns value and value == 0.0)
   }
 
-  linking.link_by_distance(items, distance, neighbors)
+  measure.link_by_distance(items, distance, neighbors)
 }
 
 // The same for a similarity, which is 1 for duplicates, and 0 or less for items that mustn't be
@@ -84,10 +86,10 @@ pub fn link_by_similarity<T: Any, E>(
 ) -> Network fails BadSimilarity | E uses nothing {
   claim if succeeds { result.item_count == items.size }
   claim if succeeds {
-    result.has_copies_by((a, b) => linking.are_same_by(similarity, items[a], items[b]))
+    result.has_copies_by((a, b) => measure.are_same_by(similarity, items[a], items[b]))
   }
 
-  linking.link_by_similarity(items, similarity, neighbors)
+  measure.link_by_similarity(items, similarity, neighbors)
 }
 
 // Suggests how many groups to ask for, with the evidence. It considers counts up to `max_groups`,

@@ -1,41 +1,6 @@
-// Links each item to its nearest neighbors, with weights that are scaled to the spacing around
-// them, as in Zelnik-Manor and Perona's "Self-Tuning Spectral Clustering".
-part neighbors_proofs
-
-import ./network { Link, Network }
-import ./spacing { spacings_of }
-
-// The weight of a link between two items that are no distance apart.
-pub const full_weight = 1_000_000_000
-
-// How far over 1 a similarity may be, since rounding often leaves a cosine there.
-const similarity_slack = 1e-5
-
-// The least similarity that counts as 1. Rounding can't take the cosine of a vector with its copy
-// below this, if it has up to 4096 entries. A wider margin would join items that really differ.
-const least_copy_similarity = 1.0 - 1e-12
-
-// From here up, a similarity may be a copy's that was rounded as an F32. It is if each item gets
-// just the same with itself, since equal items are rounded alike.
-const least_rounded_similarity = 0.99999
+// Finds each item's nearest neighbors, and which items are copies.
 
 pub type NeighborCount = Int where it >= 1
-
-// What the caller's function returned for the items at positions `a` and `b`.
-pub data BadDistance { a: Size, b: Size, value: F64 }
-pub data BadSimilarity { a: Size, b: Size, value: F64 }
-
-pub BadDistance is Shown {
-  fn text(self) -> Text {
-    "the distance between items {@a} and {@b} is {@value}, but has to be 0 or more"
-  }
-}
-
-pub BadSimilarity is Shown {
-  fn text(self) -> Text {
-    "the similarity of items {@a} and {@b} is {@value}, but has to be 1 or less"
-  }
-}
 
 pub data Neighbor { item: Size, distance: F64 }
 
@@ -46,77 +11,10 @@ pub data Neighborhood {
   copy_count: Size = 0,              // How many items have this one as their original.
 }
 
-pub fn link_by_distance<T: Any, E>(
-  items: [T],
-  distance: fn(T, T) -> F64 fails E,
-  limit: NeighborCount,
-) -> Network fails BadDistance | E {
-  link_nearest(items.size, limit, (a, b) => {
-    value = distance(items[a], items[b])
-    if value.is_nan() or value < 0.0 { fail BadDistance { a, b, value } }
-    value
-  })
-}
-
-pub fn link_by_similarity<T: Any, E>(
-  items: [T],
-  similarity: fn(T, T) -> F64 fails E,
-  limit: NeighborCount,
-) -> Network fails BadSimilarity | E {
-  link_nearest(items.size, limit, (a, b) => {
-    value = similarity(items[a], items[b])
-    if value.is_nan() or value > 1.0 + similarity_slack { fail BadSimilarity { a, b, value } }
-
-    distance = distance_for(value)
-    is_rounded_copy = distance != 0.0
-      and value >= least_rounded_similarity
-      and similarity(items[a], items[a]) == value
-      and similarity(items[b], items[b]) == value
-    if is_rounded_copy { 0.0 } else { distance }
-  })
-}
-
-// The distance d at which exp(-d²) is this similarity.
-fn distance_for(similarity: F64) -> F64 {
-  claim if similarity >= 1.0 - 1e-12 { result == 0.0 }
-  tested claim if result == 0.0 { similarity >= 1.0 - 1e-12 }
-
-  if similarity <= 0.0 { return F64.infinity() }
-  if similarity >= least_copy_similarity { return 0.0 }
-  (-similarity.ln()).sqrt()
-}
-
-// Two items are the same if their similarity counts as 1, or is near that and just what each gets
-// with itself.
-pub spec fn are_same_by<T: Any, E>(similarity: fn(T, T) -> F64 fails E, a: T, b: T) -> Bool {
-  similarity(a, b) returns value
-    and (counts_as_one(value)
-      or (0.99999 <= value < 1.0
-        and (similarity(a, a) returns first and first == value)
-        and (similarity(b, b) returns second and second == value)))
-}
-
-spec fn counts_as_one(similarity: F64) -> Bool {
-  similarity <= 1.0 + similarity_slack and distance_for(similarity) == 0.0
-}
-
-fn link_nearest<E>(
-  item_count: Size,
-  limit: NeighborCount,
-  distance_between: fn(Size, Size) -> F64 fails E,
-) -> Network fails E {
-  claim if succeeds { result.item_count == item_count }
-  claim if succeeds {
-    result.has_copies_by((a, b) => distance_between(a, b) returns value and value == 0.0)
-  }
-
-  neighborhoods = find_neighborhoods(item_count, limit, distance_between)
-  link(neighborhoods)
-}
-
-// Measures each pair at most once. A duplicate is nobody's neighbor, since otherwise an item with
+// Measures each pair at most once. Comparing each item with just the earlier originals finds all
+// the copies. A duplicate is nobody's neighbor, since otherwise an item with
 // many would only be linked to those, and be cut off from its group.
-fn find_neighborhoods<E>(
+pub fn find_neighborhoods<E>(
   item_count: Size,
   limit: NeighborCount,
   distance_between: fn(Size, Size) -> F64 fails E,
@@ -209,59 +107,16 @@ fn is_farther(a: Neighbor, b: Neighbor) -> Bool {
   a.distance > b.distance or (a.distance == b.distance and a.item > b.item)
 }
 
-// Links two items if either is among the other's neighbors. A duplicate has its original's.
-fn link(neighborhoods: [Neighborhood]) -> Network {
-  proved require every b, each in neighborhoods {
-    if each.original is some(a) { a < b }
-  }
-
-  claim marks_originals(result, neighborhoods)
-
-  spacings = spacings_of(neighborhoods)
-  var links = List<Link>()
-  for item, neighborhood in neighborhoods {
-    invariant every b, each in neighborhoods[..item] {
-      if each.original is some(a) { links.has(Link { a, b, weight: full_weight }) }
-    }
-
-    if neighborhood.original is some(a) { links.push(Link { a, b: item, weight: full_weight }) }
-    source = neighborhood.original else item
-    for other in neighborhoods[source].nearest.unordered() {
-      invariant every b, each in neighborhoods[..=item] {
-        if each.original is some(a) { links.has(Link { a, b, weight: full_weight }) }
-      }
-
-      weight = weight_for(other.distance, spacings[source], spacings[other.item])
-      links.push(Link { a: min(item, other.item), b: max(item, other.item), weight })
+// Whether item `b` is the same as its original, or else has none and is the same as no earlier one.
+pub spec fn knows_original(
+  neighborhoods: [Neighborhood],
+  b: Int,
+  is_same: fn(Size, Size) -> Bool,
+) -> Bool {
+  0 <= b < neighborhoods.size and match neighborhoods[b].original {
+    some(a) => a < b and neighborhoods[a].original is none and is_same(a, b)
+    none => every a in 0..b {
+      if neighborhoods[a].original is none { not is_same(a, b) }
     }
   }
-
-  var network = without_repeats(neighborhoods.size, links)
-  copies = network.links.filter(link => neighborhoods[link.b].original == link.a)
-  prove every b, each in neighborhoods {
-    if each.original is some(a) { copies.has(Link { a, b, weight: full_weight }) }
-  }
-
-  network.mark_duplicates(copies)
-  network
-}
-
-fn without_repeats(item_count: Size, take links: List<Link>) -> Network {
-  claim result.item_count == item_count
-  claim every link in old links {
-    if link.weight > 0 and link.a != link.b { result.links.has(link) }
-  }
-
-  links.sort_by(link => (link.a, link.b))
-  links.dedup()
-  Network.new(item_count, links) catch _ { panic("a neighbor isn't one of the items") }
-}
-
-// It's never 0, or a remote item would be a piece by itself, and use up one of the groups.
-fn weight_for(distance: F64, spacing_a: F64, spacing_b: F64) -> u32 {
-  // This is distance² / (spacing_a * spacing_b), by logarithms so that no step overflows.
-  exponent = (2.0 * distance.ln() - (spacing_a.ln() + spacing_b.ln())).exp()
-  closeness = (-exponent).exp()
-  weight = (closeness * F64(full_weight)).round().to_int() else panic("a closeness isn't a number")
-  u32(max(weight, 1))
 }

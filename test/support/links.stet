@@ -30,3 +30,6 @@ pub fn link_numbers(numbers: [F64], neighbors: NeighborCount = default_neighbors
 pub fn link_points(points: [(F64, F64)], neighbors: NeighborCount = default_neighbors) -> Network {
   link_by_distance(points, (a, b) => (a.0 - b.0).hypot(a.1 - b.1), neighbors)
 }
+
+// The items that each link joins.
+pub fn pairs(network: Network) -> List<(Int, Int)> { network.links.map(link => (link.a, link.b)) }
