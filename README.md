@@ -367,7 +367,7 @@ split between pieces, where it's proved to be 0.
 The rest is only tested:
 - the eigenvalues, the residuals, and that the patterns are the slowest. They're compared with a dense
   solver on drawn networks of up to 60 distinct items, with and without copies, and with known
-  spectra on up to 100,000 items (test/large.sh). Eigenvalues that differ by only a few times the
+  spectra on up to 100,000 items (test/large/rings.stet). Eigenvalues that differ by only a few times the
   tolerance can be taken for each other.
 - which items get linked, and by what weights, and which is the original when a measure disagrees with
   itself. They're compared with a plain model.
@@ -381,7 +381,7 @@ The rest is only tested:
 - the float that `conductance()` returns, and that the suggested count suits the data
 - that a valid measure is accepted and a bad one refused, that ordinary networks converge, that calls
   end without a panic, and that the same input gives the same answer
-- that a high `max_groups`, `count` or `neighbors` takes seconds for 2000 points (test/arguments.sh)
+- that a high `max_groups`, `count` or `neighbors` takes seconds for 2000 points (test/large/arguments.stet)
 - that setting strays aside is quick when 200,000 go one after another, even if the two tests take
-  turns or the least size is large, and so is grouping 50,000 pieces that strays broke (test/strays.sh)
-- that placing 200,000 strays among 50,000 groups is quick (test/placing.sh)
+  turns or the least size is large, and so is grouping 50,000 pieces that strays broke (test/large/strays.stet)
+- that placing 200,000 strays among 50,000 groups is quick (test/large/placing.stet)

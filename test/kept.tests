@@ -1,7 +1,7 @@
 // Counting and grouping the items that are kept, once strays are set aside.
 import random
 import spectral { Accuracy, Cut, Link, Network, cluster_kept, set_aside_strays, suggest_kept_count }
-import ./support/failures { refusal }
+import ./support/checks { refusal }
 import ./support/links { clump, link, link_numbers, link_points }
 import ./support/plain_groups { network_among, plain_pools }
 import ./support/samples {

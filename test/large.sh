@@ -1,7 +1,11 @@
 #!/bin/sh
-# Checks the answers for 100,000 items. It's built first, since that takes minutes unoptimized.
+# Runs each program in test/large, which checks the answers or the speed for large inputs. They're
+# built first, since only an optimized build is quick enough.
 set -e
 folder=$(mktemp -d)
 trap 'rm -rf "$folder"' EXIT
-stet build bench/rings.stet -o "$folder/rings"
-"$folder/rings"
+for program in test/large/*.stet; do
+  echo "$program"
+  stet build "$program" -o "$folder/check"
+  "$folder/check"
+done

@@ -3,7 +3,7 @@ import random
 import spectral {
   Accuracy, Cut, Link, Network, Sifted, cluster_and_place, cluster_kept, set_aside_strays,
 }
-import ./support/failures { refusal }
+import ./support/checks { refusal }
 import ./support/links { clump, link, link_numbers, link_points }
 import ./support/plain_strays { PlainRules }
 import ./support/samples {

@@ -1,8 +1,8 @@
 // Clusters 100,000 items, which is far more than the tests' dense solver can check. The spectrum of
-// this network is known, and each residual is worked out afresh from the links. test/large.sh runs
-// it.
+// this network is known, and each residual is worked out afresh from the links.
 import math { tau }
 import spectral { Link, Network, Split }
+import ../support/checks { insist }
 
 const ring_count = 2
 const ring_size = 50_000
@@ -56,10 +56,6 @@ fn true_residual(network: Network, split: Split) -> F64 {
   }
 
   (squared_error / squared_length).sqrt()
-}
-
-fn insist(is_true: Bool, what: Str) {
-  if not is_true { panic("expected {what}") }
 }
 
 fn main() {

@@ -1,7 +1,9 @@
 // Makes calls with large arguments, and checks that each is right and takes seconds and not
-// minutes. test/arguments.sh runs it.
+// minutes.
 import random
 import spectral { Network }
+import ../support/checks { insist, promptly }
+import ../support/links { link_points }
 
 const clump_count = 100
 const clump_size = 20
@@ -16,15 +18,11 @@ fn link_clumps(item_count: Size, neighbors: spectral.NeighborCount) -> Network {
     (40.0 * F64(item / clump_size) + rng.normal(), rng.normal())
   })
 
-  spectral.link_by_distance(places, (a, b) => (a.0 - b.0).hypot(a.1 - b.1), neighbors)
+  link_points(places, neighbors)
 }
 
 fn insist_promptly<E>(what: Str, is_true: fn() -> Bool fails E) fails E {
-  start = Clock.monotonic()
-  if not is_true() { panic("expected {what}") }
-  taken = Clock.monotonic() - start
-  Log.line("{what}: {taken}")
-  if taken > patience { panic("a call took too long") }
+  insist(promptly(what, patience, is_true), what)
 }
 
 fn main() {

@@ -1,6 +1,8 @@
-// Sets aside 200,000 items that go one after another, and checks that each call is right and quick.
-// test/strays.sh runs it.
+// Sets aside 200,000 items that go one after another, and groups 50,000 pieces that strays have
+// broken. It checks that each call is right and quick.
 import spectral { Link, Network, Sifted }
+import ../support/checks { insist, promptly, refusal }
+import ../support/links { clump }
 
 const lost_count = 200_000
 const core_size = 250_000
@@ -8,17 +10,10 @@ const core_size = 250_000
 // This is many times what any call takes, and much less than going back over the items would.
 const patience = 5s
 
-fn insist(is_true: Bool, what: Str) {
-  if not is_true { panic("expected {what}") }
-}
-
 fn sift_promptly(what: Str, network: Network, percentage: Int, least_size: Int) -> Sifted {
-  start = Clock.monotonic()
-  sifted = spectral.set_aside_strays(network, percentage, least_size) catch e { panic("{e}") }
-  taken = Clock.monotonic() - start
-  Log.line("{what}, with a least size of {least_size}: {taken}")
-  insist(taken < patience, "a quicker call")
-  sifted
+  promptly("{what}, with a least size of {least_size}", patience, () => {
+    spectral.set_aside_strays(network, percentage, least_size)
+  })
 }
 
 fn check_chain() {
@@ -35,12 +30,8 @@ fn check_chain() {
     "a count of 0",
   )
   insist(spectral.cluster_kept(more, 0).groups.is_empty(), "no groups")
-  _ = spectral.cluster_kept(more, 1) catch e {
-    insist("{e}" == "can't divide 0 items into 1 group", "a refusal, and not {e}")
-    return
-  }
-
-  panic("expected a refusal")
+  reason = refusal(() => spectral.cluster_kept(more, 1))
+  insist(reason == "can't divide 0 items into 1 group", "1 group to be refused")
 }
 
 // Short strings hang from a ring, each by a gate. A gate only reaches the bar of 800 with a faint
@@ -67,17 +58,12 @@ fn gated_strings(string_size: Size, spacing: Size) -> Network {
 fn check_broken_pieces() {
   var links = List<Link>()
   for first in 0..550_000 by 11 {
-    for b in 0..10 {
-      for a in b - b % 5..b { links.push(Link { a: first + a, b: first + b, weight: 100 }) }
-    }
-
+    links += clump(first, first + 4, 100) + clump(first + 5, first + 9, 100)
     for a in [first, first + 5] { links.push(Link { a, b: first + 10, weight: 10 }) }
   }
 
   sifted = sift_promptly("pieces that break", Network.new(550_000, links), 40, 5)
-  start = Clock.monotonic()
-  groups = spectral.cluster_kept(sifted, 75_000).groups
-  insist(Clock.monotonic() - start < patience, "quicker grouping")
+  groups = promptly("grouping them", patience, () => spectral.cluster_kept(sifted, 75_000)).groups
   insist(
     groups.map(group => group.size) == List<Size>.filled(50_000, 5) + List<Size>.filled(25_000, 10),
     "the first half of the pieces to be divided",

@@ -1,6 +1,7 @@
-// Places 200,000 strays among many groups, and checks that it's right and quick. test/placing.sh
-// runs it.
+// Places 200,000 strays among many groups, and checks that it's right and quick.
 import spectral { Link, Network }
+import ../support/checks { insist, promptly, timed }
+import ../support/links { clumps_of }
 
 const stray_count = 200_000
 const group_count = 50_000
@@ -11,18 +12,10 @@ const kept_count = group_count * group_size
 // would.
 const patience = 3s
 
-fn insist(is_true: Bool, what: Str) {
-  if not is_true { panic("expected {what}") }
-}
-
 // Separate clumps, which are the quickest to group. Each stray has a link to `reach` of them, of
 // which the last is the strongest.
 fn clumps_and_strays(reach: Size) -> Network {
-  var links = List<Link>()
-  for b in 0..kept_count {
-    for a in b - b % group_size..b { links.push(Link { a, b, weight: 1000 }) }
-  }
-
+  var links = clumps_of(group_size, kept_count, 1000)
   for stray in 0..stray_count {
     for step in 1..=reach {
       a = group_at(stray, step) * group_size
@@ -40,13 +33,11 @@ fn main() {
     sifted = spectral.set_aside_strays(clumps_and_strays(reach))
     insist(sifted.strays.size == stray_count, "just the clumps to be kept")
 
-    start = Clock.monotonic()
-    kept = spectral.cluster_kept(sifted, group_count)
-    middle = Clock.monotonic()
-    found = spectral.cluster_and_place(sifted, group_count)
-    (without, with_placing) = (middle - start, Clock.monotonic() - middle)
-    Log.line("{reach.with_noun("link", "links")} each: {without}, or {with_placing} with placing")
-    insist(with_placing < without + patience, "a quicker call")
+    what = "{reach.with_noun("link", "links")} each"
+    (kept, without) = timed(what, () => spectral.cluster_kept(sifted, group_count))
+    found = promptly("{what}, with placing", without + patience, () => {
+      spectral.cluster_and_place(sifted, group_count)
+    })
 
     insist(found.labels[..kept_count] == kept.labels[..kept_count], "the kept items to stay")
     for stray, label in found.labels[kept_count..] {
