@@ -147,7 +147,8 @@ spec fn Network.original_of(self, item: Int) -> Int {
   @duplicate_links.first_where(link => link.b == item)?.a else item
 }
 
-// Whether two items are the same just when they're of one kind.
+// Whether two items are the same just when they're of one kind. A measure agrees with itself if
+// items can be sorted into such kinds.
 pub spec fn are_kinds_by(kinds: [Size], is_same: fn(Size, Size) -> Bool) -> Bool {
   every b in 0..kinds.size {
     every a in 0..b { is_same(a, b) == (kinds[a] == kinds[b]) }
@@ -155,6 +156,8 @@ pub spec fn are_kinds_by(kinds: [Size], is_same: fn(Size, Size) -> Bool) -> Bool
 }
 
 // With a measure that agrees with itself, each set of duplicates is all the items of one kind.
+// Nothing calls this, but keep it: it proves README.md's promise that the duplicates are then
+// exactly the items that the measure calls the same.
 pub proof fn duplicates_are_kinds(
   network: Network,
   is_same: fn(Size, Size) -> Bool,
