@@ -3,7 +3,7 @@ import random
 import spectral { Link, Network, Split, cluster, suggest_count }
 import ./support/links { clumps_of, link }
 import ./support/plain_groups { network_among, pieces_among, plain_pieces, share_lost }
-import ./support/samples { LargerCount, Layout, chain, runs }
+import ./support/samples { LargerCount, Layout, chain, ring, runs }
 
 test "the weakest links are cut first" {
   network = chain([90, 90, 3, 90, 90, 1, 90, 90])
@@ -58,6 +58,13 @@ fn weakness_of(made: Split, network: Network) -> F64 {
   }
 
   min(between, within)
+}
+
+test "a long ring is halved ahead of a boundary in another piece" {
+  (size, sizes) = each((100, [5, 5, 100]), (1000, [10, 500, 500]))
+  around = ring(size).links.map(each => link(10 + each.a, 10 + each.b, 1))
+  network = Network.new(10 + size, clumps_of(5, 10, 100) + [link(4, 5, 10)] + around)
+  expect cluster(network, 3).groups.map(group => Int(group.size)) == sizes
 }
 
 test "while clumps are still merged, no group is only light leaves" (seed: Int) {
