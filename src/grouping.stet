@@ -119,6 +119,8 @@ fn split_pieces(
 
     // The keys are always what the splits so far make of the pieces.
     invariant are_made_by(keys, pieces.labels, splits)
+
+    // And each of those splits was of one whole group.
     invariant each_divides_a_group(splits, pieces.labels)
 
     // Each region is a whole group, and no group has two, so a split leaves the others as they are.

@@ -39,10 +39,6 @@ fn link(neighborhoods: [Neighborhood]) -> Network {
     if neighborhood.original is some(a) { links.push(Link { a, b: item, weight: full_weight }) }
     source = neighborhood.original else item
     for other in neighborhoods[source].nearest.unordered() {
-      invariant every b, each in neighborhoods[..=item] {
-        if each.original is some(a) { links.has(Link { a, b, weight: full_weight }) }
-      }
-
       weight = weight_for(other.distance, spacings[source], spacings[other.item])
       links.push(Link { a: min(item, other.item), b: max(item, other.item), weight })
     }

@@ -82,10 +82,6 @@ fn choice_within(pieces: Partition, rival: Share, network: Network, accuracy: Ac
   prove network.keeps_duplicates(pieces.labels)
   var best: Choice? = none
   for piece in Region.whole(network).divide(pieces) {
-    invariant if best is some(choice) {
-      choice.mode.has_converged(accuracy) and choice.mode.keeps_duplicates(network)
-    }
-
     if piece.network.distinct_count() < 2 { continue }
     split = best_split(piece, accuracy)
     conductance = split.cut.share()

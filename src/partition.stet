@@ -32,6 +32,7 @@ pub fn Partition.by_key(keys: [Size]) -> Partition {
       keys[i] < label_of_key.size and label_of_key[keys[i]] == label
     }
 
+    // Each label stands for one key.
     invariant every i, label in labels { label < count and key_of_label[label] == keys[i] }
 
     // And only those keys have labels.
