@@ -237,9 +237,8 @@ pub fn suggest_kept_count(
 // and the largest of the kept items' pieces then take groups of their own.
 pub fn cluster_kept(sifted: Sifted, count: Int, accuracy: Accuracy = Accuracy {}) -> KeptClustering
     fails BadGroupCount | NotConverged uses nothing {
-  spec is_pooled = kept_items.kept_by_whole_piece(sifted).count
-    <= count
-    < strays.kept_network(sifted).pieces().count
+  spec whole_piece_count = kept_items.kept_by_whole_piece(sifted).count
+  spec is_pooled = whole_piece_count <= count < strays.kept_network(sifted).pieces().count
   claim if succeeds and not is_pooled {
     cluster(strays.kept_network(sifted), count, accuracy) returns plain
       and result.renames(plain, sifted)

@@ -12,8 +12,8 @@ pub data Neighborhood {
 }
 
 // Measures each pair at most once. Comparing each item with just the earlier originals finds all
-// the copies. A duplicate is nobody's neighbor, since otherwise an item with
-// many would only be linked to those, and be cut off from its group.
+// the copies. A duplicate is nobody's neighbor, since otherwise an item with many would only be
+// linked to those, and be cut off from its group.
 pub fn find_neighborhoods<E>(
   item_count: Size,
   limit: NeighborCount,
