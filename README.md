@@ -427,7 +427,7 @@ split between pieces, where it's proved to be 0.
 The rest is only tested.
 - The eigenvalues, the residuals, and that the patterns are the slowest, are compared with a dense
   solver on drawn networks of up to 60 distinct items, with and without copies. They're also compared
-  with known spectra on up to 100,000 items (test/large/rings.stet).
+  with known spectra on up to 100,000 items (large/rings.stet).
 - A plain model checks which items get linked, by what weights, and which is the original when a
   measure disagrees with itself. Tests also check which pairs your measure is asked about, and when
   it's asked about an item with itself.
@@ -441,8 +441,8 @@ The rest is only tested.
   gaps, and the float that `conductance()` returns.
 - They check that a valid measure is accepted and a bad one refused, that ordinary networks converge,
   that calls end without a panic, and that the same input gives the same answer.
-- A high `max_groups`, `count` or `neighbors` takes seconds for 2000 points (test/large/arguments.stet).
+- A high `max_groups`, `count` or `neighbors` takes seconds for 2000 points (large/arguments.stet).
 - Setting strays aside is quick when 200,000 go one after another, even if the two tests take turns or
-  the least size is large. So is grouping 50,000 pieces that strays broke (test/large/strays.stet).
-- Placing 200,000 strays among 50,000 groups is quick (test/large/placing.stet).
+  the least size is large. So is grouping 50,000 pieces that strays broke (large/strays.stet).
+- Placing 200,000 strays among 50,000 groups is quick (large/placing.stet).
 - The examples on this page print what it shows (test/readme.sh).

@@ -1,8 +1,8 @@
 // Sets aside 200,000 items that go one after another, and groups 50,000 pieces that strays have
 // broken. It checks that each call is right and quick.
 import spectral { Link, Network, Sifted }
-import ../support/checks { insist, promptly, refusal }
-import ../support/links { clump }
+import ../test/support/checks { insist, promptly, refusal }
+import ../test/support/links { clump }
 
 const lost_count = 200_000
 const core_size = 250_000

@@ -2,8 +2,8 @@
 // minutes.
 import random
 import spectral { Network }
-import ../support/checks { insist, promptly }
-import ../support/links { link_points }
+import ../test/support/checks { insist, promptly }
+import ../test/support/links { link_points }
 
 const clump_count = 100
 const clump_size = 20

@@ -1,7 +1,7 @@
 // Places 200,000 strays among many groups, and checks that it's right and quick.
 import spectral { Link, Network }
-import ../support/checks { insist, promptly, timed }
-import ../support/links { clumps_of }
+import ../test/support/checks { insist, promptly, timed }
+import ../test/support/links { clumps_of }
 
 const stray_count = 200_000
 const group_count = 50_000

@@ -2,7 +2,7 @@
 // this network is known, and each residual is worked out afresh from the links.
 import math { tau }
 import spectral { Link, Network, Split }
-import ../support/checks { insist }
+import ../test/support/checks { insist }
 
 const ring_count = 2
 const ring_size = 50_000
